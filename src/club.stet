@@ -1,0 +1,65 @@
+// The state that all connections share: the rooms, and what each player has yet to be sent. A
+// change runs on a draft, so if it fails or panics, the club stays as it was.
+import shared_state { SharedState, Table, Tx, Visitor }
+import tasks
+import ./command { Name }
+import ./refusal { Refusal }
+import ./room { Notice, Room }
+
+const max_outbox_size = 64 << 10  // A player who falls further behind than this is disconnected.
+const output_added = tasks.Notify.new()
+
+pub data Member { room: Name, name: Name }
+
+// If `is_last` is set, the connection ends after this text.
+pub data Outbox { text: Text = "", is_last: Bool = false }
+
+pub shared port Shared = SharedState<Club>
+
+// A room lasts only while someone is in it, so the listener's limit on connections bounds both.
+pub type Club { rooms: Table<Name, Room> = Table(), outboxes: Table<Member, Outbox> = Table() }
+
+fn Club.visit_tables(edit self, edit visitor: Visitor) {
+  @rooms.visit(edit visitor)
+  @outboxes.visit(edit visitor)
+}
+
+pub fn new() -> SharedState<Club> { shared_state.new(Club {}, Club.visit_tables) }
+
+// This is woken whenever the member's outbox grows.
+pub fn Member.doorbell(self) -> tasks.Notify { output_added.derive_from_text("{@room} {@name}") }
+
+pub fn Club.join(edit self, edit tx: Tx, member: Member) fails Refusal {
+  notices = @rooms.get_or_insert(member.room, Room.new()).join(member.name)
+  @outboxes.put(member, Outbox {})
+  @deliver(edit tx, member.room, notices)
+}
+
+pub fn Club.leave(edit self, edit tx: Tx, member: Member) {
+  // A cleanup that was interrupted runs again.
+  if not @outboxes.has(member) { return }
+
+  @outboxes.remove(member)
+  notices = @rooms.at_to_edit(member.room).leave(member.name)
+  @deliver(edit tx, member.room, notices)
+  if @rooms.at(member.room).names.is_empty() { @rooms.remove(member.room) }
+}
+
+pub fn Club.has_output(self, member: Member) -> Bool { @outboxes.at(member).text != "" }
+
+pub fn Club.take_outbox(edit self, member: Member) -> Outbox {
+  replace(edit @outboxes.at_to_edit(member), Outbox {})
+}
+
+fn Club.deliver(edit self, edit tx: Tx, room_name: Name, notices: [Notice]) {
+  for notice in notices {
+    member = Member { room: room_name, name: notice.to }
+    edit outbox = @outboxes.at_to_edit(member)
+    if outbox.is_last { continue }
+    outbox.is_last = outbox.text.size + notice.text.size > max_outbox_size
+    outbox.text.add(
+      if outbox.is_last { "You fell too far behind. Goodbye.\n" } else { notice.text }
+    )
+    tx.wake_all(member.doorbell())
+  }
+}

@@ -1,0 +1,79 @@
+// These tests run the real main on a simulated network and clock.
+import tasks
+import server/scenarios { checkpoint, close, send_sigterm, wait, write_bytes }
+
+fn with_server(scenario: fn()) {
+  scenarios.run(main, settings: ["--listen", "127.0.0.1:8090"], scenario)
+}
+
+// Sends text on the named connection, which stays open, and returns what arrives within a second.
+fn send(connection: Str, text: Str) -> Text {
+  write_bytes(connection, text, 1s).bytes().utf8_lossy()
+}
+
+fn receive(connection: Str) -> Text { send(connection, "") }
+
+// Connects each player under their own name, and reads all that they're told.
+fn gather(room: Str, names: [Str]) {
+  for name in names { _ = send(name, "join {room} {name}\n") }
+  for name in names { _ = receive(name) }
+}
+
+test "players hear who comes and goes in their own room" with scenarios {
+  with_server(() => {
+    expect receive("ann").starts_with("Welcome to Walk the Bass.")
+    expect send("ann", "join blue ann\r\n") == "ann joins. In the room: ann.\n"
+    gather("red", ["cy"])
+    gather("BLUE", ["bob"])
+    expect receive("ann") == "bob joins. In the room: ann, bob.\n"
+
+    close("bob")
+    expect receive("ann") == "bob leaves.\n"
+    expect receive("cy") == ""
+    expect send("bob", "join blue bob\n").ends_with("In the room: ann, bob.\n")
+  })
+}
+
+test "a mistake is explained, and quit closes the connection" with scenarios {
+  with_server(() => {
+    gather("blue", ["ann"])
+    expect send("ann", "\ndance\n") == "Sorry, that isn't a command. Type help for the list.\n"
+    expect send("ann", "join red ann\n") == "Sorry, you're already in a room.\n"
+    expect send("bob", "join blue ANN\n").ends_with("Sorry, someone in that room has that name.\n")
+    expect send("ann", "help\n").contains("join ROOM NAME")
+
+    reply = write_bytes("ann", "quit\n", 1s)
+    expect reply.bytes() == "Goodbye.\n"
+    expect reply.is_closed()
+  })
+}
+
+test "of six who join at once, four get in" with scenarios {
+  with_server(() => {
+    replies = simulate(only: [], () => tasks.map_index(6, i => send("p{i}", "join blue p{i}\n")))
+    expect replies.count(reply => reply.ends_with("Sorry, that room is full.\n")) == 2
+    expect replies.count(reply => reply.contains(" joins. ")) == 4
+  })
+}
+
+test "an endless line or an hour's silence ends a connection" with scenarios {
+  with_server(() => {
+    gather("blue", ["ann", "bob"])
+    expect send("bob", "x".repeat(300)) == "That line is too long. Goodbye.\n"
+    expect receive("ann") == "bob leaves.\n"
+    wait(59m)
+    expect receive("ann") == ""
+    wait(1m)
+    expect receive("ann") == "You've been silent for an hour. Goodbye.\n"
+  })
+}
+
+test "a shutdown says goodbye, and doesn't wait for an idle player" with scenarios {
+  with_server(() => {
+    gather("blue", ["ann"])
+    since = checkpoint()
+    send_sigterm()
+    expect receive("ann") == "The server is closing. Goodbye.\n"
+    expect since.exit_codes() == [0]
+  })
+}

@@ -1,0 +1,23 @@
+// Every reason for which a player's line is turned down. A refusal never changes anything.
+
+pub type Refusal =
+  | unknown_command
+  | usage(Text)
+  | bad_name
+  | already_joined
+  | name_taken
+  | room_full
+
+// Returns the line that the player is sent.
+pub fn Refusal.reply(self) -> Text {
+  reason: Text = match self {
+    :unknown_command => "that isn't a command. Type help for the list"
+    :usage(form) => "write that as: {form}"
+    :bad_name => "a name has 1 to 10 letters or digits, from A to Z and 0 to 9"
+    :already_joined => "you're already in a room"
+    :name_taken => "someone in that room has that name"
+    :room_full => "that room is full"
+  }
+
+  "Sorry, {reason}.\n"
+}

@@ -1,0 +1,85 @@
+// Handles one connection. Only its own task writes to a socket, so a slow player delays nobody.
+import net
+import shared_state
+import tasks
+import server/listener
+import ./club { Member, Shared }
+import ./command
+import ./refusal { Refusal }
+
+const max_line_size = 256
+const greeting = "Welcome to Walk the Bass. Type join ROOM NAME to sit down, or help.\n"
+
+pub const options: listener.Options = listener.Options {
+  idle_timeout: 1h,
+  shutdown_timeout: 4s,
+  files_per_connection: 0,
+  memory_per_connection: 160 << 10,  // a full outbox, and another that's being sent
+  limits: tasks.Limits { cpu: :per_slice(10s), memory: 2 << 20 },
+}
+
+// However the connection ends, even in a panic, dropping this takes its player out of the room.
+unique type Presence { member: Member } cleanup leave(member)
+
+fn leave(member: Member) {
+  shared_state.change(Shared, (state, tx) => state.leave(edit tx, member))
+}
+
+pub fn handle_connection(edit connection: listener.Connection) {
+  connection.send(greeting)
+  var presence: Presence? = none
+  loop {
+    line = next_line(edit connection, presence?.member) else return
+    {
+      match command.parse(line.utf8_lossy()) {
+        :nothing => {}
+        :help => connection.send(command.help_text)
+        :quit => return connection.send("Goodbye.\n")
+        :join(room, name) => {
+          if presence is not none { fail Refusal.already_joined }
+          member = Member { room, name }
+          shared_state.change(Shared, (state, tx) => state.join(edit tx, member))
+          presence = Presence { member }
+        }
+      }
+    } catch Refusal(reason) {
+      connection.send(reason.reply())
+    }
+  }
+}
+
+// Waits for a line, and meanwhile passes on what happens in the member's room. Returns none if
+// they have fallen too far behind to go on.
+fn next_line(edit connection: listener.Connection, joined: Member?) -> List<u8>? {
+  member = joined else {
+    connection.mark_idle()
+    return connection.read_line(max_line_size)
+  }
+
+  loop {
+    outbox = shared_state.change(Shared, (state, _) => state.take_outbox(member))
+    connection.send(outbox.text)
+    if outbox.is_last { return none }
+
+    connection.mark_idle()
+    line = connection.read_line_or(
+      max_line_size,
+      member.doorbell(),
+      () => shared_state.read(Shared, state => state.has_output(member)),
+    )
+    if line is not none { return line }
+  }
+}
+
+// The listener calls this whenever a connection ends, unless handle_connection returned normally.
+pub fn send_goodbye(socket: net.Conn, reason: listener.EndReason) {
+  goodbye = match reason {
+    :full => "The server is full. Try again later.\n"
+    :draining => "The server is closing. Goodbye.\n"
+    :idle => "You've been silent for an hour. Goodbye.\n"
+    :too_long => "That line is too long. Goodbye.\n"
+    :stopped(_) | :closed | :aborted => return
+  }
+
+  _ = Net.write(socket, goodbye)
+}
