@@ -1,0 +1,69 @@
+// What it takes for a chord to explain a stretch of notes, each note's job there, and the score.
+import ./music { Chord, Pitch }
+
+// The beats from `start` up to `end`, without `end`. They're counted from 0.
+pub data Stretch { start: Size, end: Size }
+
+pub table Job | points: Int {
+  root        | 1
+  third       | 1
+  fifth       | 1
+  seventh     | 1
+  passing     | 2  // stepped into and out of, in one direction
+  neighbor    | 2  // a step away from a chord note, and back to it
+  approach    | 2  // any other way into a note that steps to a chord note
+}
+
+pub const root_bonus = 1  // for a stretch that begins on its chord's root
+
+// The rule in SPEC.md's words: the stretch begins on a chord note, and every outside note in it
+// moves by step to a chord note.
+pub spec fn is_explained(notes: [Pitch], stretch: Stretch, chord: Chord) -> Bool {
+  stretch.start < stretch.end <= notes.size
+    and chord.has(notes[stretch.start])
+    and every beat in stretch.start..stretch.end {
+      if not chord.has(notes[beat]) {
+        beat + 1 < stretch.end
+          and music.is_step(notes[beat], notes[beat + 1])
+          and chord.has(notes[beat + 1])
+      }
+    }
+}
+
+pub fn explains(notes: [Pitch], stretch: Stretch, chord: Chord) -> Bool {
+  claim result == is_explained(notes, stretch, chord)
+
+  Stretch { start, end } = stretch
+  if not (start < end <= notes.size) { return false }
+  if not (chord.has(notes[start]) and chord.has(notes[end - 1])) { return false }
+  for beat in start..end - 1 {
+    resolves = chord.has(notes[beat + 1]) and music.is_step(notes[beat], notes[beat + 1])
+    if not (chord.has(notes[beat]) or resolves) { return false }
+  }
+
+  true
+}
+
+// The job of a note in a stretch that the chord explains, where an outside note is never at an end.
+pub fn job(notes: [Pitch], beat: Size, chord: Chord) -> Job {
+  note = notes[beat]
+  above = music.interval(chord.root, note)
+  if above == 0 { return :root }
+  if above == chord.quality.third { return :third }
+  if above == chord.quality.fifth { return :fifth }
+  if above == chord.quality.seventh { return :seventh }
+
+  before = notes[beat - 1]
+  after = notes[beat + 1]
+  if before == after { return :neighbor }
+  keeps_direction = is_rise(before, note) == is_rise(note, after)
+  if music.is_step(before, note) and keeps_direction { :passing } else { :approach }
+}
+
+fn is_rise(from: Pitch, to: Pitch) -> Bool { music.interval(from, to) < 6 }
+
+pub fn points(notes: [Pitch], stretch: Stretch, chord: Chord) -> Int {
+  var total = if notes[stretch.start] == chord.root { root_bonus } else { 0 }
+  for beat in stretch.start..stretch.end { total += job(notes, beat, chord).points }
+  total
+}
