@@ -9,6 +9,9 @@ pub type Seat = Size
 
 pub data Capture { span: Stretch, chord: Chord, owner: Seat }
 
+// What came of laying a chord.
+pub data Laid { capture: Capture, stolen: Capture? }
+
 pub type Line { pub readonly notes: List<Pitch> = [], pub readonly captures: List<Capture> = [] }
   // A captured stretch begins on a chord note, and its outside notes move by step to chord notes.
   claim every capture in @captures { stretch.is_explained(@notes, capture.span, capture.chord) }
@@ -31,17 +34,38 @@ pub fn Line.add_note(edit self, note: Pitch) {
 
 fn overlaps(a: Stretch, b: Stretch) -> Bool { a.start < b.end and b.start < a.end }
 
-fn Line.can_capture(self, span: Stretch, chord: Chord) -> Bool {
-  span.end - span.start >= min_beats
-    and stretch.explains(@notes, span, chord)
-    and @captures.all(held => not overlaps(held.span, span))
+fn covers(outer: Stretch, inner: Stretch) -> Bool {
+  outer.start <= inner.start and inner.end <= outer.end
+}
+
+pub fn Line.chords(self) -> List<Chord> { @captures.map(held => held.chord) }
+
+// Would the sequence move less if this chord stood in the place of that capture's?
+fn Line.is_smoother(self, place: Size, chord: Chord) -> Bool {
+  var changed = @chords()
+  changed[place] = chord
+  music.total_motion(changed) < music.total_motion(@chords())
+}
+
+// The place of the first capture that shares a beat with the stretch.
+fn Line.place_under(self, span: Stretch) -> Size? {
+  @captures.find_where(held => overlaps(held.span, span))
+}
+
+// A stretch is either all free, or takes in the whole of one rival's capture with a smoother chord.
+fn Line.can_capture(self, span: Stretch, chord: Chord, seat: Seat) -> Bool {
+  if span.end - span.start < min_beats or not stretch.explains(@notes, span, chord) { return false }
+  place = @place_under(span) else return true
+  if @captures.get(place + 1) is some(next) and overlaps(next.span, span) { return false }
+  held = @captures[place]
+  held.owner != seat and covers(span, held.span) and @is_smoother(place, chord)
 }
 
 // Of the stretches that the chord can capture, returns the longest of those that end latest.
-pub fn Line.target(self, chord: Chord) -> Stretch? {
-  claim if result is some(span) { @can_capture(span, chord) }
+pub fn Line.target(self, chord: Chord, seat: Seat) -> Stretch? {
+  claim if result is some(span) { @can_capture(span, chord, seat) }
   claim every other: Stretch {
-    if @can_capture(other, chord) {
+    if @can_capture(other, chord, seat) {
       result is some(span)
         and (other.end < span.end or (other.end == span.end and other.start >= span.start))
     }
@@ -49,7 +73,7 @@ pub fn Line.target(self, chord: Chord) -> Stretch? {
 
   for end in reverse 0..@notes.size + 1 {
     for start in 0..end {
-      if @can_capture(Stretch { start, end }, chord) { return Stretch { start, end } }
+      if @can_capture(Stretch { start, end }, chord, seat) { return Stretch { start, end } }
     }
   }
 
@@ -57,15 +81,34 @@ pub fn Line.target(self, chord: Chord) -> Stretch? {
 }
 
 // Lays a chord on its target. If it has none, nothing changes.
-pub fn Line.lay(edit self, chord: Chord, owner: Seat) -> Capture? {
+pub fn Line.lay(edit self, chord: Chord, owner: Seat) -> Laid? {
   claim @notes == old @notes
+  claim result?.capture.span == (old self).target(chord, owner)
+  claim if result is none { @captures == old @captures }
+  claim if result is some(laid) {
+    @captures.has(laid.capture) and laid.capture.chord == chord and laid.capture.owner == owner
+  }
 
-  span = try @target(chord)
+  // No capture is lost except the one that's reported as stolen.
+  claim every held in old @captures { @captures.has(held) or result?.stolen == held }
+
+  // That one was a rival's, the thief explains all of it, and the tune has become smoother.
+  claim if result is some(laid) and laid.stolen is some(lost) {
+    lost.owner != owner
+      and laid.capture.span.start <= lost.span.start
+      and lost.span.end <= laid.capture.span.end
+      and music.total_motion(@chords()) < music.total_motion((old self).chords())
+  }
+
+  span = try @target(chord, owner)
   capture = Capture { span, chord, owner }
-  earlier = @captures.filter(held => held.span.end <= span.start)
-  later = @captures.filter(held => held.span.start >= span.end)
-  @captures = earlier + [capture] + later
-  capture
+  if @place_under(span) is some(place) {
+    return Laid { capture, stolen: replace(edit @captures[place], capture) }
+  }
+
+  place = @captures.find_where(held => held.span.start >= span.end) else @captures.size
+  @captures.insert(place, capture)
+  Laid { capture, stolen: none }
 }
 
 pub fn Line.points(self, capture: Capture) -> Int {

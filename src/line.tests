@@ -15,7 +15,7 @@ fn line_of(names: Str) -> Line {
 
 // Lays the chord, and returns the beats that it captured.
 fn Line.put(edit self, name: Str, owner: Seat) -> (Int, Int)? {
-  span = (try @lay(cards.chord(name), owner)).span
+  span = (try @lay(cards.chord(name), owner)).capture.span
   (span.start, span.end)
 }
 
@@ -40,4 +40,59 @@ test "a stretch stops at a beat that's taken" {
   expect line.put("Cmaj7", ann) == (0, 3)
   line.add("A C E")
   expect line.put("Am7", bob) == (3, 6)
+}
+
+// Ann holds Dm7 and then G7, which are three semitones apart.
+fn two_five(first_notes: Str, last_notes: Str) -> Line {
+  var line = line_of(first_notes)
+  _ = line.put("Dm7", ann)
+  line.add(last_notes)
+  _ = line.put("G7", ann)
+  expect line.chords() == cards.chords("Dm7 G7")
+  line
+}
+
+test "a smoother chord steals a rival's stretch, with the free beats that it explains" {
+  var line = two_five("D C A", "B D F")
+  line.add("G A")
+  expect line.put("Bm7b5", bob) == (3, 8)
+  expect line.chords() == cards.chords("Dm7 Bm7b5")
+  expect line.score(ann) == 4 and line.score(bob) == 7
+}
+
+test "nobody steals from themselves, or with a chord that's only as smooth" {
+  var line = two_five("D C A", "B D F")
+  expect line.put("Bm7b5", ann) is none
+  expect line.put("G7", bob) is none
+}
+
+test "a rougher chord can't steal" {
+  var line = two_five("D C A", "B D B")
+  expect line.put("Gmaj7", bob) is none
+}
+
+test "a thief has to explain the whole stretch" {
+  var line = two_five("D C A", "G B D F")
+  expect line.put("Bm7b5", bob) is none
+}
+
+test "a lone chord has no motion to improve on" {
+  var line = line_of("B D F")
+  _ = line.put("G7", ann)
+  expect line.put("Bm7b5", bob) is none
+}
+
+test "a chord that explains two captures steals only the later" {
+  var line = two_five("D F A", "D F D")
+  expect line.put("Bbmaj7", bob) == (3, 6)
+  expect line.captures.map(held => held.owner) == [ann, bob]
+}
+
+test "the chord that follows a stretch counts toward smoothness too" {
+  var line = two_five("D C A", "B D F")
+  line.add("G B E")
+  expect line.put("Em7", ann) == (6, 9)
+
+  // Bm7b5 is a semitone nearer to Dm7 than G7 is, but two further from Em7.
+  expect line.put("Bm7b5", bob) is none
 }
