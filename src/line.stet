@@ -1,5 +1,7 @@
 // The shared bass line, and who has captured which stretch of it.
-import ./music { Chord, Pitch }
+part transposition
+
+import ./music { Chord, Interval, Pitch }
 import ./stretch { Stretch }
 
 pub const min_beats = 3  // in a capture
@@ -40,11 +42,15 @@ fn covers(outer: Stretch, inner: Stretch) -> Bool {
 
 pub fn Line.chords(self) -> List<Chord> { @captures.map(held => held.chord) }
 
-// Would the sequence move less if this chord stood in the place of that capture's?
-fn Line.is_smoother(self, place: Size, chord: Chord) -> Bool {
+// The sequence as it would be with this chord in the place of one capture's.
+fn Line.chords_with(self, place: Size, chord: Chord) -> List<Chord> {
   var changed = @chords()
   changed[place] = chord
-  music.total_motion(changed) < music.total_motion(@chords())
+  changed
+}
+
+fn Line.is_smoother(self, place: Size, chord: Chord) -> Bool {
+  music.total_motion(@chords_with(place, chord)) < music.total_motion(@chords())
 }
 
 // The place of the first capture that shares a beat with the stretch.

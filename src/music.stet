@@ -85,7 +85,19 @@ fn moves(from: [Pitch; 4], to: [Pitch; 4]) -> Int {
 
 // The less that a sequence of chords moves, the smoother it is.
 pub fn total_motion(chords: [Chord]) -> Int {
+  claim result == motion_before(chords, chords.size)
+
   var total = 0
-  for at in 1..chords.size { total += motion(chords[at - 1], chords[at]) }
+  for at in 0..chords.size {
+    invariant total == motion_before(chords, at)
+
+    if at > 0 { total += motion(chords[at - 1], chords[at]) }
+  }
+
   total
+}
+
+pub spec fn motion_before(chords: [Chord], end: Int) -> Int {
+  if not (2 <= end <= chords.size) { return 0 }
+  motion_before(chords, end - 1) + motion(chords[end - 2], chords[end - 1])
 }

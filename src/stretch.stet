@@ -63,7 +63,24 @@ pub fn job(notes: [Pitch], beat: Size, chord: Chord) -> Job {
 fn is_rise(from: Pitch, to: Pitch) -> Bool { music.interval(from, to) < 6 }
 
 pub fn points(notes: [Pitch], stretch: Stretch, chord: Chord) -> Int {
-  var total = if notes[stretch.start] == chord.root { root_bonus } else { 0 }
-  for beat in stretch.start..stretch.end { total += job(notes, beat, chord).points }
-  total
+  require explains(notes, stretch, chord)
+
+  // A chord note is worth one point, and an outside note two.
+  claim result
+    == points_between(notes, stretch.start, stretch.end, chord)
+      + if notes[stretch.start] == chord.root { root_bonus } else { 0 }
+
+  var total = 0
+  for beat in stretch.start..stretch.end {
+    invariant total == points_between(notes, stretch.start, beat, chord)
+
+    total += job(notes, beat, chord).points
+  }
+
+  if notes[stretch.start] == chord.root { total + root_bonus } else { total }
+}
+
+pub spec fn points_between(notes: [Pitch], start: Int, end: Int, chord: Chord) -> Int {
+  if not (0 <= start < end <= notes.size) { return 0 }
+  points_between(notes, start, end - 1, chord) + if chord.has(notes[end - 1]) { 1 } else { 2 }
 }
