@@ -1,4 +1,5 @@
 // Lets tests write cards by name.
+import ./deck { Deck }
 import ./music { Chord, Pitch }
 import ./spelling
 
@@ -9,3 +10,11 @@ pub fn notes(names: Str) -> List<Pitch> { names.words().map(name => note(name)) 
 pub fn chord(name: Str) -> Chord { spelling.parse_chord(name) else panic("not a chord") }
 
 pub fn chords(names: Str) -> List<Chord> { names.words().map(name => chord(name)) }
+
+// A deck in C with these cards on top. Each player in turn is dealt five notes and three chords.
+pub fn stacked(note_names: Str, chord_names: Str) -> Deck {
+  var pile = deck.in_key(0)
+  pile.notes.append(notes(note_names).reversed())
+  pile.chords.append(chords(chord_names).reversed())
+  pile
+}

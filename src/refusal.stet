@@ -7,6 +7,11 @@ pub type Refusal =
   | already_joined
   | name_taken
   | room_full
+  | no_game
+  | not_your_turn
+  | note_not_held
+  | chord_not_held
+  | captures_nothing
 
 // Returns the line that the player is sent.
 pub fn Refusal.reply(self) -> Text {
@@ -17,6 +22,11 @@ pub fn Refusal.reply(self) -> Text {
     :already_joined => "you're already in a room"
     :name_taken => "someone in that room has that name"
     :room_full => "that room is full"
+    :no_game => "no game is being played. Type start to begin one"
+    :not_your_turn => "it isn't your turn"
+    :note_not_held => "you don't hold that note"
+    :chord_not_held => "you don't hold that chord"
+    :captures_nothing => "that chord has no stretch to capture or steal"
   }
 
   "Sorry, {reason}.\n"

@@ -1,8 +1,7 @@
 // One room and its players. Each rule returns what to tell them, and sends nothing itself.
 import ./command { Name }
+import ./game { max_players }
 import ./refusal { Refusal }
-
-const max_players = 4
 
 pub data Notice { to: Name, text: Text }
 

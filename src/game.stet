@@ -1,0 +1,121 @@
+// One game: the deal, the turns and the end.
+import ./command { Name }
+import ./deck { Deck }
+import ./line { Laid, Line, Seat }
+import ./music { Chord, Pitch }
+import ./refusal { Refusal }
+
+pub const min_players = 2
+pub const max_players = 4
+pub const beats_per_bar = 4
+pub const tune_beats = 12 * beats_per_bar  // Two, three or four players get equal turns.
+
+const notes_in_hand = 5
+const chords_in_hand = 3
+
+pub data Player { name: Name, has_left: Bool = false }
+
+// All that every player may see.
+pub data Board { key: Pitch, line: Line, players: List<Player>, turn: Seat }
+
+pub data Hand { notes: List<Pitch> = [], chords: List<Chord> = [] }
+
+// A turn adds a note, and may then lay a chord.
+pub data Move { note: Pitch, chord: Chord? = none }
+
+pub type Game { pub readonly board: Board, hands: List<Hand>, pile: Deck }
+  claim @board.line.notes.size <= tune_beats
+
+pub fn Game.new(names: [Name], take pile: Deck) -> Game {
+  require min_players <= names.size <= max_players
+
+  var hands = List.filled(names.size, Hand {})
+  for edit hand in hands {
+    for _ in 0..notes_in_hand { hand.notes.push(draw(edit pile.notes)) }
+    for _ in 0..chords_in_hand { hand.chords.push(draw(edit pile.chords)) }
+  }
+
+  players = names.map(name => Player { name })
+  Game { board: Board { key: pile.key, line: Line(), players, turn: 0 }, hands, pile }
+}
+
+fn draw<T>(edit cards: List<T>) -> T { cards.pop() else panic("a deck outlasts any game") }
+
+pub fn Game.hand(self, seat: Seat) -> Hand { @hands[seat] }
+
+pub fn Board.is_over(self) -> Bool {
+  @line.notes.size >= tune_beats or @players.count(player => not player.has_left) < min_players
+}
+
+// The best scores among those who stayed, so that nobody wins by walking out while ahead.
+pub fn Board.winners(self) -> List<Name> {
+  seats = List.filled_by(@players.size, seat => seat).filter(seat => not @players[seat].has_left)
+  best = seats.map(seat => @line.score(seat)).max()
+  seats.filter(seat => @line.score(seat) == best).map(seat => @players[seat].name)
+}
+
+// Returns the line as a move would leave it, and what its chord would capture.
+pub fn Game.preview(self, seat: Seat, move: Move) -> (Line, Laid?) fails Refusal {
+  if @board.is_over() { fail Refusal.no_game }
+  if not @hands[seat].notes.has(move.note) { fail Refusal.note_not_held }
+  var next = copy @board.line
+  next.add_note(move.note)
+  chord = move.chord else return (next, none)
+  if not @hands[seat].chords.has(chord) { fail Refusal.chord_not_held }
+  laid = next.lay(chord, seat) else fail Refusal.captures_nothing
+  (next, laid)
+}
+
+pub fn Game.play(edit self, seat: Seat, move: Move) -> Laid? fails Refusal {
+  // A refused move costs nothing.
+  claim if fails { identical(self, old self) }
+
+  // Nobody plays out of turn, or plays a card that they don't hold.
+  claim if succeeds {
+    seat == old @board.turn
+      and (old @hands)[seat].notes.has(move.note)
+      and if move.chord is some(chord) { (old @hands)[seat].chords.has(chord) }
+  }
+
+  // A note from the hand of the player whose turn it is can always be played.
+  claim if not (old @board).is_over()
+      and seat == old @board.turn
+      and move.chord is none
+      and (old @hands)[seat].notes.has(move.note) {
+    succeeds
+  }
+
+  // A move adds just its note, and leaves the other hands alone.
+  claim if succeeds { @board.line.notes == old @board.line.notes + [move.note] }
+  claim every other, hand in old @hands { other == seat or @hands[other] == hand }
+
+  if seat != @board.turn { fail Refusal.not_your_turn }
+  (next, laid) = @preview(seat, move)
+  @board.line = next
+  exchange(edit @hands[seat].notes, move.note, edit @pile.notes)
+  if move.chord is some(chord) { exchange(edit @hands[seat].chords, chord, edit @pile.chords) }
+  if laid?.stolen is some(lost) { @pile.chords.insert(0, lost.chord) }
+  @board.turn = @board.next_seat()
+  laid
+}
+
+fn exchange<T: Equal + Copy>(edit held: List<T>, played: T, edit pile: List<T>) {
+  held[held.find(played) else panic("the move was checked")] = draw(edit pile)
+}
+
+pub fn Game.pass_turn(edit self) { @board.turn = @board.next_seat() }
+
+// The player's captures stay on the line, and can still be stolen.
+pub fn Game.leave(edit self, seat: Seat) {
+  @board.players[seat].has_left = true
+  if seat == @board.turn { @pass_turn() }
+}
+
+fn Board.next_seat(self) -> Seat {
+  for ahead in 1..@players.size {
+    seat = (@turn + ahead) % @players.size
+    if not @players[seat].has_left { return seat }
+  }
+
+  @turn
+}

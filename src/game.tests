@@ -1,0 +1,106 @@
+import random
+import ./cards
+
+const everyone: List<Name> = ["ann", "bob", "cy", "di"]
+
+fn dealt(players: Int) -> Game {
+  Game(everyone[..players], cards.stacked("D A C C C  F G G G G  E", "Dm7 E7 A7  G7 Am7 C7  F7"))
+}
+
+fn move_of(note: Str, chord: Str = "") -> Move {
+  Move { note: cards.note(note), chord: if chord == "" { none } else { cards.chord(chord) } }
+}
+
+test "players take turns, and draw a card for each that they play" {
+  var game = dealt(2)
+  _ = game.play(0, move_of("D"))
+  expect game.hand(0).notes == cards.notes("E A C C C")
+  _ = game.play(1, move_of("F"))
+  expect game.play(0, move_of("A", "Dm7")) is not none
+  expect game.hand(0).chords == cards.chords("F7 E7 A7")
+  expect game.board.line.score(0) == 4 and game.board.turn == 1
+}
+
+test "a bad move is refused" {
+  var game = dealt(2)
+  expect game.play(1, move_of("F")) fails :not_your_turn
+  expect game.play(0, move_of("F")) fails :note_not_held
+  expect game.play(0, move_of("D", "G7")) fails :chord_not_held
+  expect game.play(0, move_of("D", "Dm7")) fails :captures_nothing
+}
+
+test "turns go past a player who has left, and the last one to stay wins" {
+  var game = dealt(3)
+  _ = game.play(0, move_of("D"))
+  _ = game.play(1, move_of("F"))
+  game.pass_turn()
+  _ = game.play(0, move_of("A", "Dm7"))
+  game.leave(1)
+  expect game.board.turn == 2 and not game.board.is_over()
+  game.leave(0)
+  expect game.board.is_over() and game.board.winners() == ["cy"]
+}
+
+test "a tie is shared" { expect dealt(3).board.winners() == everyone[..3] }
+
+test "the decks outlast a game with as many captures as there can be" {
+  chord = cards.chord("Cmaj7")
+  full = deck.in_key(0)
+  var game = Game(everyone, Deck {
+    key: 0,
+    notes: full.notes.map(_ => 0),
+    chords: full.chords.map(_ => chord),
+  })
+
+  for beat in 0..tune_beats {
+    _ = game.play(beat % 4, Move { note: 0, chord: if beat % 3 == 2 { chord } else { none } })
+  }
+
+  expect game.board.line.captures.size == 16
+  expect game.play(0, Move { note: 0 }) fails :no_game
+}
+
+// Plays the first move that captures, or else the first note.
+fn Game.play_greedily(edit self) {
+  seat = @board.turn
+  hand = @hand(seat)
+  for note in hand.notes {
+    for chord in hand.chords {
+      _ = @play(seat, Move { note, chord }) catch :captures_nothing { continue }
+      return
+    }
+  }
+
+  _ = @play(seat, Move { note: hand.notes[0] })
+}
+
+fn seeded(seed: Int, key: Pitch, players: Int) -> Game {
+  var pile = deck.in_key(key), rng = random.new(seed)
+  rng.shuffle(edit pile.notes)
+  rng.shuffle(edit pile.chords)
+  Game(everyone[..players], pile)
+}
+
+test "a whole game loses no card, and goes the same way in another key" {
+  seed = each(0..11)
+  players = each(2..5)
+  var game = seeded(seed, 0, players), shifted = seeded(seed, seed + 1, players)
+  while not game.board.is_over() {
+    game.play_greedily()
+    shifted.play_greedily()
+    expect game.board.line.captures.map(held => (held.span, held.owner))
+      == shifted.board.line.captures.map(held => (held.span, held.owner))
+  }
+
+  expect game.board.line.captures.size > 0
+  expect game.board.winners() == shifted.board.winners()
+
+  full = deck.in_key(0)
+  notes = game.board.line.notes + game.pile.notes + game.hands.flat_map(hand => hand.notes)
+  chords = game.board.line.chords() + game.pile.chords + game.hands.flat_map(hand => hand.chords)
+  expect notes.sorted() == full.notes.sorted()
+  expect chords.size == full.chords.size
+  for chord in chords {
+    expect chords.count(c => c == chord) == full.chords.count(c => c == chord)
+  }
+}
