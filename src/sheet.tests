@@ -1,0 +1,45 @@
+import ./cards
+import ./game { Player }
+import ./line { Line }
+
+// Each phrase's notes are added, and then its chord is laid by the next player.
+fn board_of(phrases: [(Str, Str)]) -> Board {
+  var tune = Line()
+  for at, (notes, chord) in phrases {
+    for note in cards.notes(notes) { tune.add_note(note) }
+    if chord != "" { expect tune.lay(cards.chord(chord), at % 2) is not none }
+  }
+
+  players: List<Player> = [Player { name: "ann" }, Player { name: "Bartolomeo", has_left: true }]
+  Board { key: 0, line: tune, players, turn: 0 }
+}
+
+test "the sheet labels every note, and carries a chord over to the next row" {
+  board = board_of([
+    ("D E F", "Dm7"),
+    ("B D F", "Bm7b5"),
+    ("Eb Eb E Ab A Ab", "E7"),
+    ("F F A Eb E C", "Am7"),
+    ("F#", ""),
+  ])
+  expect draw(board) == """
+    beat    1                 5                 9                 13
+    chord   Dm7________ Bm7b5________           E7_____________           Am7____
+    note  | D   E   F   B   | D   F   Eb  Eb  | E   G#  A   G#  | F   F   A   Eb  |
+    job     R   pas 3   R     3   5   -   -     R   3   nbr 3     -   -   R   app
+    by      ann         Bartolomeo              ann                       Bartolomeo
+
+    beat    17
+    chord   _______
+    note  | E   C   F#
+    job     5   3   -
+    by
+
+    """
+  expect analysis(board, board.line.captures[0])
+    == "Dm7 on beats 1-3 for 5 points: D root, E passing, F third."
+  expect changes(board) == "Changes: Dm7 -1- Bm7b5 -2- E7 -5- Am7\n"
+  expect scores(board) == "Score: ann 11, Bartolomeo 10 (left)\n"
+}
+
+expect draw(board_of([])) == "" and changes(board_of([("D E F", "Dm7")])) == ""
