@@ -2,7 +2,9 @@
 // change runs on a draft, so if it fails or panics, the club stays as it was.
 import shared_state { SharedState, Table, Tx, Visitor }
 import tasks
-import ./command { Name }
+import ./command { Action }
+import ./deck
+import ./game { Name }
 import ./refusal { Refusal }
 import ./room { Notice, Room }
 
@@ -43,6 +45,17 @@ pub fn Club.leave(edit self, edit tx: Tx, member: Member) {
   notices = @rooms.at_to_edit(member.room).leave(member.name)
   @deliver(edit tx, member.room, notices)
   if @rooms.at(member.room).names.is_empty() { @rooms.remove(member.room) }
+}
+
+pub fn Club.act(edit self, edit tx: Tx, member: Member, action: Action) fails Refusal {
+  edit place = @rooms.at_to_edit(member.room)
+  notices = match action {
+    :start => place.start(deck.shuffled())
+    :show => place.show(member.name)
+    :play(move) => place.play(member.name, move)
+  }
+
+  @deliver(edit tx, member.room, notices)
 }
 
 pub fn Club.has_output(self, member: Member) -> Bool { @outboxes.at(member).text != "" }

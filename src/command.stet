@@ -1,14 +1,19 @@
 // Reads a player's line as a command.
+import ./game { Move, Name }
 import ./refusal { Refusal }
+import ./spelling
 
-// Other players see names, so one mustn't be able to pass for a message or move their cursor.
-pub type Name = Text
-  where 1 <= it.size <= 10 and it.bytes.all(byte => byte.is_letter() or byte.is_digit())
+// What a player can do once they're in a room.
+pub type Action = start | show | play(Move)
 
-pub type Command = nothing | help | quit | join(room: Name, name: Name)
+pub type Command = nothing | help | quit | join(room: Name, name: Name) | act(Action)
 
 pub const help_text = """
   join ROOM NAME    sit down in a room, which opens if it's new
+  start             deal a game for the two to four players in the room
+  play NOTE         add a note to the line, as in: play F#
+  play NOTE CHORD   add a note and then lay a chord, as in: play F# D7
+  show              see the line, the score and your cards
   help              list the commands
   quit              leave
 
@@ -25,8 +30,19 @@ pub fn parse(line: Str) -> Command fails Refusal {
       [room, name] = arguments else fail Refusal.usage("join ROOM NAME")
       :join(parse_name(room.lower_ascii()), parse_name(name))
     }
+    "start" => :act(:start)
+    "show" => :act(:show)
+    "play" => :act(:play(parse_move("play", arguments)))
     else => fail Refusal.unknown_command
   }
+}
+
+fn parse_move(verb: Str, words: [Str]) -> Move fails Refusal {
+  if not (1 <= words.size <= 2) { fail Refusal.usage("{verb} NOTE, or {verb} NOTE CHORD") }
+  note = spelling.parse_note(words[0]) else fail Refusal.bad_note
+  word = words.get(1) else return Move { note }
+  chord = spelling.parse_chord(word) else fail Refusal.bad_chord
+  Move { note, chord }
 }
 
 fn parse_name(word: Str) -> Name fails Refusal { Name.of(word) else fail Refusal.bad_name }
@@ -36,4 +52,9 @@ expect parse(" JOIN  Blue Ann ") == :join("blue", "Ann")
 expect parse("join blue") fails :usage(_)
 expect parse("join blue a\u{1b}c") fails :bad_name
 expect parse("join blue abcdefghijk") fails :bad_name
+expect parse("play f#") == :act(:play(Move { note: 6 }))
+expect parse("play F# D7") == :act(:play(Move { note: 6, chord: spelling.parse_chord("D7") }))
+expect parse(each("play", "play F# D7 G7")) fails :usage(_)
+expect parse("play D7") fails :bad_note
+expect parse("play F# D") fails :bad_chord
 expect parse("dance") fails :unknown_command

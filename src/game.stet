@@ -1,5 +1,4 @@
 // One game: the deal, the turns and the end.
-import ./command { Name }
 import ./deck { Deck }
 import ./line { Laid, Line, Seat }
 import ./music { Chord, Pitch }
@@ -12,6 +11,10 @@ pub const tune_beats = 12 * beats_per_bar  // Two, three or four players get equ
 
 const notes_in_hand = 5
 const chords_in_hand = 3
+
+// Other players see names, so one mustn't be able to pass for a message or move their cursor.
+pub type Name = Text
+  where 1 <= it.size <= 10 and it.bytes.all(byte => byte.is_letter() or byte.is_digit())
 
 pub data Player { name: Name, has_left: Bool = false }
 

@@ -56,6 +56,56 @@ test "of six who join at once, four get in" with scenarios {
   })
 }
 
+// The first of the notes in a player's hand.
+fn first_note(name: Str) -> Text {
+  hand = send(name, "show\n").cut_text("Your notes: ").1 else panic("no hand was shown")
+  hand.cut(' ').0
+}
+
+test "a whole game ends with the tune, and the other player leads the next" with scenarios {
+  with_server(() => {
+    expect send("ann", "start\n").ends_with("Sorry, you aren't in a room. Type join ROOM NAME.\n")
+    names = ["ann", "bob"]
+    gather("blue", names)
+    expect send("bob", "start\n").ends_with("Waiting for ann.\n")
+
+    var reply = ""
+    for beat in 0..48 {
+      name = names[beat % 2]
+      expect receive(name).ends_with("Your turn, on beat {beat + 1} of 48.\n")
+      reply = send(name, "play {first_note(name)}\n")
+    }
+
+    expect reply.contains("The finished tune") and reply.contains("ann and bob share the win!")
+    expect receive("ann") == reply
+    expect send("ann", "start\n").contains("Turns go: bob, ann.")
+  })
+}
+
+test "two starts at once deal one game" with scenarios {
+  with_server(() => {
+    gather("blue", ["ann", "bob"])
+    replies = simulate(only: [], () => tasks.map(["ann", "bob"], name => send(name, "start\n")))
+    expect replies.all(reply => reply.count("A new tune") == 1)
+    expect replies.count(reply => reply.contains("in the middle of a game")) == 1
+  })
+}
+
+test "a move that races with a leaver's exit is played once" with scenarios {
+  with_server(() => {
+    gather("blue", ["ann", "bob", "cy"])
+    _ = send("cy", "start\n")
+    move = "play {first_note("ann")}\n"
+    _ = simulate(only: [], () => tasks.map_index(2, i => {
+      if i == 0 { send("ann", move + move) } else { send("bob", "quit\n") }
+    }))
+
+    heard = receive("cy")
+    expect heard.count("ann plays") == 1 and heard.count("bob leaves") == 1
+    expect heard.ends_with("Your turn, on beat 2 of 48.\n")
+  })
+}
+
 test "an endless line or an hour's silence ends a connection" with scenarios {
   with_server(() => {
     gather("blue", ["ann", "bob"])

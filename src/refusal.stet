@@ -4,9 +4,14 @@ pub type Refusal =
   | unknown_command
   | usage(Text)
   | bad_name
+  | bad_note
+  | bad_chord
+  | not_joined
   | already_joined
   | name_taken
   | room_full
+  | too_few_players
+  | game_in_progress
   | no_game
   | not_your_turn
   | note_not_held
@@ -19,9 +24,14 @@ pub fn Refusal.reply(self) -> Text {
     :unknown_command => "that isn't a command. Type help for the list"
     :usage(form) => "write that as: {form}"
     :bad_name => "a name has 1 to 10 letters or digits, from A to Z and 0 to 9"
+    :bad_note => "a move begins with a note, such as C, F# or Bb"
+    :bad_chord => "a chord is written like Cmaj7, G7, Dm7 or Bm7b5"
+    :not_joined => "you aren't in a room. Type join ROOM NAME"
     :already_joined => "you're already in a room"
     :name_taken => "someone in that room has that name"
     :room_full => "that room is full"
+    :too_few_players => "a game needs at least two players"
+    :game_in_progress => "that room is in the middle of a game"
     :no_game => "no game is being played. Type start to begin one"
     :not_your_turn => "it isn't your turn"
     :note_not_held => "you don't hold that note"

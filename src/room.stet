@@ -1,15 +1,27 @@
-// One room and its players. Each rule returns what to tell them, and sends nothing itself.
-import ./command { Name }
-import ./game { max_players }
+// One room, its players and their game. Each rule returns what to tell them, and sends nothing.
+import ./deck { Deck }
+import ./game { Game, Move, Name, max_players, min_players }
+import ./line { Seat }
 import ./refusal { Refusal }
+import ./screen
 
 pub data Notice { to: Name, text: Text }
 
-pub type Room { pub readonly names: List<Name> = [] }
+// A finished game is kept until the next begins, so that its tune can be shown again. While one is
+// in progress, `names` are exactly its players who haven't left.
+pub type Room { pub readonly names: List<Name> = [], latest: Game? = none }
 
 pub fn Room.new() -> Room { Room {} }
 
+fn Room.is_playing(self) -> Bool { @latest is some(latest) and not latest.board.is_over() }
+
+fn seat_of(current: Game, name: Name) -> Seat {
+  current.board.players.find_where(player => player.name == name)
+    else panic("nobody joins in the middle of a game")
+}
+
 pub fn Room.join(edit self, name: Name) -> List<Notice> fails Refusal {
+  if @is_playing() { fail Refusal.game_in_progress }
   if @names.any(other => other.equals_no_case_ascii(name)) { fail Refusal.name_taken }
   if @names.size >= max_players { fail Refusal.room_full }
   @names.push(name)
@@ -18,7 +30,57 @@ pub fn Room.join(edit self, name: Name) -> List<Notice> fails Refusal {
 
 pub fn Room.leave(edit self, name: Name) -> List<Notice> {
   @names.retain(other => other != name)
-  @tell_all("{name} leaves.\n")
+  news = "{name} leaves.\n"
+  edit current = @current() else return @tell_all(news)
+  current.leave(seat_of(current, name))
+  announce(current, news)
+}
+
+pub fn Room.start(edit self, take pile: Deck) -> List<Notice> fails Refusal {
+  if @is_playing() { fail Refusal.game_in_progress }
+  if @names.size < min_players { fail Refusal.too_few_players }
+  dealt = Game(@names, pile)
+  @names.push(@names.remove(0))  // The next player leads the next game.
+  @latest = dealt
+  opening = screen.opening(dealt.board)
+  @names.map(to => Notice { to, text: opening + view(dealt, to) })
+}
+
+pub fn Room.show(self, name: Name) -> List<Notice> fails Refusal {
+  [Notice { to: name, text: view(@latest else fail Refusal.no_game, name) }]
+}
+
+pub fn Room.play(edit self, name: Name, move: Move) -> List<Notice> fails Refusal {
+  edit current = @current() else fail Refusal.no_game
+  seat = seat_of(current, name)
+  laid = current.play(seat, move)
+  announce(current, screen.move_made(current.board, seat, move, laid))
+}
+
+// The game that's in progress.
+fn Room.current(self) -> edit Game? {
+  if @is_playing() { @latest } else { none }
 }
 
 fn Room.tell_all(self, text: Str) -> List<Notice> { @names.map(to => Notice { to, text }) }
+
+// This is the only place where a hand is looked at for display.
+fn view(latest: Game, name: Name) -> Text {
+  if latest.board.is_over() { return screen.finished_tune(latest.board) }
+  seat = seat_of(latest, name)
+  screen.position(latest.board, seat, latest.hand(seat))
+}
+
+// Everyone gets the news. The next player also gets their view, as all do once the game is over.
+fn announce(current: Game, news: Str) -> List<Notice> {
+  board = current.board
+  var notices = List<Notice>()
+  for seat, player in board.players {
+    if player.has_left { continue }
+    is_waiting = seat != board.turn and not board.is_over()
+    next = if is_waiting { screen.whose_turn(board, seat) } else { view(current, player.name) }
+    notices.push(Notice { to: player.name, text: news + next })
+  }
+
+  notices
+}

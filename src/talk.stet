@@ -41,6 +41,10 @@ pub fn handle_connection(edit connection: listener.Connection) {
           shared_state.change(Shared, (state, tx) => state.join(edit tx, member))
           presence = Presence { member }
         }
+        :act(action) => {
+          member = presence?.member else fail Refusal.not_joined
+          shared_state.change(Shared, (state, tx) => state.act(edit tx, member, action))
+        }
       }
     } catch Refusal(reason) {
       connection.send(reason.reply())

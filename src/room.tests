@@ -1,0 +1,102 @@
+import ./cards
+
+fn told(notices: [Notice], name: Str) -> Text {
+  notices.filter(notice => notice.to == name).map(notice => notice.text).join("")
+}
+
+fn room_of(names: [Name]) -> Room {
+  var room = Room()
+  for name in names { _ = room.join(name) }
+  room
+}
+
+fn rigged_deck() -> Deck {
+  cards.stacked("D A D C C  C B F G G", "Dm7 G7 A7  Bm7b5 Am7 C7")
+}
+
+fn Room.say(edit self, name: Name, words: Str) -> List<Notice> {
+  (note, chord) = words.cut(' ')
+  @play(name, Move { note: cards.note(note), chord: chord.map(each => cards.chord(each)) })
+}
+
+test "players are told of captures and steals, and the next one sees the position" {
+  var room = room_of(["ann", "bob"])
+  expect told(room.start(rigged_deck()), "bob") == """
+    A new tune in C major, 48 beats long. Turns go: ann, bob.
+
+    Score: ann 0, bob 0
+    Your notes: C F G G B
+    Your chords: Bm7b5 (B D F A), Am7 (A C E G), C7 (C E G Bb)
+    Waiting for ann.
+
+    """
+  _ = room.say("ann", "D")
+  _ = room.say("bob", "C")
+  expect told(room.say("ann", "A Dm7"), "ann") == """
+    ann plays A on beat 3.
+    ann captures with Dm7 on beats 1-3 for 4 points: D root, C seventh, A fifth.
+    Waiting for bob.
+
+    """
+  _ = room.say("bob", "B")
+  _ = room.say("ann", "D")
+  _ = room.say("bob", "F")
+  _ = room.say("ann", "C G7")
+  expect told(room.say("bob", "G Bm7b5"), "ann") == """
+    bob plays G on beat 8.
+    bob steals ann's G7 with a smoother Bm7b5 on beats 4-6 for 4 points: B root, D third, F fifth.
+
+    beat    1                 5
+    chord   Dm7________ Bm7b5________
+    note  | D   C   A   B   | D   F   C   G   |
+    job     R   7   5   R     3   5   -   -
+    by      ann         bob
+    Changes: Dm7 -1- Bm7b5
+    Score: ann 4, bob 4
+    Your notes: C B B B B
+    Your chords: Dm7b5 (D F Ab C), Fm7 (F Ab C Eb), A7 (A C# E G)
+    Your turn, on beat 9 of 48.
+
+    """
+}
+
+// All that ann is told, in a game where bob keeps back these cards.
+fn heard_by_ann(bobs_notes: Str, bobs_chords: Str) -> Text {
+  var room = room_of(["ann", "bob"])
+  var notices = room.start(cards.stacked("D A D C C  F {bobs_notes}", "Dm7 G7 A7  {bobs_chords}"))
+  notices += room.say("ann", "D")
+  notices += room.show("bob")
+  notices += room.say("bob", "F")
+  notices += room.say("ann", "A Dm7")
+  notices += room.show("ann")
+  notices += room.leave("bob")
+  told(notices, "ann")
+}
+
+test "what a player is told doesn't depend on a rival's hand" {
+  expect heard_by_ann("G G G G", "C7 C7 C7") == heard_by_ann("Eb F# A B", "Fm7 Bb7 Em7")
+}
+
+test "a game needs two players, and takes no newcomers" {
+  var room = room_of(["ann"])
+  expect room.start(rigged_deck()) fails :too_few_players
+  expect room.show("ann") fails :no_game
+  expect room.say("ann", "D") fails :no_game
+  _ = room.join("bob")
+  _ = room.start(rigged_deck())
+  expect room.start(rigged_deck()) fails :game_in_progress
+  expect room.join("cy") fails :game_in_progress
+}
+
+test "a game ends when one player is left, and the room goes on" {
+  var room = room_of(["ann", "bob", "cy"])
+  _ = room.start(rigged_deck())
+  expect told(room.leave("ann"), "bob").ends_with("Your turn, on beat 1 of 48.\n")
+  ending = "Score: ann 0 (left), bob 0, cy 0 (left)\nbob wins! Type start for another tune.\n"
+  expect told(room.leave("cy"), "bob").ends_with(ending)
+
+  _ = room.join("di")
+  expect told(room.show("di"), "di").ends_with(ending)
+  expect room.say("di", "D") fails :no_game
+  expect told(room.start(rigged_deck()), "di").contains("Turns go: bob, di.")
+}

@@ -1,0 +1,53 @@
+// The words that players read during a game. Only the public board and one hand ever come in here.
+import ./game { Board, Hand, Move, tune_beats }
+import ./line { Laid, Seat }
+import ./sheet
+import ./spelling
+
+pub fn opening(board: Board) -> Text {
+  "A new tune in {spelling.note_name(board.key, board.key)} major, {tune_beats} beats long."
+    + " Turns go: {board.players.map(player => player.name).join(", ")}.\n"
+}
+
+// Tells of a move, given the board that it led to.
+pub fn move_made(board: Board, seat: Seat, move: Move, laid: Laid?) -> Text {
+  name = board.players[seat].name
+  played =
+    "{name} plays {spelling.note_name(board.key, move.note)} on beat {board.line.notes.size}.\n"
+  Laid { capture, stolen } = laid else return played
+  analysis = sheet.analysis(board, capture)
+  lost = stolen else return "{played}{name} captures with {analysis}\n"
+  "{played}{name} steals {board.players[lost.owner].name}'s"
+    + " {spelling.chord_name(board.key, lost.chord)} with a smoother {analysis}\n"
+}
+
+// The game so far, as the player with this hand sees it.
+pub fn position(board: Board, seat: Seat, hand: Hand) -> Text {
+  notes = hand.notes.sorted().map(note => spelling.note_name(board.key, note))
+  chords = hand.chords.map(chord => {
+    tones = chord.notes().map(note => spelling.note_name_under(board.key, chord, note))
+    "{spelling.chord_name(board.key, chord)} ({tones.join(" ")})"
+  })
+
+  "\n{sheet.draw(board)}{sheet.changes(board)}{sheet.scores(board)}"
+    + "Your notes: {notes.join(" ")}\n"
+    + "Your chords: {chords.join(", ")}\n"
+    + whose_turn(board, seat)
+}
+
+pub fn whose_turn(board: Board, seat: Seat) -> Text {
+  if seat != board.turn { return "Waiting for {board.players[board.turn].name}.\n" }
+  "Your turn, on beat {board.line.notes.size + 1} of {tune_beats}.\n"
+}
+
+pub fn finished_tune(board: Board) -> Text {
+  var text = "\nThe finished tune, in {spelling.note_name(board.key, board.key)} major:\n\n"
+  text.add("{sheet.draw(board)}\n{sheet.legend}{sheet.changes(board)}")
+  for capture in board.line.captures {
+    text.add("{board.players[capture.owner].name}: {sheet.analysis(board, capture)}\n")
+  }
+
+  winners = board.winners()
+  verdict = if winners.size == 1 { "wins" } else { "share the win" }
+  "{text}{sheet.scores(board)}{winners.join(" and ")} {verdict}! Type start for another tune.\n"
+}
