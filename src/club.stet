@@ -53,6 +53,7 @@ pub fn Club.act(edit self, edit tx: Tx, member: Member, action: Action) fails Re
     :start => place.start(deck.shuffled())
     :show => place.show(member.name)
     :play(move) => place.play(member.name, move)
+    :preview(move) => place.preview(member.name, move)
   }
 
   @deliver(edit tx, member.room, notices)

@@ -4,7 +4,7 @@ import ./refusal { Refusal }
 import ./spelling
 
 // What a player can do once they're in a room.
-pub type Action = start | show | play(Move)
+pub type Action = start | show | play(Move) | preview(Move)
 
 pub type Command = nothing | help | quit | join(room: Name, name: Name) | act(Action)
 
@@ -13,6 +13,7 @@ pub const help_text = """
   start             deal a game for the two to four players in the room
   play NOTE         add a note to the line, as in: play F#
   play NOTE CHORD   add a note and then lay a chord, as in: play F# D7
+  try NOTE CHORD    see in private what that move would capture
   show              see the line, the score and your cards
   help              list the commands
   quit              leave
@@ -32,13 +33,17 @@ pub fn parse(line: Str) -> Command fails Refusal {
     }
     "start" => :act(:start)
     "show" => :act(:show)
-    "play" => :act(:play(parse_move("play", arguments)))
+    "play" => :act(:play(parse_move(arguments)))
+    "try" => {
+      if arguments.size != 2 { fail Refusal.usage("try NOTE CHORD") }
+      :act(:preview(parse_move(arguments)))
+    }
     else => fail Refusal.unknown_command
   }
 }
 
-fn parse_move(verb: Str, words: [Str]) -> Move fails Refusal {
-  if not (1 <= words.size <= 2) { fail Refusal.usage("{verb} NOTE, or {verb} NOTE CHORD") }
+fn parse_move(words: [Str]) -> Move fails Refusal {
+  if not (1 <= words.size <= 2) { fail Refusal.usage("play NOTE, or play NOTE CHORD") }
   note = spelling.parse_note(words[0]) else fail Refusal.bad_note
   word = words.get(1) else return Move { note }
   chord = spelling.parse_chord(word) else fail Refusal.bad_chord
@@ -55,6 +60,7 @@ expect parse("join blue abcdefghijk") fails :bad_name
 expect parse("play f#") == :act(:play(Move { note: 6 }))
 expect parse("play F# D7") == :act(:play(Move { note: 6, chord: spelling.parse_chord("D7") }))
 expect parse(each("play", "play F# D7 G7")) fails :usage(_)
+expect parse("try F#") fails :usage("try NOTE CHORD")
 expect parse("play D7") fails :bad_note
 expect parse("play F# D") fails :bad_chord
 expect parse("dance") fails :unknown_command

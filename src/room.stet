@@ -1,6 +1,6 @@
 // One room, its players and their game. Each rule returns what to tell them, and sends nothing.
 import ./deck { Deck }
-import ./game { Game, Move, Name, max_players, min_players }
+import ./game { Board, Game, Move, Name, max_players, min_players }
 import ./line { Seat }
 import ./refusal { Refusal }
 import ./screen
@@ -55,6 +55,13 @@ pub fn Room.play(edit self, name: Name, move: Move) -> List<Notice> fails Refusa
   seat = seat_of(current, name)
   laid = current.play(seat, move)
   announce(current, screen.move_made(current.board, seat, move, laid))
+}
+
+// A player may try a move at any time, on the line as it stands.
+pub fn Room.preview(self, name: Name, move: Move) -> List<Notice> fails Refusal {
+  current = @current() else fail Refusal.no_game
+  (next, laid) = current.preview(seat_of(current, name), move)
+  [Notice { to: name, text: screen.move_tried(Board { ..current.board, line: next }, laid) }]
 }
 
 // The game that's in progress.

@@ -14,10 +14,12 @@ fn rigged_deck() -> Deck {
   cards.stacked("D A D C C  C B F G G", "Dm7 G7 A7  Bm7b5 Am7 C7")
 }
 
-fn Room.say(edit self, name: Name, words: Str) -> List<Notice> {
+fn move_of(words: Str) -> Move {
   (note, chord) = words.cut(' ')
-  @play(name, Move { note: cards.note(note), chord: chord.map(each => cards.chord(each)) })
+  Move { note: cards.note(note), chord: chord.map(each => cards.chord(each)) }
 }
+
+fn Room.say(edit self, name: Name, words: Str) -> List<Notice> { @play(name, move_of(words)) }
 
 test "players are told of captures and steals, and the next one sees the position" {
   var room = room_of(["ann", "bob"])
@@ -42,6 +44,8 @@ test "players are told of captures and steals, and the next one sees the positio
   _ = room.say("ann", "D")
   _ = room.say("bob", "F")
   _ = room.say("ann", "C G7")
+  expect told(room.preview("bob", move_of("G Bm7b5")), "bob")
+    .starts_with("That would steal ann's G7 with a smoother Bm7b5 on beats 4-6")
   expect told(room.say("bob", "G Bm7b5"), "ann") == """
     bob plays G on beat 8.
     bob steals ann's G7 with a smoother Bm7b5 on beats 4-6 for 4 points: B root, D third, F fifth.
@@ -58,6 +62,21 @@ test "players are told of captures and steals, and the next one sees the positio
     Your turn, on beat 9 of 48.
 
     """
+}
+
+test "a move can be tried in private, with one's own cards" {
+  var room = room_of(["ann", "bob"])
+  _ = room.start(rigged_deck())
+  _ = room.say("ann", "D")
+  expect room.preview("ann", move_of("A Dm7")) fails :captures_nothing
+  _ = room.say("bob", "C")
+  expect room.preview("ann", move_of("A Dm7")) == [
+    Notice {
+      to: "ann",
+      text: "That would capture with Dm7 on beats 1-3 for 4 points: D root, C seventh, A fifth.\n",
+    },
+  ]
+  expect room.preview("bob", move_of("F Dm7")) fails :chord_not_held
 }
 
 // All that ann is told, in a game where bob keeps back these cards.

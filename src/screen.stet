@@ -1,6 +1,6 @@
 // The words that players read during a game. Only the public board and one hand ever come in here.
 import ./game { Board, Hand, Move, tune_beats }
-import ./line { Laid, Seat }
+import ./line { Capture, Laid, Seat }
 import ./sheet
 import ./spelling
 
@@ -17,8 +17,19 @@ pub fn move_made(board: Board, seat: Seat, move: Move, laid: Laid?) -> Text {
   Laid { capture, stolen } = laid else return played
   analysis = sheet.analysis(board, capture)
   lost = stolen else return "{played}{name} captures with {analysis}\n"
-  "{played}{name} steals {board.players[lost.owner].name}'s"
-    + " {spelling.chord_name(board.key, lost.chord)} with a smoother {analysis}\n"
+  "{played}{name} steals {theft(board, lost)} with a smoother {analysis}\n"
+}
+
+// Tells of a move that was only tried, given the board that it would lead to.
+pub fn move_tried(board: Board, laid: Laid?) -> Text {
+  Laid { capture, stolen } = laid else return "That would only add a note.\n"
+  analysis = sheet.analysis(board, capture)
+  lost = stolen else return "That would capture with {analysis}\n"
+  "That would steal {theft(board, lost)} with a smoother {analysis}\n"
+}
+
+fn theft(board: Board, lost: Capture) -> Text {
+  "{board.players[lost.owner].name}'s {spelling.chord_name(board.key, lost.chord)}"
 }
 
 // The game so far, as the player with this hand sees it.
