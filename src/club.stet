@@ -42,17 +42,19 @@ pub fn Club.leave(edit self, edit tx: Tx, member: Member) {
   if not @outboxes.has(member) { return }
 
   @outboxes.remove(member)
-  notices = @rooms.at_to_edit(member.room).leave(member.name)
+  notices = @rooms.at_to_edit(member.room).leave(member.name, Clock.monotonic())
   @deliver(edit tx, member.room, notices)
   if @rooms.at(member.room).names.is_empty() { @rooms.remove(member.room) }
 }
 
 pub fn Club.act(edit self, edit tx: Tx, member: Member, action: Action) fails Refusal {
   edit place = @rooms.at_to_edit(member.room)
+  now = Clock.monotonic()
   notices = match action {
-    :start => place.start(deck.shuffled())
+    :start => place.start(deck.shuffled(), now)
+    :skip => place.skip(member.name, now)
     :show => place.show(member.name)
-    :play(move) => place.play(member.name, move)
+    :play(move) => place.play(member.name, move, now)
     :preview(move) => place.preview(member.name, move)
   }
 

@@ -82,6 +82,33 @@ test "a whole game ends with the tune, and the other player leads the next" with
   })
 }
 
+test "each turn has its own two minutes before it can be skipped" with scenarios {
+  with_server(() => {
+    too_soon = "Sorry, a player gets two minutes before they can be skipped.\n"
+    gather("blue", ["ann", "bob", "cy", "di"])
+    wait(5m)
+    _ = send("ann", "start\n")
+    wait(115s)
+    expect send("bob", "skip\n").ends_with(too_soon)
+
+    // Someone else's leaving doesn't give ann more time.
+    close("di")
+    wait(5s)
+    expect send("ann", "skip\n").ends_with("Sorry, it's your own turn, so play a note.\n")
+    expect send("cy", "skip\n").ends_with("cy skips ann's turn.\nWaiting for bob.\n")
+    expect send("cy", "skip\n") == too_soon
+
+    wait(2m)
+    _ = send("bob", "play {first_note("bob")}\n")
+    expect send("ann", "skip\n").ends_with(too_soon)
+
+    wait(2m)
+    close("cy")
+    expect receive("bob").ends_with("cy leaves.\nWaiting for ann.\n")
+    expect send("bob", "skip\n") == too_soon
+  })
+}
+
 test "two starts at once deal one game" with scenarios {
   with_server(() => {
     gather("blue", ["ann", "bob"])

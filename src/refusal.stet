@@ -14,6 +14,8 @@ pub type Refusal =
   | game_in_progress
   | no_game
   | not_your_turn
+  | own_turn
+  | too_soon
   | note_not_held
   | chord_not_held
   | captures_nothing
@@ -34,6 +36,8 @@ pub fn Refusal.reply(self) -> Text {
     :game_in_progress => "that room is in the middle of a game"
     :no_game => "no game is being played. Type start to begin one"
     :not_your_turn => "it isn't your turn"
+    :own_turn => "it's your own turn, so play a note"
+    :too_soon => "a player gets two minutes before they can be skipped"
     :note_not_held => "you don't hold that note"
     :chord_not_held => "you don't hold that chord"
     :captures_nothing => "that chord has no stretch to capture or steal"

@@ -5,11 +5,17 @@ import ./line { Seat }
 import ./refusal { Refusal }
 import ./screen
 
+const thinking_time = 2m  // After this, a rival may skip the player's turn.
+
 pub data Notice { to: Name, text: Text }
 
 // A finished game is kept until the next begins, so that its tune can be shown again. While one is
 // in progress, `names` are exactly its players who haven't left.
-pub type Room { pub readonly names: List<Name> = [], latest: Game? = none }
+pub type Room {
+  pub readonly names: List<Name> = [],
+  latest: Game? = none,
+  turn_began: MonotonicTime? = none,
+}
 
 pub fn Room.new() -> Room { Room {} }
 
@@ -28,20 +34,25 @@ pub fn Room.join(edit self, name: Name) -> List<Notice> fails Refusal {
   @tell_all("{name} joins. In the room: {@names.join(", ")}.\n")
 }
 
-pub fn Room.leave(edit self, name: Name) -> List<Notice> {
+pub fn Room.leave(edit self, name: Name, now: MonotonicTime) -> List<Notice> {
   @names.retain(other => other != name)
   news = "{name} leaves.\n"
   edit current = @current() else return @tell_all(news)
-  current.leave(seat_of(current, name))
-  announce(current, news)
+  seat = seat_of(current, name)
+  had_turn = seat == current.board.turn
+  current.leave(seat)
+  notices = announce(current, news)
+  if had_turn { @turn_began = now }
+  notices
 }
 
-pub fn Room.start(edit self, take pile: Deck) -> List<Notice> fails Refusal {
+pub fn Room.start(edit self, take pile: Deck, now: MonotonicTime) -> List<Notice> fails Refusal {
   if @is_playing() { fail Refusal.game_in_progress }
   if @names.size < min_players { fail Refusal.too_few_players }
   dealt = Game(@names, pile)
   @names.push(@names.remove(0))  // The next player leads the next game.
   @latest = dealt
+  @turn_began = now
   opening = screen.opening(dealt.board)
   @names.map(to => Notice { to, text: opening + view(dealt, to) })
 }
@@ -50,11 +61,27 @@ pub fn Room.show(self, name: Name) -> List<Notice> fails Refusal {
   [Notice { to: name, text: view(@latest else fail Refusal.no_game, name) }]
 }
 
-pub fn Room.play(edit self, name: Name, move: Move) -> List<Notice> fails Refusal {
+pub fn Room.play(edit self, name: Name, move: Move, now: MonotonicTime) -> List<Notice>
+    fails Refusal {
   edit current = @current() else fail Refusal.no_game
   seat = seat_of(current, name)
   laid = current.play(seat, move)
-  announce(current, screen.move_made(current.board, seat, move, laid))
+  notices = announce(current, screen.move_made(current.board, seat, move, laid))
+  @turn_began = now
+  notices
+}
+
+// No clock runs by itself, so a class can stop to talk, but one absent player can't block a game.
+pub fn Room.skip(edit self, name: Name, now: MonotonicTime) -> List<Notice> fails Refusal {
+  has_had_time = @turn_began is some(began) and now - began >= thinking_time
+  edit current = @current() else fail Refusal.no_game
+  slow = current.board.players[current.board.turn].name
+  if slow == name { fail Refusal.own_turn }
+  if not has_had_time { fail Refusal.too_soon }
+  current.pass_turn()
+  notices = announce(current, "{name} skips {slow}'s turn.\n")
+  @turn_began = now
+  notices
 }
 
 // A player may try a move at any time, on the line as it stands.

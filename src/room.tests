@@ -1,5 +1,7 @@
 import ./cards
 
+fn now() -> MonotonicTime { Clock.monotonic() }
+
 fn told(notices: [Notice], name: Str) -> Text {
   notices.filter(notice => notice.to == name).map(notice => notice.text).join("")
 }
@@ -19,11 +21,13 @@ fn move_of(words: Str) -> Move {
   Move { note: cards.note(note), chord: chord.map(each => cards.chord(each)) }
 }
 
-fn Room.say(edit self, name: Name, words: Str) -> List<Notice> { @play(name, move_of(words)) }
+fn Room.say(edit self, name: Name, words: Str) -> List<Notice> {
+  @play(name, move_of(words), now())
+}
 
 test "players are told of captures and steals, and the next one sees the position" {
   var room = room_of(["ann", "bob"])
-  expect told(room.start(rigged_deck()), "bob") == """
+  expect told(room.start(rigged_deck(), now()), "bob") == """
     A new tune in C major, 48 beats long. Turns go: ann, bob.
 
     Score: ann 0, bob 0
@@ -66,7 +70,7 @@ test "players are told of captures and steals, and the next one sees the positio
 
 test "a move can be tried in private, with one's own cards" {
   var room = room_of(["ann", "bob"])
-  _ = room.start(rigged_deck())
+  _ = room.start(rigged_deck(), now())
   _ = room.say("ann", "D")
   expect room.preview("ann", move_of("A Dm7")) fails :captures_nothing
   _ = room.say("bob", "C")
@@ -82,13 +86,14 @@ test "a move can be tried in private, with one's own cards" {
 // All that ann is told, in a game where bob keeps back these cards.
 fn heard_by_ann(bobs_notes: Str, bobs_chords: Str) -> Text {
   var room = room_of(["ann", "bob"])
-  var notices = room.start(cards.stacked("D A D C C  F {bobs_notes}", "Dm7 G7 A7  {bobs_chords}"))
+  var notices =
+    room.start(cards.stacked("D A D C C  F {bobs_notes}", "Dm7 G7 A7  {bobs_chords}"), now())
   notices += room.say("ann", "D")
   notices += room.show("bob")
   notices += room.say("bob", "F")
   notices += room.say("ann", "A Dm7")
   notices += room.show("ann")
-  notices += room.leave("bob")
+  notices += room.leave("bob", now())
   told(notices, "ann")
 }
 
@@ -98,24 +103,24 @@ test "what a player is told doesn't depend on a rival's hand" {
 
 test "a game needs two players, and takes no newcomers" {
   var room = room_of(["ann"])
-  expect room.start(rigged_deck()) fails :too_few_players
+  expect room.start(rigged_deck(), now()) fails :too_few_players
   expect room.show("ann") fails :no_game
   expect room.say("ann", "D") fails :no_game
   _ = room.join("bob")
-  _ = room.start(rigged_deck())
-  expect room.start(rigged_deck()) fails :game_in_progress
+  _ = room.start(rigged_deck(), now())
+  expect room.start(rigged_deck(), now()) fails :game_in_progress
   expect room.join("cy") fails :game_in_progress
 }
 
 test "a game ends when one player is left, and the room goes on" {
   var room = room_of(["ann", "bob", "cy"])
-  _ = room.start(rigged_deck())
-  expect told(room.leave("ann"), "bob").ends_with("Your turn, on beat 1 of 48.\n")
+  _ = room.start(rigged_deck(), now())
+  expect told(room.leave("ann", now()), "bob").ends_with("Your turn, on beat 1 of 48.\n")
   ending = "Score: ann 0 (left), bob 0, cy 0 (left)\nbob wins! Type start for another tune.\n"
-  expect told(room.leave("cy"), "bob").ends_with(ending)
+  expect told(room.leave("cy", now()), "bob").ends_with(ending)
 
   _ = room.join("di")
   expect told(room.show("di"), "di").ends_with(ending)
   expect room.say("di", "D") fails :no_game
-  expect told(room.start(rigged_deck()), "di").contains("Turns go: bob, di.")
+  expect told(room.start(rigged_deck(), now()), "di").contains("Turns go: bob, di.")
 }
