@@ -58,8 +58,27 @@ fn Line.place_under(self, span: Stretch) -> Size? {
   @captures.find_where(held => overlaps(held.span, span))
 }
 
-// A stretch is either all free, or takes in the whole of one rival's capture with a smoother chord.
+// The rule as README.md gives it: an explained stretch of three beats or more is either all free,
+// or takes in the whole of just one capture, which is a rival's, with a smoother chord.
+spec fn Line.is_open_to(self, span: Stretch, chord: Chord, seat: Seat) -> Bool {
+  span.end - span.start >= 3
+    and stretch.is_explained(@notes, span, chord)
+    and every place, held in @captures {
+      held.span.end <= span.start
+        or span.end <= held.span.start
+        or (held.owner != seat
+          and span.start <= held.span.start
+          and held.span.end <= span.end
+          and @is_smoother(place, chord)
+          and every elsewhere, other in @captures {
+            elsewhere == place or other.span.end <= span.start or span.end <= other.span.start
+          })
+    }
+}
+
 fn Line.can_capture(self, span: Stretch, chord: Chord, seat: Seat) -> Bool {
+  claim result == @is_open_to(span, chord, seat)
+
   if span.end - span.start < min_beats or not stretch.explains(@notes, span, chord) { return false }
   place = @place_under(span) else return true
   if @captures.get(place + 1) is some(next) and overlaps(next.span, span) { return false }
