@@ -6,7 +6,7 @@ import ./spelling
 // What a player can do once they're in a room.
 pub type Action = start | show | skip | play(Move) | preview(Move)
 
-pub type Command = nothing | help | quit | join(room: Name, name: Name) | act(Action)
+pub type Command = nothing | help | rules | quit | join(room: Name, name: Name) | act(Action)
 
 pub const help_text = """
   join ROOM NAME    sit down in a room, which opens if it's new
@@ -16,6 +16,7 @@ pub const help_text = """
   try NOTE CHORD    see in private what that move would capture
   show              see the line, the score and your cards
   skip              pass over a rival who has had the turn for two minutes
+  rules             read how the game is played
   help              list the commands
   quit              leave
 
@@ -27,6 +28,7 @@ pub fn parse(line: Str) -> Command fails Refusal {
   arguments = words[1..]
   match verb.lower_ascii() {
     "help" => :help
+    "rules" => :rules
     "quit" => :quit
     "join" => {
       [room, name] = arguments else fail Refusal.usage("join ROOM NAME")

@@ -41,6 +41,7 @@ test "a mistake is explained, and quit closes the connection" with scenarios {
     expect send("ann", "join red ann\n") == "Sorry, you're already in a room.\n"
     expect send("bob", "join blue ANN\n").ends_with("Sorry, someone in that room has that name.\n")
     expect send("ann", "help\n").contains("join ROOM NAME")
+    expect send("ann", "rules\n").contains("To steal, explain all of one rival's stretch")
 
     reply = write_bytes("ann", "quit\n", 1s)
     expect reply.bytes() == "Goodbye.\n"

@@ -4,6 +4,28 @@ import ./line { Capture, Laid, Seat }
 import ./sheet
 import ./spelling
 
+pub const rules = """
+  Two to four players build one bass line of twelve bars, a note to each beat.
+  You hold five notes and three secret chords. On your turn, add a note. You
+  may lay a chord in the same move. You draw a card for each one that you play.
+
+  A chord explains a stretch that begins on one of its notes, if each outside
+  note moves by step (1 or 2 semitones) to a chord note on the stretch's next
+  beat. So Dm7 explains D E F, but not D E A or D F G.
+
+  Your chord captures the latest stretch of three or more beats that it can,
+  going back as far as it can. The beats have to be free, unless you steal.
+
+  To steal, explain all of one rival's stretch with a chord that makes the
+  changes smoother. "Dm7 -3- G7" means that four voices move 3 semitones in all
+  from Dm7 to G7. Your chord has to lower the total of those numbers.
+
+  A chord note scores 1 and an outside note 2, and a stretch that begins on its
+  root scores 1 more. The best score at the end wins.
+
+
+  """
+
 pub fn opening(board: Board) -> Text {
   "A new tune in {spelling.note_name(board.key, board.key)} major, {tune_beats} beats long."
     + " Turns go: {board.players.map(player => player.name).join(", ")}.\n"

@@ -6,9 +6,11 @@ import server/listener
 import ./club { Member, Shared }
 import ./command
 import ./refusal { Refusal }
+import ./screen
+import ./sheet
 
 const max_line_size = 256
-const greeting = "Welcome to Walk the Bass. Type join ROOM NAME to sit down, or help.\n"
+const greeting = "Welcome to Walk the Bass. Type join ROOM NAME to sit down, or rules, or help.\n"
 
 pub const options: listener.Options = listener.Options {
   idle_timeout: 1h,
@@ -34,6 +36,7 @@ pub fn handle_connection(edit connection: listener.Connection) {
       match command.parse(line.utf8_lossy()) {
         :nothing => {}
         :help => connection.send(command.help_text)
+        :rules => connection.send(screen.rules + sheet.legend)
         :quit => return connection.send("Goodbye.\n")
         :join(room, name) => {
           if presence is not none { fail Refusal.already_joined }
