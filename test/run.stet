@@ -1,8 +1,13 @@
-// Checks the built server on real sockets.
+// Plays whole games against the built server on real sockets, in many full rooms at once.
 import exec
 import net
 import settings
+import tasks
 import unix
+import server/listener
+
+const rooms = 50
+const players = 4
 
 fn main() {
   program = Env.get("PROGRAM") else panic("PROGRAM isn't set")
@@ -12,12 +17,69 @@ fn main() {
     else panic("the server didn't start")
   if Exec.stream(server, :output)?.next() is none { panic("the server didn't start") }
 
-  client = net.connect("127.0.0.1", port)
-  if not (client.next() else []).starts_with("Welcome") { panic("no greeting") }
+  tunes = tasks.map_index(rooms, room => play_game(port, room))
+  if Set.of(tunes).size != rooms { panic("two rooms played the same tune") }
 
   // On Windows, :term is a kill.
   stopped = exec.stop(server, :term, 10s)
   if stopped is not :exited(0) and Process.system() is not :windows {
     panic("the server didn't stop cleanly")
+  }
+}
+
+// Returns the finished tune.
+fn play_game(port: net.Port, room: Int) -> Text {
+  var sockets = List<net.Conn>(), clients = List<listener.Connection>()
+  for seat in 0..players {
+    sockets.push(net.connect("127.0.0.1", port))
+    clients.push(listener.wrap_outgoing(sockets[seat].id(), 30s))
+    clients[seat].send("join room{room} p{seat}\n")
+    _ = read_to(edit clients[seat], ["p{seat} joins."])
+  }
+
+  clients[0].send("start\n")
+  for beat in 0..48 {
+    take_turn(edit clients[beat % players], "p{beat % players}", beat + 1)
+  }
+
+  var tunes = List<Text>()
+  for edit client in clients {
+    _ = read_to(edit client, ["The finished tune"])
+    tunes.push(read_to(edit client, ["Score: "]))
+  }
+
+  if tunes.any(tune => tune != tunes[0]) { panic("the players saw different tunes") }
+  if not tunes[0].contains(" points: ") { panic("nothing was captured") }
+  tunes[0]
+}
+
+// Plays the first move that captures, or else the first note.
+fn take_turn(edit client: listener.Connection, name: Str, beat: Int) {
+  screen = read_to(edit client, ["Your turn, on beat {beat} "])
+  notes = last_field(screen, "Your notes: ").words().list()
+  chords = last_field(screen, "Your chords: ").split(',').map(card => card.trim().cut(' ').0)
+  for note in notes {
+    for chord in chords {
+      client.send("play {note} {chord}\n")
+      reply = read_to(edit client, ["{name} plays", "Sorry, that chord has no stretch"])
+      if not reply.starts_with("Sorry") { return }
+    }
+  }
+
+  client.send("play {notes[0]}\n")
+  _ = read_to(edit client, ["{name} plays"])
+}
+
+fn last_field(screen: Str, title: Str) -> Str {
+  screen.lines().filter_map(line => line.strip_prefix(title)).last() else panic("no hand was shown")
+}
+
+// Reads up to and including a line that begins in one of these ways.
+fn read_to(edit client: listener.Connection, beginnings: [Text]) -> Text {
+  var text = ""
+  loop {
+    line = client.read_line(1000).utf8_lossy()
+    text.add("{line}\n")
+    if beginnings.any(beginning => line.starts_with(beginning)) { return text }
   }
 }

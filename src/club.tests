@@ -1,0 +1,48 @@
+const ann = Member { room: "blue", name: "ann" }
+const bob = Member { room: "blue", name: "bob" }
+
+test "a player who never reads is cut off, and the others go on" {
+  var state = Club {}, tx = Tx.for_test()
+  state.join(edit tx, ann)
+  for _ in 0..2000 {
+    state.join(edit tx, bob)
+    expect state.take_outbox(bob) == Outbox { text: "bob joins. In the room: ann, bob.\n" }
+    state.leave(edit tx, bob)
+  }
+
+  outbox = state.take_outbox(ann)
+  expect outbox.is_last and outbox.text.ends_with("\nYou fell too far behind. Goodbye.\n")
+  expect outbox.text.size < max_outbox_size + 100
+}
+
+type Step = join(Who) | leave(Who) | start(Who) | show(Who) | skip(Who) | play(Who, Int)
+type Who = Int where 0 <= it < 7
+
+fn member(who: Who) -> Member {
+  Member { room: if who < 5 { "blue" } else { "red" }, name: "p{who % 5}" }
+}
+
+fn Club.take_step(edit self, step: Step) fails Refusal {
+  var tx = Tx.for_test()
+  (who, action) = match step {
+    :join(who) => return @join(edit tx, member(who))
+    :leave(who) => return @leave(edit tx, member(who))
+    :start(who) => (who, Action.start)
+    :show(who) => (who, Action.show)
+    :skip(who) => (who, Action.skip)
+    :play(who, note) => (who, Action.play(game.Move { note: note.floor_mod(12) }))
+  }
+
+  if @outboxes.has(member(who)) { @act(edit tx, member(who), action) }
+}
+
+test "no order of comings and goings panics, or leaves anything behind" (steps: List<Step>) {
+  var state = Club {}
+  for who in 0..3 { state.take_step(:join(who)) }
+  for step in steps {
+    state.take_step(step) catch _ {}
+  }
+
+  for who in 0..7 { state.take_step(:leave(who)) }
+  expect state.rooms.is_empty() and state.outboxes.is_empty()
+}
