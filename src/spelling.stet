@@ -5,8 +5,11 @@ import ./music { Chord, Pitch, Quality }
 // A spelling is a place on the line of fifths, where F is -1, C is 0, G is 1 and F# is 6.
 type Fifths = Int
 
-const flattest = -8  // Fb. A double flat or sharp is written as its plainer twin.
-const sharpest = 12  // B#
+const g_flat = -6
+const a_sharp = 10
+
+// In semitones. The longer come first, so that "bb" isn't read as "b".
+const accidentals: List<(Text, Int)> = [("##", 2), ("bb", -2), ("#", 1), ("b", -1)]
 
 table suffix(quality: Quality) -> Str {
   :major           => "maj7"
@@ -41,8 +44,12 @@ fn split_note(text: Str) -> (Pitch, Str)? {
   natural = try "c.d.ef.g.a.b".find((try text.get(0)).lower_ascii())
   if not text[0].is_letter() { return none }
   rest = text[1..]
-  if rest.strip_prefix("#") is some(after) { return ((natural + 1) % 12, after) }
-  if rest.strip_prefix("b") is some(after) { return ((natural + 11) % 12, after) }
+  for (sign, semitones) in accidentals {
+    if rest.strip_prefix(sign) is some(after) {
+      return ((natural + semitones).floor_mod(12), after)
+    }
+  }
+
   (natural, rest)
 }
 
@@ -51,18 +58,19 @@ fn spell_from(lowest: Fifths, pitch: Pitch) -> Fifths {
   lowest + (7 * pitch - lowest).floor_mod(12)
 }
 
-// The keys run from Db to F#, and a key's notes from its flat second to its sharp fourth.
+// The keys run from Db to F#, and a key's notes from its flat second to its sharp fourth. But a
+// note from outside the scale is never given an odd name, so the key of Eb has an E and not an Fb.
 fn spell_in_key(key: Pitch, pitch: Pitch) -> Fifths {
-  simplified(spell_from(spell_from(-5, key) - 5, pitch))
-}
-
-fn simplified(place: Fifths) -> Fifths {
-  if place < flattest { place + 12 } else if place > sharpest { place - 12 } else { place }
+  tonic = spell_from(-5, key)
+  place = spell_from(tonic - 5, pitch)
+  if tonic - 1 <= place <= tonic + 5 { return place }
+  if place < g_flat { place + 12 } else if place > a_sharp { place - 12 } else { place }
 }
 
 fn write(place: Fifths) -> Text {
   letter = Char("FCGDAEB"[(place + 1).floor_mod(7)])
-  if place < -1 { "{letter}b" } else if place > 5 { "{letter}#" } else { "{letter}" }
+  sharps = (place + 1).floor_div(7)
+  "{letter}{if sharps < 0 { "b".repeat(-sharps) } else { "#".repeat(sharps) }}"
 }
 
 pub fn note_name(key: Pitch, pitch: Pitch) -> Text { write(spell_in_key(key, pitch)) }
@@ -74,5 +82,5 @@ pub fn chord_name(key: Pitch, chord: Chord) -> Text {
 // A chord's own notes are spelled from its root, so E7 has a G# even where the card says Ab.
 pub fn note_name_under(key: Pitch, chord: Chord, pitch: Pitch) -> Text {
   if not chord.has(pitch) { return note_name(key, pitch) }
-  write(simplified(spell_from(spell_in_key(key, chord.root) - 6, pitch)))
+  write(spell_from(spell_in_key(key, chord.root) - 6, pitch))
 }
