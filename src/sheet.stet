@@ -6,6 +6,7 @@ import ./spelling
 import ./stretch { Job }
 
 const beats_per_row = 4 * beats_per_bar
+const changes_per_row = 6
 const margin = 8      // for a row's title and its first bar line
 const beat_width = 4  // So a chord's name, or a player's, fits within the shortest capture.
 
@@ -94,6 +95,7 @@ pub fn changes(board: Board) -> Text {
   if chords.size < 2 { return "" }
   var text = "Changes:"
   for at, chord in chords {
+    if at > 0 and at % changes_per_row == 0 { text.add("\n        ") }
     if at > 0 { text.add(" -{music.motion(chords[at - 1], chord)}-") }
     text.add(" {spelling.chord_name(board.key, chord)}")
   }

@@ -43,3 +43,12 @@ test "the sheet labels every note, and carries a chord over to the next row" {
 }
 
 expect draw(board_of([])) == "" and changes(board_of([("D E F", "Dm7")])) == ""
+
+test "a long sequence of changes is wrapped" {
+  phrases: List<(Str, Str)> = List.filled(7, ("D F A", "Dm7"))
+  expect changes(board_of(phrases)) == """
+    Changes: Dm7 -0- Dm7 -0- Dm7 -0- Dm7 -0- Dm7 -0- Dm7
+             -0- Dm7
+
+    """
+}
