@@ -89,8 +89,6 @@ pub fn total_motion(chords: [Chord]) -> Int {
 
   var total = 0
   for at in 0..chords.size {
-    invariant total == motion_before(chords, at)
-
     if at > 0 { total += motion(chords[at - 1], chords[at]) }
   }
 

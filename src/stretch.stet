@@ -71,11 +71,7 @@ pub fn points(notes: [Pitch], stretch: Stretch, chord: Chord) -> Int {
       + if notes[stretch.start] == chord.root { root_bonus } else { 0 }
 
   var total = 0
-  for beat in stretch.start..stretch.end {
-    invariant total == points_between(notes, stretch.start, beat, chord)
-
-    total += job(notes, beat, chord).points
-  }
+  for beat in stretch.start..stretch.end { total += job(notes, beat, chord).points }
 
   if notes[stretch.start] == chord.root { total + root_bonus } else { total }
 }

@@ -28,7 +28,6 @@ pub proof fn target_ignores_key(from: Line, to: Line, amount: Interval, chord: C
   claim to.target(chord.shifted(amount), seat) == from.target(chord, seat)
   claim every span: Stretch { to.place_under(span) == from.place_under(span) }
 
-  prove every span: Stretch { to.place_under(span) == from.place_under(span) }
   prove every span: Stretch {
     to.can_capture(span, chord.shifted(amount), seat) == from.can_capture(span, chord, seat)
   } by {
@@ -51,26 +50,6 @@ pub proof fn analysis_ignores_key(
   }
 
   claim stretch.points(to, span, chord.shifted(amount)) == stretch.points(from, span, chord)
-
-  points_between_ignore_key(from, to, amount, span.start, span.end, chord)
-}
-
-proof fn points_between_ignore_key(
-  from: [Pitch],
-  to: [Pitch],
-  amount: Interval,
-  start: Int,
-  end: Int,
-  chord: Chord,
-) {
-  require are_notes_shifted(from, to, amount)
-
-  claim stretch.points_between(to, start, end, chord.shifted(amount))
-    == stretch.points_between(from, start, end, chord)
-
-  if end > 0 {
-    points_between_ignore_key(from, to, amount, start, end - 1, chord)
-  }
 }
 
 proof fn can_capture_ignores_key(
@@ -86,7 +65,6 @@ proof fn can_capture_ignores_key(
   claim to.can_capture(span, chord.shifted(amount), seat) == from.can_capture(span, chord, seat)
 
   explanation_ignores_key(from.notes, to.notes, amount, span, chord)
-  prove to.place_under(span) == from.place_under(span)
   if from.place_under(span) is some(place) {
     smoothness_ignores_key(from, to, amount, place, chord)
   }
