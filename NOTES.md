@@ -22,3 +22,21 @@ SPEC.md is a brief, so these were decided here. README.md has the rules that cam
 5. I lose a stretch only to a rival whose chord explains all of it and makes the chords smoother.
 6. Nobody sees my cards until I play them.
 7. Nobody plays out of turn or plays a card that they don't hold, and a refused move costs nothing.
+
+## Other rules that a player would notice
+
+- A tune's key is drawn at random. The note deck has eight of each note in that major scale and
+  three of each other note. The chord deck has three of each of the scale's chords, and ten others.
+- A stolen chord goes to the bottom of the deck, and its owner loses the stretch's points.
+- A capture can't be stolen while it's the only one, since a lone chord has no motion.
+- If a move's chord would capture nothing, the whole move is refused, and the player moves again.
+- `try` works out of turn too, on the line as it stands, but only with one's own cards.
+- The first to join leads the first game, and the lead then goes round. A tie is a shared win.
+- Nobody can join a room during its game. Between games, `show` prints the last tune again.
+- A player who quits or loses their connection is out of that game, and can't win it. Their captures
+  stay. If only one player is left, the game ends.
+- Room and player names are 1 to 10 ASCII letters or digits, and case doesn't tell them apart.
+  There are no passwords, so anyone who knows a room's name can join it.
+- A chord's suffix is case-sensitive, since CM7 is Cmaj7 and not Cm7.
+- A connection is closed after an hour of silence, a line of over 256 bytes, or falling 64 KB behind.
+- Nothing is saved. A room goes when its last player does, and a restart ends every game.
