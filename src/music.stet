@@ -29,7 +29,11 @@ pub fn interval(from: Pitch, to: Pitch) -> Interval {
 }
 
 // Semitones between two pitches, by the shorter way.
-pub fn distance(a: Pitch, b: Pitch) -> Int { min(interval(a, b), interval(b, a)) }
+pub fn distance(a: Pitch, b: Pitch) -> Int {
+  claim result == min((a - b).abs(), 12 - (a - b).abs())
+
+  min(interval(a, b), interval(b, a))
+}
 
 // A step is a semitone or a whole tone, up or down.
 pub fn is_step(from: Pitch, to: Pitch) -> Bool {
@@ -48,12 +52,27 @@ pub fn Chord.shifted(self, amount: Interval) -> Chord {
 
 // The root, third, fifth and seventh.
 pub fn Chord.notes(self) -> [Pitch; 4] {
+  // A chord is a stack of major and minor thirds, of 4 and 3 semitones.
+  claim result[0] == @root
+  claim match @quality {
+    :major => is_stack(result, 4, 3, 4)
+    :dominant => is_stack(result, 4, 3, 3)
+    :minor => is_stack(result, 3, 4, 3)
+    :half_diminished => is_stack(result, 3, 3, 4)
+  }
+
   [
     @root,
     shift(@root, @quality.third),
     shift(@root, @quality.fifth),
     shift(@root, @quality.seventh),
   ]
+}
+
+spec fn is_stack(notes: [Pitch; 4], low: Int, middle: Int, high: Int) -> Bool {
+  notes[1] == (notes[0] + low) % 12
+    and notes[2] == (notes[1] + middle) % 12
+    and notes[3] == (notes[2] + high) % 12
 }
 
 pub fn Chord.has(self, pitch: Pitch) -> Bool {

@@ -14,7 +14,7 @@ pub table Job | points: Int {
   approach    | 2  // any other way into a note that steps to a chord note
 }
 
-pub const root_bonus = 1  // for a stretch that begins on its chord's root
+const root_bonus = 1  // for a stretch that begins on its chord's root
 
 // The rule in SPEC.md's words: the stretch begins on a chord note, and every outside note in it
 // moves by step to a chord note.
@@ -44,8 +44,47 @@ pub fn explains(notes: [Pitch], stretch: Stretch, chord: Chord) -> Bool {
   true
 }
 
+// What each job's name means, as README.md gives it.
+pub spec fn describes(name: Job, notes: [Pitch], beat: Int, chord: Chord) -> Bool {
+  note = notes.get(beat) else return false
+  is_outside = not chord.has(note)
+  match name {
+    :root => note == chord.notes()[0]
+    :third => note == chord.notes()[1]
+    :fifth => note == chord.notes()[2]
+    :seventh => note == chord.notes()[3]
+    :passing => is_outside and is_passed_through(notes, beat)
+    :neighbor => is_outside and is_stepped_to_and_back(notes, beat)
+    :approach =>
+      is_outside and not is_passed_through(notes, beat) and not is_stepped_to_and_back(notes, beat)
+  }
+}
+
+spec fn steps_up(from: Pitch, to: Pitch) -> Bool { to == (from + 1) % 12 or to == (from + 2) % 12 }
+
+spec fn is_passed_through(notes: [Pitch], beat: Int) -> Bool {
+  0 < beat < notes.size - 1
+    and ((steps_up(notes[beat - 1], notes[beat]) and steps_up(notes[beat], notes[beat + 1]))
+      or (steps_up(notes[beat + 1], notes[beat]) and steps_up(notes[beat], notes[beat - 1])))
+}
+
+spec fn is_stepped_to_and_back(notes: [Pitch], beat: Int) -> Bool {
+  0 < beat < notes.size - 1
+    and music.is_step(notes[beat - 1], notes[beat])
+    and notes[beat + 1] == notes[beat - 1]
+}
+
 // The job of a note in a stretch that the chord explains, where an outside note is never at an end.
 pub fn job(notes: [Pitch], beat: Size, chord: Chord) -> Job {
+  require beat < notes.size, chord.has(notes[beat]) or 0 < beat < notes.size - 1
+
+  claim never panics
+  claim every span: Stretch {
+    if is_explained(notes, span, chord) and span.start <= beat < span.end {
+      describes(result, notes, beat, chord)
+    }
+  }
+
   note = notes[beat]
   above = music.interval(chord.root, note)
   if above == 0 { return :root }
@@ -65,15 +104,18 @@ fn is_rise(from: Pitch, to: Pitch) -> Bool { music.interval(from, to) < 6 }
 pub fn points(notes: [Pitch], stretch: Stretch, chord: Chord) -> Int {
   require explains(notes, stretch, chord)
 
-  // A chord note is worth one point, and an outside note two.
-  claim result
-    == points_between(notes, stretch.start, stretch.end, chord)
-      + if notes[stretch.start] == chord.root { root_bonus } else { 0 }
+  claim result == worth(notes, stretch, chord)
 
   var total = 0
   for beat in stretch.start..stretch.end { total += job(notes, beat, chord).points }
 
   if notes[stretch.start] == chord.root { total + root_bonus } else { total }
+}
+
+// A chord note is worth one point and an outside note two, and beginning on the root adds one.
+pub spec fn worth(notes: [Pitch], stretch: Stretch, chord: Chord) -> Int {
+  points_between(notes, stretch.start, stretch.end, chord)
+    + if notes.get(stretch.start) == chord.root { 1 } else { 0 }
 }
 
 pub spec fn points_between(notes: [Pitch], start: Int, end: Int, chord: Chord) -> Int {
