@@ -50,6 +50,8 @@ fn Line.chords_with(self, place: Size, chord: Chord) -> List<Chord> {
 }
 
 fn Line.is_smoother(self, place: Size, chord: Chord) -> Bool {
+  claim result == @moves_less_with(place, chord)
+
   music.total_motion(@chords_with(place, chord)) < music.total_motion(@chords())
 }
 
@@ -58,9 +60,17 @@ fn Line.place_under(self, span: Stretch) -> Size? {
   @captures.find_where(held => overlaps(held.span, span))
 }
 
+// The total motion over all the changes goes down, with this chord in the place of one capture's.
+spec fn Line.moves_less_with(self, place: Int, chord: Chord) -> Bool {
+  sequence = @captures.map(held => held.chord)
+  0 <= place < sequence.size
+    and music.motion_before(sequence.with_item_at(place, chord), sequence.size)
+      < music.motion_before(sequence, sequence.size)
+}
+
 // The rule as README.md gives it: an explained stretch of three beats or more is either all free,
 // or takes in the whole of just one capture, which is a rival's, with a smoother chord.
-spec fn Line.is_open_to(self, span: Stretch, chord: Chord, seat: Seat) -> Bool {
+pub spec fn Line.is_open_to(self, span: Stretch, chord: Chord, seat: Seat) -> Bool {
   span.end - span.start >= 3
     and stretch.is_explained(@notes, span, chord)
     and every place, held in @captures {
@@ -69,11 +79,25 @@ spec fn Line.is_open_to(self, span: Stretch, chord: Chord, seat: Seat) -> Bool {
         or (held.owner != seat
           and span.start <= held.span.start
           and held.span.end <= span.end
-          and @is_smoother(place, chord)
+          and @moves_less_with(place, chord)
           and every elsewhere, other in @captures {
             elsewhere == place or other.span.end <= span.start or span.end <= other.span.start
           })
     }
+}
+
+// The stretch is open to the chord, and no other that is ends later, or as late but goes further
+// back.
+pub spec fn Line.is_latest_open(self, span: Stretch, chord: Chord, seat: Seat) -> Bool {
+  @is_open_to(span, chord, seat) and every other: Stretch {
+    if @is_open_to(other, chord, seat) {
+      other.end < span.end or (other.end == span.end and other.start >= span.start)
+    }
+  }
+}
+
+pub spec fn Line.is_closed_to(self, chord: Chord, seat: Seat) -> Bool {
+  every span: Stretch { not @is_open_to(span, chord, seat) }
 }
 
 fn Line.can_capture(self, span: Stretch, chord: Chord, seat: Seat) -> Bool {
@@ -88,12 +112,10 @@ fn Line.can_capture(self, span: Stretch, chord: Chord, seat: Seat) -> Bool {
 
 // Of the stretches that the chord can capture, returns the longest of those that end latest.
 pub fn Line.target(self, chord: Chord, seat: Seat) -> Stretch? {
-  claim if result is some(span) { @can_capture(span, chord, seat) }
-  claim every other: Stretch {
-    if @can_capture(other, chord, seat) {
-      result is some(span)
-        and (other.end < span.end or (other.end == span.end and other.start >= span.start))
-    }
+  claim if result is some(span) {
+    @is_latest_open(span, chord, seat)
+  } else {
+    @is_closed_to(chord, seat)
   }
 
   for end in reverse 0..@notes.size + 1 {
