@@ -127,13 +127,28 @@ pub fn Line.target(self, chord: Chord, seat: Seat) -> Stretch? {
   none
 }
 
+// The seat's chord has taken the latest stretch that was open to it. The only other change is that
+// a capture that had a beat there is gone, and is the one that's reported as stolen.
+pub spec fn is_outcome(laid: Laid, before: Line, after: Line, chord: Chord, seat: Seat) -> Bool {
+  span = laid.capture.span
+  laid.capture == Capture { span, chord, owner: seat }
+    and before.is_latest_open(span, chord, seat)
+    and after.notes == before.notes
+    and after.captures.has(laid.capture)
+    and after.captures.size == before.captures.size + if laid.stolen is none { 1 } else { 0 }
+    and (every held in after.captures { held == laid.capture or before.captures.has(held) })
+    and (every held in before.captures { after.captures.has(held) == (laid.stolen != held) })
+    and if laid.stolen is some(lost) { before.captures.has(lost) }
+}
+
 // Lays a chord on its target. If it has none, nothing changes.
 pub fn Line.lay(edit self, chord: Chord, owner: Seat) -> Laid? {
   claim @notes == old @notes
   claim result?.capture.span == (old self).target(chord, owner)
-  claim if result is none { @captures == old @captures }
   claim if result is some(laid) {
-    @captures.has(laid.capture) and laid.capture.chord == chord and laid.capture.owner == owner
+    is_outcome(laid, old self, self, chord, owner)
+  } else {
+    (old self).is_closed_to(chord, owner) and @captures == old @captures
   }
 
   // No capture is lost except the one that's reported as stolen.
