@@ -50,11 +50,33 @@ pub fn Board.is_over(self) -> Bool {
   @line.notes.size >= tune_beats or @players.count(player => not player.has_left) < min_players
 }
 
+// The player stayed, and nobody who stayed has more points.
+spec fn Board.has_won(self, seat: Int) -> Bool {
+  0 <= seat < @players.size
+    and not @players[seat].has_left
+    and every other, rival in @players { rival.has_left or @line.total(other) <= @line.total(seat) }
+}
+
 // The best scores among those who stayed, so that nobody wins by walking out while ahead.
 pub fn Board.winners(self) -> List<Name> {
-  seats = List.filled_by(@players.size, seat => seat).filter(seat => not @players[seat].has_left)
-  best = seats.map(seat => @line.score(seat)).max()
-  seats.filter(seat => @line.score(seat) == best).map(seat => @players[seat].name)
+  claim result
+    == range_list(0, @players.size).filter(seat => @has_won(seat)).map(seat => @players[seat].name)
+
+  seats = List.filled_by(@players.size, seat => seat)
+  stayed = seats.filter(seat => not @players[seat].has_left)
+  scores = stayed.map(seat => @line.score(seat))
+  best = scores.max()
+  prove seats == range_list(0, @players.size)
+  prove every seat, player in @players { player.has_left or stayed.has(seat) }
+  prove every at, seat in stayed { scores[at] == @line.total(seat) }
+  prove every seat, player in @players {
+    player.has_left or (best is some(top) and @line.total(seat) <= top)
+  }
+
+  prove every seat in stayed { (@line.total(seat) == best) == @has_won(seat) }
+  won = seats.filter(seat => not @players[seat].has_left and @line.score(seat) == best)
+  prove won == seats.filter(seat => @has_won(seat))
+  won.map(seat => @players[seat].name)
 }
 
 // Returns the line as a move would leave it, and what its chord would capture.

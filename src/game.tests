@@ -41,6 +41,16 @@ test "turns go past a player who has left, and the last one to stay wins" {
   expect game.board.is_over() and game.board.winners() == ["cy"]
 }
 
+test "the best score wins" {
+  var game = dealt(3)
+  for seat, note in ["D", "F"] { _ = game.play(seat, move_of(note)) }
+  game.pass_turn()
+  _ = game.play(0, move_of("A", "Dm7"))
+  expect game.board.winners() == ["ann"]
+  game.leave(0)
+  expect game.board.winners() == ["bob", "cy"]
+}
+
 test "a tie is shared" { expect dealt(3).board.winners() == everyone[..3] }
 
 test "the decks outlast a game with as many captures as there can be" {

@@ -174,9 +174,22 @@ pub fn Line.lay(edit self, chord: Chord, owner: Seat) -> Laid? {
 }
 
 pub fn Line.points(self, capture: Capture) -> Int {
+  claim result == stretch.worth(@notes, capture.span, capture.chord)
+
   stretch.points(@notes, capture.span, capture.chord)
 }
 
+// The worth of each capture that the seat holds now. One that was stolen counts for nothing.
+pub spec fn Line.total(self, seat: Int) -> Int {
+  @captures.sum(held => if held.owner == seat {
+    stretch.worth(@notes, held.span, held.chord)
+  } else {
+    0
+  })
+}
+
 pub fn Line.score(self, seat: Seat) -> Int {
+  claim result == @total(seat)
+
   @captures.filter(held => held.owner == seat).sum(held => @points(held))
 }
