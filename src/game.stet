@@ -79,12 +79,37 @@ pub fn Board.winners(self) -> List<Name> {
   won.map(seat => @players[seat].name)
 }
 
+// The game is on, the seat holds the move's cards, and its chord has a stretch to take once its
+// note is down.
+pub spec fn Game.allows(self, seat: Int, move: Move) -> Bool {
+  hand = @hands.get(seat) else return false
+  not @board.is_over()
+    and hand.notes.has(move.note)
+    and if move.chord is some(chord) {
+      hand.chords.has(chord) and not @board.line.with_note(move.note).is_closed_to(chord, seat)
+    }
+}
+
+// The move's note is added, and then its chord is laid for this seat. A note alone changes no
+// capture.
+pub spec fn is_played(move: Move, seat: Seat, before: Line, after: Line, laid: Laid?) -> Bool {
+  after.notes == before.notes + [move.note]
+    and if move.chord is some(chord) {
+      laid is some(outcome)
+        and line.is_outcome(outcome, before.with_note(move.note), after, chord, seat)
+    } else {
+      laid is none and after.captures == before.captures
+    }
+}
+
 // Returns the line as a move would leave it, and what its chord would capture.
 pub fn Game.preview(self, seat: Seat, move: Move) -> (Line, Laid?) fails Refusal {
+  claim succeeds == @allows(seat, move)
+  claim if succeeds { is_played(move, seat, @board.line, result.0, result.1) }
+
   if @board.is_over() { fail Refusal.no_game }
   if not @hands[seat].notes.has(move.note) { fail Refusal.note_not_held }
-  var next = copy @board.line
-  next.add_note(move.note)
+  var next = @board.line.with_note(move.note)
   chord = move.chord else return (next, none)
   if not @hands[seat].chords.has(chord) { fail Refusal.chord_not_held }
   laid = next.lay(chord, seat) else fail Refusal.captures_nothing
@@ -102,16 +127,26 @@ pub fn Game.play(edit self, seat: Seat, move: Move) -> Laid? fails Refusal {
       and if move.chord is some(chord) { (old @hands)[seat].chords.has(chord) }
   }
 
-  // A note from the hand of the player whose turn it is can always be played.
-  claim if not (old @board).is_over()
-      and seat == old @board.turn
-      and move.chord is none
-      and (old @hands)[seat].notes.has(move.note) {
-    succeeds
+  // Every move that the rules allow is accepted, and no other.
+  claim succeeds == (seat == old @board.turn and (old self).allows(seat, move))
+  claim if succeeds { is_played(move, seat, old @board.line, @board.line, result) }
+
+  // I lose a stretch only to a rival whose chord explains all of it and makes the chords smoother.
+  claim every mine in old @board.line.captures {
+    @board.line.captures.has(mine)
+      or (mine.owner != seat
+        and move.chord is some(chord)
+        and (any taken in @board.line.captures {
+          taken.owner == seat
+            and taken.chord == chord
+            and taken.span.start <= mine.span.start
+            and mine.span.end <= taken.span.end
+        })
+        and music.total_motion(@board.line.chords())
+          < music.total_motion((old @board.line).chords()))
   }
 
-  // A move adds just its note, and leaves the other hands alone.
-  claim if succeeds { @board.line.notes == old @board.line.notes + [move.note] }
+  // A move leaves the other hands alone.
   claim every other, hand in old @hands { other == seat or @hands[other] == hand }
 
   if seat != @board.turn { fail Refusal.not_your_turn }

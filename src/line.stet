@@ -34,6 +34,14 @@ pub fn Line.add_note(edit self, note: Pitch) {
   @notes.push(note)
 }
 
+pub fn Line.with_note(self, note: Pitch) -> Line {
+  claim result.notes == @notes + [note] and result.captures == @captures
+
+  var next = copy self
+  next.add_note(note)
+  next
+}
+
 fn overlaps(a: Stretch, b: Stretch) -> Bool { a.start < b.end and b.start < a.end }
 
 fn covers(outer: Stretch, inner: Stretch) -> Bool {
