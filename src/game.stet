@@ -28,9 +28,17 @@ pub data Move { note: Pitch, chord: Chord? = none }
 
 pub type Game { pub readonly board: Board, hands: List<Hand>, pile: Deck }
   claim @board.line.notes.size <= tune_beats
+  claim @hands.size == @board.players.size and @board.turn < @board.players.size
+  claim every held in @board.line.captures { held.owner < @board.players.size }
+  // A game never waits for a player who has left.
+  claim @board.is_over() or not @board.players[@board.turn].has_left
 
 pub fn Game.new(names: [Name], take pile: Deck) -> Game {
   require min_players <= names.size <= max_players
+
+  claim result.board.players == names.map(name => Player { name })
+  claim result.board.turn == 0 and result.board.key == old pile.key
+  claim result.board.line.notes.is_empty() and result.board.line.captures.is_empty()
 
   var hands = List.filled(names.size, Hand {})
   for edit hand in hands {
@@ -47,6 +55,8 @@ fn draw<T>(edit cards: List<T>) -> T { cards.pop() else panic("a deck outlasts a
 pub fn Game.hand(self, seat: Seat) -> Hand { @hands[seat] }
 
 pub fn Board.is_over(self) -> Bool {
+  claim result == (@line.notes.size >= 48 or @players.count(player => not player.has_left) < 2)
+
   @line.notes.size >= tune_beats or @players.count(player => not player.has_left) < min_players
 }
 
@@ -146,7 +156,9 @@ pub fn Game.play(edit self, seat: Seat, move: Move) -> Laid? fails Refusal {
           < music.total_motion((old @board.line).chords()))
   }
 
-  // A move leaves the other hands alone.
+  // The turn passes on, and the other hands are left alone.
+  claim @board.players == old @board.players and @board.key == old @board.key
+  claim if succeeds { @board.is_next_after(seat, @board.turn) }
   claim every other, hand in old @hands { other == seat or @hands[other] == hand }
 
   if seat != @board.turn { fail Refusal.not_your_turn }
@@ -163,15 +175,45 @@ fn exchange<T: Equal + Copy>(edit held: List<T>, played: T, edit pile: List<T>) 
   held[held.find(played) else panic("the move was checked")] = draw(edit pile)
 }
 
-pub fn Game.pass_turn(edit self) { @board.turn = @board.next_seat() }
+pub fn Game.pass_turn(edit self) {
+  claim @board.is_next_after(old @board.turn, @board.turn)
+  claim self == Game { ..old self, board: Board { ..old @board, turn: @board.turn } }
+
+  @board.turn = @board.next_seat()
+}
 
 // The player's captures stay on the line, and can still be stolen.
 pub fn Game.leave(edit self, seat: Seat) {
+  claim @board.players == (old @board.players).with_item_at(seat, Player {
+    name: (old @board.players)[seat].name,
+    has_left: true,
+  })
+
+  claim if seat == old @board.turn {
+    @board.is_next_after(seat, @board.turn)
+  } else {
+    @board.turn == old @board.turn
+  }
+
+  claim @board.line == old @board.line and @board.key == old @board.key and @hands == old @hands
+
   @board.players[seat].has_left = true
-  if seat == @board.turn { @pass_turn() }
+  if seat == @board.turn { @board.turn = @board.next_seat() }
+}
+
+// Going round the table from `seat`, `next` is the first player who hasn't left, if anyone hasn't.
+pub spec fn Board.is_next_after(self, seat: Int, next: Int) -> Bool {
+  0 <= next < @players.size and every other, player in @players {
+    is_passed = if seat < next { seat < other < next } else { seat < other or other < next }
+    player.has_left or not (is_passed or @players[next].has_left)
+  }
 }
 
 fn Board.next_seat(self) -> Seat {
+  require @turn < @players.size
+
+  claim @is_next_after(@turn, result)
+
   for ahead in 1..@players.size {
     seat = (@turn + ahead) % @players.size
     if not @players[seat].has_left { return seat }
