@@ -1,6 +1,6 @@
 // One room, its players and their game. Each rule returns what to tell them, and sends nothing.
 import ./deck { Deck }
-import ./game { Board, Game, Move, Name, max_players, min_players }
+import ./game { Board, Game, Move, Name, Player, max_players, min_players }
 import ./line { Seat }
 import ./refusal { Refusal }
 import ./screen
@@ -9,12 +9,30 @@ const thinking_time = 2m  // After this, a rival may skip the player's turn.
 
 pub data Notice { to: Name, text: Text }
 
-// A finished game is kept until the next begins, so that its tune can be shown again. While one is
-// in progress, `names` are exactly its players who haven't left.
+// A finished game is kept until the next begins, so that its tune can be shown again.
 pub type Room {
   pub readonly names: List<Name> = [],
   latest: Game? = none,
   turn_began: MonotonicTime? = none,
+}
+  claim @names.size <= 4 and are_distinct(@names)
+  claim if @latest is some(latest) and not latest.board.is_over() {
+    are_seated(@names, latest.board.players)
+  }
+
+spec fn are_distinct(names: [Name]) -> Bool {
+  every later in 0..names.size {
+    every earlier in 0..later { names[earlier] != names[later] }
+  }
+}
+
+// The names are exactly those of the players who haven't left, and no two seats have one name.
+spec fn are_seated(names: [Name], players: [Player]) -> Bool {
+  (every name in names {
+    any player in players { player.name == name }
+  })
+    and (every player in players { names.has(player.name) == not player.has_left })
+    and are_distinct(players.map(player => player.name))
 }
 
 pub fn Room.new() -> Room { Room {} }
@@ -22,11 +40,18 @@ pub fn Room.new() -> Room { Room {} }
 fn Room.is_playing(self) -> Bool { @latest is some(latest) and not latest.board.is_over() }
 
 fn seat_of(current: Game, name: Name) -> Seat {
+  proved require any player in current.board.players { player.name == name }
+
+  claim never panics
+  claim result < current.board.players.size and current.board.players[result].name == name
+
   current.board.players.find_where(player => player.name == name)
     else panic("nobody joins in the middle of a game")
 }
 
 pub fn Room.join(edit self, name: Name) -> List<Notice> fails Refusal {
+  claim if succeeds { @names == old @names + [name] }
+
   if @is_playing() { fail Refusal.game_in_progress }
   if @names.any(other => other.equals_no_case_ascii(name)) { fail Refusal.name_taken }
   if @names.size >= max_players { fail Refusal.room_full }
@@ -35,13 +60,21 @@ pub fn Room.join(edit self, name: Name) -> List<Notice> fails Refusal {
 }
 
 pub fn Room.leave(edit self, name: Name, now: MonotonicTime) -> List<Notice> {
-  @names.retain(other => other != name)
+  require @names.has(name)
+
+  claim @names == (old @names).filter(other => other != name)
+
   news = "{name} leaves.\n"
-  edit current = @current() else return @tell_all(news)
+  edit current = @current() else {
+    @names.retain(other => other != name)
+    return @tell_all(news)
+  }
+
   seat = seat_of(current, name)
   had_turn = seat == current.board.turn
   current.leave(seat)
   notices = announce(current, news)
+  @names.retain(other => other != name)
   if had_turn { @turn_began = now }
   notices
 }
@@ -58,11 +91,15 @@ pub fn Room.start(edit self, take pile: Deck, now: MonotonicTime) -> List<Notice
 }
 
 pub fn Room.show(self, name: Name) -> List<Notice> fails Refusal {
+  require @names.has(name)
+
   [Notice { to: name, text: view(@latest else fail Refusal.no_game, name) }]
 }
 
 pub fn Room.play(edit self, name: Name, move: Move, now: MonotonicTime) -> List<Notice>
     fails Refusal {
+  require @names.has(name)
+
   edit current = @current() else fail Refusal.no_game
   seat = seat_of(current, name)
   laid = current.play(seat, move)
@@ -86,6 +123,8 @@ pub fn Room.skip(edit self, name: Name, now: MonotonicTime) -> List<Notice> fail
 
 // A player may try a move at any time, on the line as it stands.
 pub fn Room.preview(self, name: Name, move: Move) -> List<Notice> fails Refusal {
+  require @names.has(name)
+
   current = @current() else fail Refusal.no_game
   (next, laid) = current.preview(seat_of(current, name), move)
   [Notice { to: name, text: screen.move_tried(Board { ..current.board, line: next }, laid) }]
@@ -100,6 +139,9 @@ fn Room.tell_all(self, text: Str) -> List<Notice> { @names.map(to => Notice { to
 
 // This is the only place where a hand is looked at for display.
 fn view(latest: Game, name: Name) -> Text {
+  proved require latest.board.is_over()
+    or any player in latest.board.players { player.name == name }
+
   if latest.board.is_over() { return screen.finished_tune(latest.board) }
   seat = seat_of(latest, name)
   screen.position(latest.board, seat, latest.hand(seat))
