@@ -1,7 +1,7 @@
 // One room, its players and their game. Each rule returns what to tell them, and sends nothing.
 import ./deck { Deck }
 import ./game { Board, Game, Move, Name, Player, max_players, min_players }
-import ./line { Seat }
+import ./line { Laid, Seat }
 import ./refusal { Refusal }
 import ./screen
 
@@ -35,6 +35,8 @@ spec fn are_seated(names: [Name], players: [Player]) -> Bool {
     and are_distinct(players.map(player => player.name))
 }
 
+spec fn has_turn(board: Board, name: Name) -> Bool { board.players.get(board.turn)?.name == name }
+
 pub fn Room.new() -> Room { Room {} }
 
 fn Room.is_playing(self) -> Bool { @latest is some(latest) and not latest.board.is_over() }
@@ -50,7 +52,11 @@ fn seat_of(current: Game, name: Name) -> Seat {
 }
 
 pub fn Room.join(edit self, name: Name) -> List<Notice> fails Refusal {
-  claim if succeeds { @names == old @names + [name] }
+  claim succeeds
+    == (not (old self).is_playing()
+      and old @names.size < 4
+      and not (old @names).any(other => other.equals_no_case_ascii(name)))
+  claim self == if succeeds { Room { ..old self, names: old @names + [name] } } else { old self }
 
   if @is_playing() { fail Refusal.game_in_progress }
   if @names.any(other => other.equals_no_case_ascii(name)) { fail Refusal.name_taken }
@@ -63,6 +69,7 @@ pub fn Room.leave(edit self, name: Name, now: MonotonicTime) -> List<Notice> {
   require @names.has(name)
 
   claim @names == (old @names).filter(other => other != name)
+  claim @latest?.board.line == old @latest?.board.line
 
   news = "{name} leaves.\n"
   edit current = @current() else {
@@ -80,6 +87,9 @@ pub fn Room.leave(edit self, name: Name, now: MonotonicTime) -> List<Notice> {
 }
 
 pub fn Room.start(edit self, take pile: Deck, now: MonotonicTime) -> List<Notice> fails Refusal {
+  claim succeeds == (not (old self).is_playing() and old @names.size >= 2)
+  claim if fails { self == old self } else { @is_playing() }
+
   if @is_playing() { fail Refusal.game_in_progress }
   if @names.size < min_players { fail Refusal.too_few_players }
   dealt = Game(@names, pile)
@@ -100,6 +110,19 @@ pub fn Room.play(edit self, name: Name, move: Move, now: MonotonicTime) -> List<
     fails Refusal {
   require @names.has(name)
 
+  // A name stands for its own seat, so nobody moves for another player or with their cards.
+  claim succeeds
+    == (old @latest is some(before)
+      and has_turn(before.board, name)
+      and before.allows(before.board.turn, move))
+  claim if succeeds {
+    old @latest is some(before) and @latest is some(after) and any laid: Laid? {
+      game.is_played(move, before.board.turn, before.board.line, after.board.line, laid)
+    }
+  }
+
+  claim if fails { self == old self }
+
   edit current = @current() else fail Refusal.no_game
   seat = seat_of(current, name)
   laid = current.play(seat, move)
@@ -110,6 +133,15 @@ pub fn Room.play(edit self, name: Name, move: Move, now: MonotonicTime) -> List<
 
 // No clock runs by itself, so a class can stop to talk, but one absent player can't block a game.
 pub fn Room.skip(edit self, name: Name, now: MonotonicTime) -> List<Notice> fails Refusal {
+  claim succeeds
+    == (old @latest is some(before)
+      and not before.board.is_over()
+      and not has_turn(before.board, name)
+      and old @turn_began is some(began)
+      and now - began >= 2m)
+  claim if fails { self == old self } else { @turn_began == now }
+  claim @latest?.board.line == old @latest?.board.line
+
   has_had_time = @turn_began is some(began) and now - began >= thinking_time
   edit current = @current() else fail Refusal.no_game
   slow = current.board.players[current.board.turn].name
@@ -124,6 +156,11 @@ pub fn Room.skip(edit self, name: Name, now: MonotonicTime) -> List<Notice> fail
 // A player may try a move at any time, on the line as it stands.
 pub fn Room.preview(self, name: Name, move: Move) -> List<Notice> fails Refusal {
   require @names.has(name)
+
+  claim succeeds
+    == (@latest is some(latest) and any seat, player in latest.board.players {
+      player.name == name and latest.allows(seat, move)
+    })
 
   current = @current() else fail Refusal.no_game
   (next, laid) = current.preview(seat_of(current, name), move)
