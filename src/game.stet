@@ -54,6 +54,8 @@ fn draw<T>(edit cards: List<T>) -> T { cards.pop() else panic("a deck outlasts a
 
 pub fn Game.hand(self, seat: Seat) -> Hand { @hands[seat] }
 
+pub spec fn Game.held_by(self, seat: Int) -> Hand? { @hands.get(seat) }
+
 pub fn Board.is_over(self) -> Bool {
   claim result == (@line.notes.size >= 48 or @players.count(player => not player.has_left) < 2)
 
@@ -156,6 +158,17 @@ pub fn Game.play(edit self, seat: Seat, move: Move) -> Laid? fails Refusal {
           < music.total_motion((old @board.line).chords()))
   }
 
+  // Each card that's played is replaced by the top one of its pile.
+  claim if succeeds {
+    before = (old @hands)[seat]
+    is_redrawn(before.notes, @hands[seat].notes, move.note, old @pile.notes)
+      and if move.chord is some(chord) {
+        is_redrawn(before.chords, @hands[seat].chords, chord, old @pile.chords)
+      } else {
+        @hands[seat].chords == before.chords
+      }
+  }
+
   // The turn passes on, and the other hands are left alone.
   claim @board.players == old @board.players and @board.key == old @board.key
   claim if succeeds { @board.is_next_after(seat, @board.turn) }
@@ -169,6 +182,12 @@ pub fn Game.play(edit self, seat: Seat, move: Move) -> Laid? fails Refusal {
   if laid?.stolen is some(lost) { @pile.chords.insert(0, lost.chord) }
   @board.turn = @board.next_seat()
   laid
+}
+
+spec fn is_redrawn<T: Exact + Equal>(before: [T], after: [T], played: T, pile: [T]) -> Bool {
+  before.find(played) is some(at)
+    and pile.last() is some(top)
+    and after == before.with_item_at(at, top)
 }
 
 fn exchange<T: Equal + Copy>(edit held: List<T>, played: T, edit pile: List<T>) {

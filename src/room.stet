@@ -1,6 +1,8 @@
 // One room, its players and their game. Each rule returns what to tell them, and sends nothing.
+part secrecy
+
 import ./deck { Deck }
-import ./game { Board, Game, Move, Name, Player, max_players, min_players }
+import ./game { Board, Game, Hand, Move, Name, Player, max_players, min_players }
 import ./line { Laid, Seat }
 import ./refusal { Refusal }
 import ./screen
@@ -41,13 +43,13 @@ pub fn Room.new() -> Room { Room {} }
 
 fn Room.is_playing(self) -> Bool { @latest is some(latest) and not latest.board.is_over() }
 
-fn seat_of(current: Game, name: Name) -> Seat {
-  proved require any player in current.board.players { player.name == name }
+fn seat_of(board: Board, name: Name) -> Seat {
+  proved require any player in board.players { player.name == name }
 
   claim never panics
-  claim result < current.board.players.size and current.board.players[result].name == name
+  claim result < board.players.size and board.players[result].name == name
 
-  current.board.players.find_where(player => player.name == name)
+  board.players.find_where(player => player.name == name)
     else panic("nobody joins in the middle of a game")
 }
 
@@ -77,7 +79,7 @@ pub fn Room.leave(edit self, name: Name, now: MonotonicTime) -> List<Notice> {
     return @tell_all(news)
   }
 
-  seat = seat_of(current, name)
+  seat = seat_of(current.board, name)
   had_turn = seat == current.board.turn
   current.leave(seat)
   notices = announce(current, news)
@@ -124,7 +126,7 @@ pub fn Room.play(edit self, name: Name, move: Move, now: MonotonicTime) -> List<
   claim if fails { self == old self }
 
   edit current = @current() else fail Refusal.no_game
-  seat = seat_of(current, name)
+  seat = seat_of(current.board, name)
   laid = current.play(seat, move)
   notices = announce(current, screen.move_made(current.board, seat, move, laid))
   @turn_began = now
@@ -162,8 +164,10 @@ pub fn Room.preview(self, name: Name, move: Move) -> List<Notice> fails Refusal 
       player.name == name and latest.allows(seat, move)
     })
 
+  claim if succeeds { result.size == 1 and result[0].to == name }
+
   current = @current() else fail Refusal.no_game
-  (next, laid) = current.preview(seat_of(current, name), move)
+  (next, laid) = current.preview(seat_of(current.board, name), move)
   [Notice { to: name, text: screen.move_tried(Board { ..current.board, line: next }, laid) }]
 }
 
@@ -174,26 +178,37 @@ fn Room.current(self) -> edit Game? {
 
 fn Room.tell_all(self, text: Str) -> List<Notice> { @names.map(to => Notice { to, text }) }
 
-// This is the only place where a hand is looked at for display.
 fn view(latest: Game, name: Name) -> Text {
   proved require latest.board.is_over()
     or any player in latest.board.players { player.name == name }
 
   if latest.board.is_over() { return screen.finished_tune(latest.board) }
-  seat = seat_of(latest, name)
+  seat = seat_of(latest.board, name)
   screen.position(latest.board, seat, latest.hand(seat))
 }
 
-// Everyone gets the news. The next player also gets their view, as all do once the game is over.
+// Everyone who hasn't left gets the news, and a prompt that's made from their own hand.
 fn announce(current: Game, news: Str) -> List<Notice> {
-  board = current.board
-  var notices = List<Notice>()
-  for seat, player in board.players {
-    if player.has_left { continue }
-    is_waiting = seat != board.turn and not board.is_over()
-    next = if is_waiting { screen.whose_turn(board, seat) } else { view(current, player.name) }
-    notices.push(Notice { to: player.name, text: news + next })
+  spec present = current.board.players.filter(player => not player.has_left)
+  claim result.size == present.size
+  claim every at, notice in result {
+    seat = seat_of(current.board, present[at].name)
+    notice.to == present[at].name
+      and notice.text == news + prompt(current.board, seat, current.hand(seat))
   }
 
-  notices
+  current.board.players.filter(player => not player.has_left).map(player => {
+    seat = seat_of(current.board, player.name)
+    Notice { to: player.name, text: news + prompt(current.board, seat, current.hand(seat)) }
+  })
+}
+
+// The next player sees the position, and everyone sees the tune once the game is over.
+fn prompt(board: Board, seat: Seat, hand: Hand) -> Text {
+  if board.is_over() { return screen.finished_tune(board) }
+  if seat == board.turn {
+    screen.position(board, seat, hand)
+  } else {
+    screen.whose_turn(board, seat)
+  }
 }
