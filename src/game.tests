@@ -1,7 +1,5 @@
-import random
 import ./cards
-
-const everyone: List<Name> = ["ann", "bob", "cy", "di"]
+import ./robot { everyone }
 
 fn dealt(players: Int) -> Game {
   Game(everyone[..players], cards.stacked("D A C C C  F G G G G  E", "Dm7 E7 A7  G7 Am7 C7  F7"))
@@ -70,25 +68,10 @@ test "the decks outlast a game with as many captures as there can be" {
   expect game.play(0, Move { note: 0 }) fails :no_game
 }
 
-// Plays the first move that captures, or else the first note.
-fn Game.play_greedily(edit self) {
-  seat = @board.turn
-  hand = @hand(seat)
-  for note in hand.notes {
-    for chord in hand.chords {
-      _ = @play(seat, Move { note, chord }) catch :captures_nothing { continue }
-      return
-    }
-  }
-
-  _ = @play(seat, Move { note: hand.notes[0] })
-}
+fn Game.play_greedily(edit self) { _ = @play(@board.turn, robot.greedy_move(self)) }
 
 fn seeded(seed: Int, key: Pitch, players: Int) -> Game {
-  var pile = deck.in_key(key), rng = random.new(seed)
-  rng.shuffle(edit pile.notes)
-  rng.shuffle(edit pile.chords)
-  Game(everyone[..players], pile)
+  Game(everyone[..players], robot.seeded_deck(seed, key))
 }
 
 test "a whole game loses no card, and goes the same way in another key" {

@@ -1,0 +1,146 @@
+// Plays whole games twice, with different hidden cards, and compares what one player is told.
+import random
+import ./command { Action }
+import ./music { Chord, Quality }
+import ./robot { everyone }
+
+// Something that a player does. None stands for leaving.
+data Event { name: Name, action: Action? }
+
+// Returns the notices, or else the refusal as a notice to whoever was refused.
+fn Room.apply(edit self, event: Event, pile: Deck, time: MonotonicTime) -> List<Notice> {
+  Event { name, action } = event
+  {
+    match action else return @leave(name, time) {
+      :start => @start(pile, time)
+      :show => @show(name)
+      :skip => @skip(name, time)
+      :play(move) => @play(name, move, time)
+      :preview(move) => @preview(name, move)
+    }
+  } catch Refusal(reason) {
+    [Notice { to: name, text: reason.reply() }]
+  }
+}
+
+fn any_move(edit rng: random.Rng) -> Move {
+  Move {
+    note: rng.below(12),
+    chord: Chord { root: rng.below(12), quality: Quality.all[rng.below(4)] },
+  }
+}
+
+// Mostly a good move. The viewer also fishes for cards, with moves that they may not hold.
+fn next_event(room: Room, viewer: Name, edit rng: random.Rng) -> Event {
+  current = room.latest else return Event { name: viewer, action: :start }
+  anyone = room.names[rng.below(room.names.size)]
+  own = current.hand(seat_of(current.board, viewer))
+  fishing = any_move(edit rng)
+  match rng.below(100) {
+    0 if anyone != viewer => Event { name: anyone, action: none }
+    1..=9 => Event { name: anyone, action: :skip }
+    10..=19 => Event { name: anyone, action: :show }
+    20..=29 => Event { name: anyone, action: :preview(fishing) }
+    30..=39 => Event { name: viewer, action: :preview(Move { ..fishing, note: own.notes[0] }) }
+    40..=49 => Event {
+      name: viewer,
+      action: :preview(Move { note: own.notes[0], chord: own.chords[0] }),
+    }
+    50..=59 => Event { name: viewer, action: :play(Move { ..fishing, note: own.notes[0] }) }
+    else => Event {
+      name: current.board.players[current.board.turn].name,
+      action: :play(robot.greedy_move(current)),
+    }
+  }
+}
+
+// Follows one pile's cards through a game, by their places in it.
+type Tracker<T> { cards: List<T>, next: Int, hands: List<List<Int>>, hidden: Set<Int> }
+
+fn track<T: Copy>(cards: [T], players: Int, hand_size: Int, viewer: Seat) -> Tracker<T> {
+  var tracker = Tracker {
+    cards: copy cards,
+    next: cards.size - 1,
+    hands: List.filled(players, List<Int>()),
+    hidden: Set.of(List.filled_by(cards.size, at => at)),
+  }
+
+  for seat in 0..players {
+    for _ in 0..hand_size { tracker.draw(seat, viewer) }
+  }
+
+  tracker
+}
+
+fn Tracker.draw(edit self, seat: Seat, viewer: Seat) {
+  // After the last card come the stolen ones, which everyone has seen.
+  if @next < 0 { return }
+  @hands[seat].push(@next)
+  if seat == viewer { @hidden.swap_remove(@next) }
+  @next -= 1
+}
+
+fn play_card<T: Equal>(edit tracker: Tracker<T>, seat: Seat, card: T, viewer: Seat) {
+  if tracker.hands[seat].find_where(at => tracker.cards[at] == card) is some(slot) {
+    tracker.hidden.swap_remove(tracker.hands[seat].remove(slot))
+  }
+
+  tracker.draw(seat, viewer)
+}
+
+// Returns all that the viewer is told in a game, and then in its replay with other cards in the
+// place of each one that the viewer never saw.
+fn heard_twice(seed: Int, players: Int, viewer: Seat) -> (Text, Text) {
+  var rng = random.new(seed), pile = robot.seeded_deck(seed, seed % 12)
+  var notes = track(pile.notes, players, 5, viewer), chords = track(pile.chords, players, 3, viewer)
+  var room = room_of(everyone[..players]), events = List<Event>(), heard = ""
+  name = everyone[viewer]
+  while events.is_empty() or room.is_playing() {
+    event = next_event(room, name, edit rng)
+    notices = room.apply(event, pile, now() + 50s * events.size)
+    events.push(event)
+    heard.add(told(notices, name))
+    if event.action is some(:play(move)) and not notices[0].text.starts_with("Sorry") {
+      seat = everyone.find(event.name) else panic("not a player")
+      play_card(edit notes, seat, move.note, viewer)
+      if move.chord is some(chord) { play_card(edit chords, seat, chord, viewer) }
+    }
+  }
+
+  for at in notes.hidden {
+    pile.notes[at] = music.shift(pile.notes[at], 1 + rng.below(11))
+  }
+
+  for at in chords.hidden { pile.chords[at] = pile.chords[at].shifted(1 + rng.below(11)) }
+  var twin = room_of(everyone[..players]), replayed = ""
+  for at, event in events {
+    replayed.add(told(twin.apply(event, pile, now() + 50s * at), name))
+  }
+
+  (heard, replayed)
+}
+
+test "through whole games, what a player is told depends on no card that they haven't seen" {
+  players = each(2..5)
+  var all_heard = ""
+  for seed in 0..8 {
+    (heard, replayed) = heard_twice(seed, players, seed % players)
+    expect heard == replayed
+    all_heard.add(heard)
+  }
+
+  // The games had all of these in them.
+  for words in [
+    " steals ",
+    " skips ",
+    " leaves.",
+    "That would capture",
+    "don't hold that chord",
+    "don't hold that note",
+    "no stretch to capture",
+    "isn't your turn",
+    "The finished tune",
+  ] {
+    expect all_heard.contains(words)
+  }
+}
