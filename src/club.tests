@@ -22,6 +22,12 @@ fn member(who: Who) -> Member {
   Member { room: if who < 5 { "blue" } else { "red" }, name: "p{who % 5}" }
 }
 
+fn Step.who(self) -> Who {
+  match self {
+    :join(who) | :leave(who) | :start(who) | :show(who) | :skip(who) | :play(who, _) => who
+  }
+}
+
 fn Club.take_step(edit self, step: Step) fails Refusal {
   var tx = Tx.for_test()
   (who, action) = match step {
@@ -45,4 +51,33 @@ test "no order of comings and goings panics, or leaves anything behind" (steps: 
 
   for who in 0..7 { state.take_step(:leave(who)) }
   expect state.rooms.is_empty() and state.outboxes.is_empty()
+}
+
+// What the member's room would show them now.
+fn Club.own_view(self, who: Who) -> Text {
+  @rooms.at(member(who).room).show(member(who).name)[0].text
+}
+
+// The cards in a text that has a player's view.
+fn hand_lines(text: Str) -> List<Text> {
+  text.lines()
+    .filter(line => line.starts_with("Your notes") or line.starts_with("Your chords"))
+    .map(line => copy line)
+}
+
+// Both rooms have players named p0 and p1.
+test "a member is sent no hand but their own, and nothing from another room" (steps: List<Step>) {
+  var state = Club {}
+  opening: List<Step> = [:join(0), :join(1), :join(2), :join(5), :join(6), :start(0), :start(5)]
+  for step in opening + steps {
+    state.take_step(step) catch _ {}
+    for who in 0..7 {
+      if not state.outboxes.has(member(who)) { continue }
+      text = state.take_outbox(member(who)).text
+      if member(who).room != member(step.who()).room { expect text == "" }
+      if step is :show(asker) and asker != who { expect text == "" }
+      shown = hand_lines(text)
+      if not shown.is_empty() { expect shown == hand_lines(state.own_view(who)) }
+    }
+  }
 }

@@ -83,6 +83,51 @@ test "a whole game ends with the tune, and the other player leads the next" with
   })
 }
 
+// The names of the chords in a player's hand.
+fn held_chords(name: Str) -> List<Text> {
+  rest = send(name, "show\n").cut_text("Your chords: ").1 else panic("no hand was shown")
+  rest.cut('\n').0.split(',').map(card => copy card.trim().cut(' ').0)
+}
+
+// Tries each of the player's chords with their first note, and returns one that would capture.
+fn try_chords(name: Str) -> Text? {
+  note = first_note(name)
+  for chord in held_chords(name) {
+    reply = send(name, "try {note} {chord}\n")
+    if reply.starts_with("That would ") { return "{note} {chord}" }
+    expect reply == "Sorry, that chord has no stretch to capture or steal.\n"
+  }
+
+  none
+}
+
+test "nobody else hears a show, a try or a refusal, and a try costs no turn" with scenarios {
+  with_server(() => {
+    names = ["ann", "bob", "cy"]
+    gather("blue", names)
+    _ = send("ann", "start\n")
+
+    var captures = 0
+    for beat in 0..48 {
+      for each in names { _ = receive(each) }
+      name = names[beat % 3]
+      rival = names[(beat + 1) % 3]
+      move = try_chords(name)
+      _ = try_chords(rival)
+      expect send(rival, "play {first_note(rival)}\n") == "Sorry, it isn't your turn.\n"
+      expect names.all(each => receive(each) == "")
+
+      reply = send(name, "play {move else first_note(name)}\n")
+      expect reply.starts_with("{name} plays ") and reply.contains(" on beat {beat + 1}.\n")
+      has_laid = reply.contains("\n{name} captures ") or reply.contains("\n{name} steals ")
+      expect has_laid == (move is not none)
+      if has_laid { captures += 1 }
+    }
+
+    expect captures > 0
+  })
+}
+
 test "each turn has its own two minutes before it can be skipped" with scenarios {
   with_server(() => {
     too_soon = "Sorry, a player gets two minutes before they can be skipped.\n"
