@@ -169,6 +169,14 @@ pub fn Game.play(edit self, seat: Seat, move: Move) -> Laid? fails Refusal {
       }
   }
 
+  // Those cards leave the piles, and a stolen chord goes to the bottom.
+  claim if succeeds {
+    returned: List<Chord> = if result?.stolen is some(lost) { [lost.chord] } else { [] }
+    drawn = if move.chord is none { 0 } else { 1 }
+    @pile.notes == (old @pile.notes)[..old @pile.notes.size - 1]
+      and @pile.chords == returned + (old @pile.chords)[..old @pile.chords.size - drawn]
+  }
+
   // The turn passes on, and the other hands are left alone.
   claim @board.players == old @board.players and @board.key == old @board.key
   claim if succeeds { @board.is_next_after(seat, @board.turn) }

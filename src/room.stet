@@ -92,10 +92,17 @@ pub fn Room.start(edit self, take pile: Deck, now: MonotonicTime) -> List<Notice
   claim succeeds == (not (old self).is_playing() and old @names.size >= 2)
   claim if fails { self == old self } else { @is_playing() }
 
+  // Players sit in the order of `names`, and the lead goes round.
+  claim if succeeds {
+    @latest?.board.players == (old @names).map(name => Player { name })
+      and @latest?.board.turn == 0
+      and @names == (old @names)[1..] + [(old @names)[0]]
+  }
+
   if @is_playing() { fail Refusal.game_in_progress }
   if @names.size < min_players { fail Refusal.too_few_players }
   dealt = Game(@names, pile)
-  @names.push(@names.remove(0))  // The next player leads the next game.
+  @names.push(@names.remove(0))
   @latest = dealt
   @turn_began = now
   opening = screen.opening(dealt.board)

@@ -1,4 +1,5 @@
 import ./cards
+import ./robot
 
 fn now() -> MonotonicTime { Clock.monotonic() }
 
@@ -123,4 +124,15 @@ test "a game ends when one player is left, and the room goes on" {
   expect told(room.show("di"), "di").ends_with(ending)
   expect room.say("di", "D") fails :no_game
   expect told(room.start(rigged_deck(), now()), "di").contains("Turns go: bob, di.")
+}
+
+test "the lead goes round the room, from game to game" {
+  var room = room_of(["ann", "bob", "cy"])
+  for order in ["ann, bob, cy", "bob, cy, ann", "cy, ann, bob", "ann, bob, cy"] {
+    expect told(room.start(rigged_deck(), now()), "ann").contains("Turns go: {order}.")
+    while room.current() is some(current) {
+      mover = copy current.board.players[current.board.turn].name
+      _ = room.play(mover, robot.greedy_move(current), now())
+    }
+  }
 }
