@@ -191,6 +191,19 @@ test "an endless line or an hour's silence ends a connection" with scenarios {
   })
 }
 
+test "hearing from others doesn't put off the end of an hour's silence" with scenarios {
+  with_server(() => {
+    gather("blue", ["ann"])
+    wait(40m)
+    gather("blue", ["bob"])
+    expect receive("ann") == "bob joins. In the room: ann, bob.\n"
+    wait(19m)
+    expect receive("ann") == ""
+    wait(1m)
+    expect receive("ann") == "You've been silent for an hour. Goodbye.\n"
+  })
+}
+
 test "a shutdown says goodbye, and doesn't wait for an idle player" with scenarios {
   with_server(() => {
     gather("blue", ["ann"])
