@@ -51,30 +51,59 @@ A game in progress looks like this:
 
 ## What's proved, and what's only tested
 
-These are proved for every line and move:
+The proofs cover every line, hand and move. They begin at a room, once it's given a name and a
+command, and they say nothing of a call that panics.
+
+**Captures**
 
 - A captured stretch begins on a chord note, and each outside note moves by step to a chord note.
+  Each kind of chord has its usual four notes.
 - Each beat belongs to at most one capture.
+- A move's chord takes the latest stretch that the rules allow it, for the player who laid it. That
+  adds one capture, removes just the one that's reported as stolen, and changes no other.
+- A player loses a stretch only to a rival whose chord explains all of it and lowers the total
+  motion. That one change's motion is the fewest semitones is tested, for every two chords.
 - Shifting the line and the chord into another key doesn't change whether the chord captures, which
-  beats it takes, whom it steals from, the notes' jobs or the stretch's points.
-- A chord takes the latest stretch that the rules allow it, and has no capture only if there's none.
-- Laying a chord removes a capture only if it's a rival's, the new stretch covers it, and the total
-  motion goes down. That a change's motion is the fewest semitones is only tested.
-- A stretch's points are as given above. Adding up the scores and naming the winner are only tested.
-- A move is accepted only from the seat whose turn it is, with cards from that seat's hand. It
-  leaves the other hands alone, and if it's refused the game stays as it was. Matching a connection
-  to its seat, and the order of turns, are only tested.
+  beats it takes, whom it steals from, the notes' jobs or the stretch's points. That a whole game
+  goes the same way in another key is only tested.
 
-The rest is only tested: that hands stay secret, which notes each kind of chord has, the name of
-each job, spelling, the printed tune, the deal, rooms, and connections. test/run.stet plays fifty
-four-player games at once against the built server.
+**Scores**
+
+- Each captured note's job and each stretch's points are as given above.
+- A player's total is the points of the captures that they hold. The winners are exactly those with
+  the best total, of the players who stayed.
+- Putting these into words is only tested, by reading back the text of whole games in every key.
+
+**Turns and rooms**
+
+- A move is accepted exactly when the game is on, it's that player's turn, they hold its cards, and
+  its chord, if it has one, has a stretch to take. If it's refused, the room stays as it was. `try`
+  works out the same result, at any turn.
+- A move replaces the cards that it played from the top of the deck, and leaves the other hands
+  alone. That the deck never runs out is only tested.
+- After a move or a skip, a game gives the turn to the next player who hasn't left. A skip is
+  accepted exactly when a rival's turn has lasted two minutes by the room's timer. That every new
+  turn restarts that timer is only tested.
+- During a game, a room's names are exactly the players who haven't left, so a member always has a
+  seat. That whoever leaves, shows, tries or plays is a member is checked on every call.
+
+**Secret cards**
+
+- Nothing that a room tells a player, not even a refusal, depends on a rival's unplayed cards or on
+  the undrawn ones. That's proved for joining, leaving, `start`, `show`, `skip`, `try` and `play`,
+  and a new command needs its own proof in src/secrecy.stet. It says nothing of timing.
+- That each notice and refusal then reaches only its own player's connection is only tested, and so
+  are the shuffle and the deal. Another test replays whole games with every unseen card changed.
+
+Reading commands, spelling, the cards in the deck, keeping rooms apart, and connections are only
+tested too. test/run.stet plays fifty four-player games at once against the built server.
 
 ## The code
 
 | In src/ | Job |
 |-|-|
 | music, stretch, line | Notes and chords; explaining and scoring; capturing and stealing |
-| transposition | The proof about keys |
+| transposition, secrecy | The proofs about keys, and about hidden cards |
 | deck, game, room | The cards; turns; who is told what |
 | spelling, sheet, screen, command, refusal | Text in and out |
 | club, talk, main | Shared state; one connection; the listener |
