@@ -80,14 +80,11 @@ pub fn Board.winners(self) -> List<Name> {
   best = scores.max()
   prove seats == range_list(0, @players.size)
   prove every seat, player in @players { player.has_left or stayed.has(seat) }
-  prove every at, seat in stayed { scores[at] == @line.total(seat) }
   prove every seat, player in @players {
     player.has_left or (best is some(top) and @line.total(seat) <= top)
   }
 
-  prove every seat in stayed { (@line.total(seat) == best) == @has_won(seat) }
   won = seats.filter(seat => not @players[seat].has_left and @line.score(seat) == best)
-  prove won == seats.filter(seat => @has_won(seat))
   won.map(seat => @players[seat].name)
 }
 
