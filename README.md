@@ -81,9 +81,9 @@ command, and they say nothing of a call that panics.
   works out the same result, at any turn.
 - A move replaces the cards that it played from the top of the deck, and leaves the other hands
   alone. That the deck never runs out is only tested.
-- After a move or a skip, a game gives the turn to the next player who hasn't left. A skip is
-  accepted exactly when a rival's turn has lasted two minutes by the room's timer. That every new
-  turn restarts that timer is only tested.
+- A move or a skip gives the turn to the next player who hasn't left, and restarts the room's timer.
+  A skip is accepted exactly when that timer has run for two minutes of a rival's turn. That it also
+  restarts at the deal, and when the player whose turn it is leaves, is only tested.
 - During a game, a room's names are exactly the players who haven't left, so a member always has a
   seat. That whoever leaves, shows, tries or plays is a member is checked on every call.
 

@@ -39,6 +39,15 @@ spec fn are_seated(names: [Name], players: [Player]) -> Bool {
 
 spec fn has_turn(board: Board, name: Name) -> Bool { board.players.get(board.turn)?.name == name }
 
+// It's the next player's turn, and their time has just begun.
+spec fn has_passed_turn(before: Room, after: Room, now: MonotonicTime) -> Bool {
+  before.latest is some(was)
+    and after.latest is some(latest)
+    and latest.board.players == was.board.players
+    and latest.board.is_next_after(was.board.turn, latest.board.turn)
+    and after.turn_began == now
+}
+
 pub fn Room.new() -> Room { Room {} }
 
 fn Room.is_playing(self) -> Bool { @latest is some(latest) and not latest.board.is_over() }
@@ -130,7 +139,7 @@ pub fn Room.play(edit self, name: Name, move: Move, now: MonotonicTime) -> List<
     }
   }
 
-  claim if fails { self == old self }
+  claim if fails { self == old self } else { has_passed_turn(old self, self, now) }
 
   edit current = @current() else fail Refusal.no_game
   seat = seat_of(current.board, name)
@@ -148,7 +157,7 @@ pub fn Room.skip(edit self, name: Name, now: MonotonicTime) -> List<Notice> fail
       and not has_turn(before.board, name)
       and old @turn_began is some(began)
       and now - began >= 2m)
-  claim if fails { self == old self } else { @turn_began == now }
+  claim if fails { self == old self } else { has_passed_turn(old self, self, now) }
   claim @latest?.board.line == old @latest?.board.line
 
   has_had_time = @turn_began is some(began) and now - began >= thinking_time
