@@ -179,6 +179,32 @@ test "a move that races with a leaver's exit is played once" with scenarios {
   })
 }
 
+test "a player hears that the game has begun before they're refused for it" with scenarios {
+  with_server(() => {
+    gather("blue", ["ann", "bob"])
+    replies = simulate(only: [], () => tasks.map(["ann", "bob"], name => send(name, "start\n")))
+    expect replies.all(reply => reply.starts_with("A new tune"))
+  })
+}
+
+test "a player who stays to the last note gets the tune, even as they quit" with scenarios {
+  with_server(() => {
+    names = ["ann", "bob"]
+    gather("blue", names)
+    _ = send("ann", "start\n")
+    for beat in 0..47 {
+      _ = send(names[beat % 2], "play {first_note(names[beat % 2])}\n")
+    }
+
+    lines = ["quit\n", "play {first_note("bob")}\n"]
+    _ = receive("ann")
+
+    replies = simulate(only: [], () => tasks.map_index(2, i => send(names[i], lines[i])))
+    has_stayed = replies[1].contains("ann and bob share the win!")
+    expect replies[0].contains("The finished tune") == has_stayed
+  })
+}
+
 test "an endless line or an hour's silence ends a connection" with scenarios {
   with_server(() => {
     gather("blue", ["ann", "bob"])
