@@ -205,6 +205,61 @@ test "a player who stays to the last note gets the tune, even as they quit" with
   })
 }
 
+const pair: [Str; 2] = ["ann", "bob"]
+
+// What a text tells of, without the cards, which differ from deal to deal.
+fn gist(text: Str) -> List<Text> {
+  text.lines().map(line => {
+    if line.starts_with("Sorry") { copy line } else { line.words().list().first_items(2).join(" ") }
+  })
+}
+
+// Opens a room for ann and bob. If they play, it's ann's turn, and she can be skipped. Returns the
+// line that each would type for their verb.
+fn set_table(is_playing: Bool, verbs: [Str]) -> List<Text> {
+  gather("blue", pair)
+  if is_playing {
+    _ = send("ann", "start\n")
+    wait(2m, jumps: 1)
+  }
+
+  List.filled_by(2, i => {
+    _ = receive(pair[i])
+    if is_playing and verbs[i] == "play" { "play {first_note(pair[i])}\n" } else { "{verbs[i]}\n" }
+  })
+}
+
+// What ann and bob hear if one's line is answered before the other's is typed.
+fn heard_in_turn(is_playing: Bool, verbs: [Str], order: [Int]) -> List<List<Text>> {
+  lines = set_table(is_playing, verbs)
+  var heard: List<Text> = ["", ""]
+  for i in order { heard[i].add(send(pair[i], lines[i])) }
+  for i in 0..2 {
+    if verbs[i] != "quit" { heard[i].add(receive(pair[i])) }
+  }
+
+  for i in 0..2 {
+    if verbs[i] != "quit" { close(pair[i]) }
+  }
+
+  heard.map(text => gist(text))
+}
+
+test "two lines at once sound to both players as if one had come first" with scenarios {
+  is_playing = each(false, true)
+  verbs = [
+    each("start", "play", "skip", "help", "quit"),
+    each("start", "play", "skip", "rules", "quit"),
+  ]
+  with_server(() => {
+    ann_first = heard_in_turn(is_playing, verbs, [0, 1])
+    bob_first = heard_in_turn(is_playing, verbs, [1, 0])
+    lines = set_table(is_playing, verbs)
+    heard = simulate(only: [], () => tasks.map_index(2, i => gist(send(pair[i], lines[i]))))
+    expect heard == ann_first or heard == bob_first
+  })
+}
+
 test "an endless line or an hour's silence ends a connection" with scenarios {
   with_server(() => {
     gather("blue", ["ann", "bob"])
