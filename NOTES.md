@@ -22,6 +22,7 @@ SPEC.md is a brief, so these were decided here. README.md has the rules that cam
 5. I lose a stretch only to a rival whose chord explains all of it and makes the chords smoother.
 6. Nobody sees my cards until I play them.
 7. Nobody plays out of turn or plays a card that they don't hold, and a refused move costs nothing.
+8. I hear of things in the order in which they happened, and no reply overtakes my room's news.
 
 ## Other rules that a player would notice
 

@@ -67,15 +67,16 @@ pub fn Club.take_outbox(edit self, member: Member) -> Outbox {
   replace(edit @outboxes.at_to_edit(member), Outbox {})
 }
 
+pub fn Club.tell(edit self, edit tx: Tx, member: Member, text: Str) {
+  edit outbox = @outboxes.at_to_edit(member)
+  if outbox.is_last { return }
+  outbox.is_last = outbox.text.size + text.size > max_outbox_size
+  outbox.text.add(if outbox.is_last { "You fell too far behind. Goodbye.\n" } else { text })
+  tx.wake_all(member.doorbell())
+}
+
 fn Club.deliver(edit self, edit tx: Tx, room_name: Name, notices: [Notice]) {
   for notice in notices {
-    member = Member { room: room_name, name: notice.to }
-    edit outbox = @outboxes.at_to_edit(member)
-    if outbox.is_last { continue }
-    outbox.is_last = outbox.text.size + notice.text.size > max_outbox_size
-    outbox.text.add(
-      if outbox.is_last { "You fell too far behind. Goodbye.\n" } else { notice.text }
-    )
-    tx.wake_all(member.doorbell())
+    @tell(edit tx, Member { room: room_name, name: notice.to }, notice.text)
   }
 }

@@ -3,7 +3,7 @@ import net
 import shared_state
 import tasks
 import server/listener
-import ./club { Member, Shared }
+import ./club { Member, Outbox, Shared }
 import ./command
 import ./refusal { Refusal }
 import ./screen
@@ -31,28 +31,44 @@ pub fn handle_connection(edit connection: listener.Connection) {
   connection.send(greeting)
   var presence: Presence? = none
   loop {
-    line = next_line(edit connection, presence?.member) else return
+    joined = presence?.member
+    line = next_line(edit connection, joined) else return
     {
       match command.parse(line.utf8_lossy()) {
         :nothing => {}
-        :help => connection.send(command.help_text)
-        :rules => connection.send(screen.rules + sheet.legend)
-        :quit => return connection.send("Goodbye.\n")
+        :help => reply(edit connection, joined, command.help_text)
+        :rules => reply(edit connection, joined, screen.rules + sheet.legend)
+        :quit => {
+          // Nothing waits until the player has left, so they hear all that happened before then.
+          unsent = if joined is some(member) { take_outbox(member).text } else { "" }
+          presence = none
+          return connection.send("{unsent}Goodbye.\n")
+        }
         :join(room, name) => {
-          if presence is not none { fail Refusal.already_joined }
+          if joined is not none { fail Refusal.already_joined }
           member = Member { room, name }
           shared_state.change(Shared, (state, tx) => state.join(edit tx, member))
           presence = Presence { member }
         }
         :act(action) => {
-          member = presence?.member else fail Refusal.not_joined
+          member = joined else fail Refusal.not_joined
           shared_state.change(Shared, (state, tx) => state.act(edit tx, member, action))
         }
       }
     } catch Refusal(reason) {
-      connection.send(reason.reply())
+      reply(edit connection, joined, reason.reply())
     }
   }
+}
+
+// A member's reply goes through their outbox, so that it can't overtake earlier news of their room.
+fn reply(edit connection: listener.Connection, joined: Member?, text: Str) {
+  member = joined else return connection.send(text)
+  shared_state.change(Shared, (state, tx) => state.tell(edit tx, member, text))
+}
+
+fn take_outbox(member: Member) -> Outbox {
+  shared_state.change(Shared, (state, _) => state.take_outbox(member))
 }
 
 // Waits for a line, and meanwhile passes on what happens in the member's room. Returns none if
@@ -64,7 +80,7 @@ fn next_line(edit connection: listener.Connection, joined: Member?) -> List<u8>?
   }
 
   loop {
-    outbox = shared_state.change(Shared, (state, _) => state.take_outbox(member))
+    outbox = take_outbox(member)
     connection.send(outbox.text)
     if outbox.is_last { return none }
 
