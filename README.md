@@ -82,8 +82,10 @@ command, and they say nothing of a call that panics.
 - A move replaces the cards that it played from the top of the deck, and leaves the other hands
   alone. That the deck never runs out is only tested.
 - A move or a skip gives the turn to the next player who hasn't left, and restarts the room's timer.
-  A skip is accepted exactly when that timer has run for two minutes of a rival's turn. That it also
-  restarts at the deal, and when the player whose turn it is leaves, is only tested.
+  So does the leaving of the player whose turn it is, and the timer also restarts at each deal. A
+  skip is accepted exactly when it has run for two minutes of a rival's turn.
+- Leaving takes just that player out of the game, and leaves the line alone. Once a game is over,
+  leaving doesn't change who won it.
 - During a game, a room's names are exactly the players who haven't left, so a member always has a
   seat. That whoever leaves, shows, tries or plays is a member is checked on every call.
 

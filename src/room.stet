@@ -48,6 +48,13 @@ spec fn has_passed_turn(before: Room, after: Room, now: MonotonicTime) -> Bool {
     and after.turn_began == now
 }
 
+spec fn has_dropped_out(name: Name, before: [Player], after: [Player]) -> Bool {
+  after.size == before.size and every seat, player in before {
+    after[seat].name == player.name
+      and after[seat].has_left == (player.has_left or player.name == name)
+  }
+}
+
 pub fn Room.new() -> Room { Room {} }
 
 fn Room.is_playing(self) -> Bool { @latest is some(latest) and not latest.board.is_over() }
@@ -82,6 +89,21 @@ pub fn Room.leave(edit self, name: Name, now: MonotonicTime) -> List<Notice> {
   claim @names == (old @names).filter(other => other != name)
   claim @latest?.board.line == old @latest?.board.line
 
+  // Between games, leaving changes neither the last tune nor who won it.
+  claim if not (old self).is_playing() { @latest == old @latest }
+
+  // During one, the leaver alone drops out, and the turn and its timer move only if it was theirs.
+  claim if (old self).is_playing() {
+    old @latest is some(before)
+      and @latest is some(after)
+      and has_dropped_out(name, before.board.players, after.board.players)
+      and if has_turn(before.board, name) {
+        after.board.is_next_after(before.board.turn, after.board.turn) and @turn_began == now
+      } else {
+        after.board.turn == before.board.turn and @turn_began == old @turn_began
+      }
+  }
+
   news = "{name} leaves.\n"
   edit current = @current() else {
     @names.retain(other => other != name)
@@ -99,7 +121,7 @@ pub fn Room.leave(edit self, name: Name, now: MonotonicTime) -> List<Notice> {
 
 pub fn Room.start(edit self, take pile: Deck, now: MonotonicTime) -> List<Notice> fails Refusal {
   claim succeeds == (not (old self).is_playing() and old @names.size >= 2)
-  claim if fails { self == old self } else { @is_playing() }
+  claim if fails { self == old self } else { @is_playing() and @turn_began == now }
 
   // Players sit in the order of `names`, and the lead goes round.
   claim if succeeds {

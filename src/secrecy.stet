@@ -88,6 +88,7 @@ pub fn Twins.start_reveals_nothing(
 
   in_a = reply(() => @a.start(piles.0, now))
   in_b = reply(() => @b.start(piles.1, now))
+  prove @agree_in_public()
   proof_only(@agree_in_public() and if @have_same_own_cards() { sound_alike(in_a, in_b, @viewer) })
 }
 
