@@ -94,8 +94,9 @@ command, and they say nothing of a call that panics.
 - Nothing that a room tells a player, not even a refusal, depends on a rival's unplayed cards or on
   the undrawn ones. That's proved for joining, leaving, `start`, `show`, `skip`, `try` and `play`,
   and a new command needs its own proof in src/secrecy.stet. It says nothing of timing.
-- That each notice and refusal then reaches only its own player's connection is only tested, and so
-  are the shuffle and the deal. Another test replays whole games with every unseen card changed.
+- A deal gives each seat the next five notes and three chords of its deck, so no card is dealt twice.
+- That the deck is well shuffled is only tested. So is that each notice and refusal reaches only its
+  own player's connection. Another test replays whole games with every unseen card changed.
 
 Reading commands, spelling, the cards in the deck, keeping rooms apart, and connections are only
 tested too. test/run.stet plays fifty four-player games at once against the built server.

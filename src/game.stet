@@ -40,6 +40,15 @@ pub fn Game.new(names: [Name], take pile: Deck) -> Game {
   claim result.board.turn == 0 and result.board.key == old pile.key
   claim result.board.line.notes.is_empty() and result.board.line.captures.is_empty()
 
+  // Each seat in turn gets the next five notes and three chords, so no card is dealt twice.
+  claim every seat, hand in result.hands {
+    is_dealt(hand.notes, old pile.notes, 5 * seat, 5)
+      and is_dealt(hand.chords, old pile.chords, 3 * seat, 3)
+  }
+
+  claim result.pile.notes == (old pile.notes)[..old pile.notes.size - 5 * names.size]
+  claim result.pile.chords == (old pile.chords)[..old pile.chords.size - 3 * names.size]
+
   var hands = List.filled(names.size, Hand {})
   for edit hand in hands {
     for _ in 0..notes_in_hand { hand.notes.push(draw(edit pile.notes)) }
@@ -48,6 +57,11 @@ pub fn Game.new(names: [Name], take pile: Deck) -> Game {
 
   players = names.map(name => Player { name })
   Game { board: Board { key: pile.key, line: Line(), players, turn: 0 }, hands, pile }
+}
+
+// The cards are the `count` that lay under the top `skipped` of the pile.
+spec fn is_dealt<T: Exact + Equal>(cards: [T], pile: [T], skipped: Int, count: Int) -> Bool {
+  cards.size == count and every at, card in cards { pile.get(pile.size - 1 - skipped - at) == card }
 }
 
 fn draw<T>(edit cards: List<T>) -> T { cards.pop() else panic("a deck outlasts any game") }
