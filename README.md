@@ -87,7 +87,7 @@ command, and they say nothing of a call that panics.
 - Leaving takes just that player out of the game, and leaves the line alone. Once a game is over,
   leaving doesn't change who won it.
 - During a game, a room's names are exactly the players who haven't left, so a member always has a
-  seat. That whoever leaves, shows, tries or plays is a member is checked on every call.
+  seat. That whoever leaves, shows, skips, tries or plays is a member is checked on every call.
 
 **Secret cards**
 

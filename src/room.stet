@@ -173,6 +173,8 @@ pub fn Room.play(edit self, name: Name, move: Move, now: MonotonicTime) -> List<
 
 // No clock runs by itself, so a class can stop to talk, but one absent player can't block a game.
 pub fn Room.skip(edit self, name: Name, now: MonotonicTime) -> List<Notice> fails Refusal {
+  require @names.has(name)
+
   claim succeeds
     == (old @latest is some(before)
       and not before.board.is_over()
