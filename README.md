@@ -78,7 +78,7 @@ command, and they say nothing of a call that panics.
 
 - A move is accepted exactly when the game is on, it's that player's turn, they hold its cards, and
   its chord, if it has one, has a stretch to take. If it's refused, the room stays as it was. `try`
-  works out the same result, at any turn.
+  accepts the same moves, at any turn. That it reports what the move would do is only tested.
 - A move replaces the cards that it played from the top of the deck, and leaves the other hands
   alone. That the deck never runs out is only tested.
 - A move or a skip gives the turn to the next player who hasn't left, and restarts the room's timer.

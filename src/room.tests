@@ -136,3 +136,50 @@ test "the lead goes round the room, from game to game" {
     }
   }
 }
+
+// What `try` should say, going by what happens when the others are skipped and the move is made.
+fn outcome_of(room: Room, name: Name, move: Move) -> Text {
+  var real = copy room, time = now()
+  while real.current() is some(current) and current.board.players[current.board.turn].name != name {
+    time += thinking_time
+    _ = real.skip(name, time)
+  }
+
+  news = told(real.play(name, move, time) catch reason { return reason.reply() }, name)
+  laying = news.lines()[1].replace("{name} captures", "capture").replace("{name} steals", "steal")
+  "That would {laying}\n"
+}
+
+// Tries every note with every chord in the player's hand, and returns all that they're told.
+fn checked_tries(room: Room, name: Name, hand: Hand) -> Text {
+  var all_said = ""
+  for note in hand.notes {
+    for chord in hand.chords {
+      move = Move { note, chord }
+      said = told(room.preview(name, move), name) catch reason { reason.reply() }
+      expect said == outcome_of(room, name, move)
+      all_said.add(said)
+    }
+  }
+
+  all_said
+}
+
+test "through whole games, a try at any turn foretells what the move would do" {
+  var out_of_turn = ""
+  for players in 2..5 {
+    var room = room_of(robot.everyone[..players])
+    _ = room.start(robot.seeded_deck(players, players), now())
+    while room.current() is some(current) {
+      for seat, player in current.board.players {
+        said = checked_tries(room, player.name, current.hand(seat))
+        if seat != current.board.turn { out_of_turn.add(said) }
+      }
+
+      mover = copy current.board.players[current.board.turn].name
+      _ = room.play(mover, robot.greedy_move(current), now())
+    }
+  }
+
+  expect out_of_turn.contains("That would capture") and out_of_turn.contains("That would steal")
+}
