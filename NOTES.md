@@ -7,10 +7,19 @@ SPEC.md is a brief, so these were decided here. README.md has the rules that cam
 - **Where does an outside note resolve?** On the very next beat, inside the same stretch, so a
   stretch also ends on a chord note. A bassist's approach to the *next* chord's root doesn't count.
 - **What is "the latest stretch"?** The one that ends latest, taken as far back as it goes. It
-  needn't reach the newest note. It has at least three beats, or any lone chord note would do.
+  needn't reach the newest note. It has at least three beats, or any lone chord note would do. If
+  the latest is someone's and can't be stolen, the chord takes an earlier one. The alternative is to
+  refuse a chord that doesn't reach the newest note.
 - **What is "smoother"?** The chords of all the captures, in order, move by fewer semitones in
-  total with the new chord in place of the rival's. A tie stays with its owner.
-- **What job has a note that nobody captured?** It has no chord to serve, so it's labeled free.
+  total with the new chord in place of the rival's. A tie stays with its owner. So a lone capture
+  can't be stolen, and repeating the chord next door counts as the smoothest change of all.
+- **What job has a note that nobody captured?** It has no chord to serve, so it's labeled free. The
+  alternative is to label it by the nearest capture's chord, for no points.
+- **Should an accident cost a player the game?** A dropped connection, a pasted line of over 256
+  bytes and an hour's silence all count as quitting, with no way back in. The alternative is to
+  refuse just the long line, and to hold a lost seat for its player, who'd need a token to claim it.
+- **Who may enter a room?** Anyone who knows its name, between games. A stranger can then start a
+  game, and nobody can put them out. The alternative is a password, or a host for each room.
 
 ## Rules that must always hold
 
