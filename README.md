@@ -94,7 +94,7 @@ command, and they say nothing of a call that panics.
 - Nothing that a room tells a player, not even a refusal, depends on a rival's unplayed cards or on
   the undrawn ones. That's proved for joining, leaving, `start`, `show`, `skip`, `try` and `play`,
   and a new command needs its own proof in src/secrecy.stet. It says nothing of timing.
-- A deal gives each seat the next five notes and three chords of its deck, so no card is dealt twice.
+- A deal gives each seat the next five notes and three chords of its deck, so none is dealt twice.
 - That the deck is well shuffled is only tested. So is that each notice and refusal reaches only its
   own player's connection. Another test replays whole games with every unseen card changed.
 
