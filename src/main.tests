@@ -260,11 +260,57 @@ test "two lines at once sound to both players as if one had come first" with sce
   })
 }
 
-test "an endless line or an hour's silence ends a connection" with scenarios {
+// Deals a game in room blue, with the players in this order, and reads all that they're told.
+fn deal(names: [Str]) {
+  gather("blue", names)
+  _ = send(names[0], "start\n")
+  for name in names[1..] { _ = receive(name) }
+}
+
+const too_long = "Sorry, that line is too long.\n"
+
+test "a long line is refused once, and no part of it is carried out" with scenarios {
   with_server(() => {
-    gather("blue", ["ann", "bob"])
-    expect send("bob", "x".repeat(300)) == "That line is too long. Goodbye.\n"
-    expect receive("ann") == "bob leaves.\n"
+    deal(pair)
+    note = first_note("ann")
+    spaces = " ".repeat(300)
+    for line in ["play {note}{spaces}", "{spaces}play {note}", "x".repeat(1_000_000)] {
+      expect send("ann", "{line}\n") == too_long
+      expect receive("ann") == "" and receive("bob") == ""
+    }
+
+    expect send("ann", "play {note}\n").starts_with("ann plays {note} on beat 1.\n")
+  })
+}
+
+test "a line may have 256 bytes and no more, in a room or out of one" with scenarios {
+  is_in_room = each(false, true)
+  ending = each("\n", "\r\n")
+  with_server(() => {
+    if is_in_room { gather("blue", ["ann"]) } else { _ = receive("ann") }
+    unknown = "Sorry, that isn't a command. Type help for the list.\n"
+    lines = [256, 257, 257, 1].map(size => "x".repeat(size) + ending)
+    reply = write_bytes("ann", lines.join("") + "quit\n", 1s)
+    expect reply.bytes().utf8_lossy() == "{unknown}{too_long}{too_long}{unknown}Goodbye.\n"
+    expect reply.is_closed()
+  })
+}
+
+test "news arrives in the middle of a long line, and the line's end is dropped" with scenarios {
+  with_server(() => {
+    gather("blue", ["ann"])
+    expect send("ann", "x".repeat(300)) == too_long
+    gather("blue", ["bob"])
+    expect receive("ann") == "bob joins. In the room: ann, bob.\n"
+    expect send("ann", "x".repeat(300)) == ""
+    expect send("ann", "quit\n") == ""
+    expect send("ann", "quit\n") == "Goodbye.\n"
+  })
+}
+
+test "an hour's silence ends a connection" with scenarios {
+  with_server(() => {
+    gather("blue", ["ann"])
     wait(59m)
     expect receive("ann") == ""
     wait(1m)

@@ -1,6 +1,7 @@
 // Every reason for which a player's line is turned down. A refusal never changes anything.
 
 pub type Refusal =
+  | line_too_long
   | unknown_command
   | usage(Text)
   | bad_name
@@ -23,6 +24,7 @@ pub type Refusal =
 // Returns the line that the player is sent.
 pub fn Refusal.reply(self) -> Text {
   reason: Text = match self {
+    :line_too_long => "that line is too long"
     :unknown_command => "that isn't a command. Type help for the list"
     :usage(form) => "write that as: {form}"
     :bad_name => "a name has 1 to 10 letters or digits, from A to Z and 0 to 9"

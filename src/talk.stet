@@ -71,9 +71,29 @@ fn take_outbox(member: Member) -> Outbox {
   shared_state.change(Shared, (state, _) => state.take_outbox(member))
 }
 
+// Like `read_line`, but refuses any line that's too long. It drops such a line a piece at a time,
+// since the room's news would have to wait for `Connection.skip_line`.
+fn next_line(edit connection: listener.Connection, joined: Member?) -> List<u8>? {
+  var is_refused = false
+  loop {
+    line = read_line(edit connection, joined) catch :too_long {
+      if not is_refused {
+        reply(edit connection, joined, Refusal.line_too_long.reply())
+      }
+
+      is_refused = true
+      connection.skip(connection.buffered().find_or_end('\n'))
+      continue
+    }
+
+    if not is_refused or line is none { return line }
+    is_refused = false  // That was the long line's last piece.
+  }
+}
+
 // Waits for a line, and meanwhile passes on what happens in the member's room. Returns none if
 // they have fallen too far behind to go on.
-fn next_line(edit connection: listener.Connection, joined: Member?) -> List<u8>? {
+fn read_line(edit connection: listener.Connection, joined: Member?) -> List<u8>? {
   member = joined else {
     connection.mark_idle()
     return connection.read_line(max_line_size)
@@ -100,8 +120,7 @@ pub fn send_goodbye(socket: net.Conn, reason: listener.EndReason) {
     :full => "The server is full. Try again later.\n"
     :draining => "The server is closing. Goodbye.\n"
     :idle => "You've been silent for an hour. Goodbye.\n"
-    :too_long => "That line is too long. Goodbye.\n"
-    :stopped(_) | :closed | :aborted => return
+    :stopped(_) | :too_long | :closed | :aborted => return
   }
 
   _ = Net.write(socket, goodbye)
