@@ -7,6 +7,7 @@ import ./deck
 import ./game { Name }
 import ./refusal { Refusal }
 import ./room { Notice, Room }
+import ./seat_code
 
 const max_outbox_size = 64 << 10  // A player who falls further behind than this is disconnected.
 const output_added = tasks.Notify.new()
@@ -32,7 +33,7 @@ pub fn new() -> SharedState<Club> { shared_state.new(Club {}, Club.visit_tables)
 pub fn Member.doorbell(self) -> tasks.Notify { output_added.derive_from_text("{@room} {@name}") }
 
 pub fn Club.join(edit self, edit tx: Tx, member: Member) fails Refusal {
-  notices = @rooms.get_or_insert(member.room, Room.new()).join(member.name)
+  notices = @rooms.get_or_insert(member.room, Room(member.room)).join(member.name)
   @outboxes.put(member, Outbox {})
   @deliver(edit tx, member.room, notices)
 }
@@ -51,7 +52,7 @@ pub fn Club.act(edit self, edit tx: Tx, member: Member, action: Action) fails Re
   edit place = @rooms.at_to_edit(member.room)
   now = Clock.monotonic()
   notices = match action {
-    :start => place.start(deck.shuffled(), now)
+    :start => place.start(deck.shuffled(), place.names.map(_ => seat_code.random()), now)
     :skip => place.skip(member.name, now)
     :show => place.show(member.name)
     :play(move) => place.play(member.name, move, now)

@@ -65,8 +65,14 @@ fn hand_lines(text: Str) -> List<Text> {
     .map(line => copy line)
 }
 
+fn code_lines(text: Str) -> List<Text> {
+  text.lines().filter(line => line.contains(" rejoin ")).map(line => copy line)
+}
+
 // Both rooms have players named p0 and p1.
-test "a member is sent no hand but their own, and nothing from another room" (steps: List<Step>) {
+test "a member is sent no hand or code but their own, and nothing from another room" (
+  steps: List<Step>,
+) {
   var state = Club {}
   opening: List<Step> = [:join(0), :join(1), :join(2), :join(5), :join(6), :start(0), :start(5)]
   for step in opening + steps {
@@ -78,6 +84,8 @@ test "a member is sent no hand but their own, and nothing from another room" (st
       if step is :show(asker) and asker != who { expect text == "" }
       shown = hand_lines(text)
       if not shown.is_empty() { expect shown == hand_lines(state.own_view(who)) }
+      codes = code_lines(text)
+      if not codes.is_empty() { expect codes == code_lines(state.own_view(who)) }
     }
   }
 }

@@ -340,3 +340,26 @@ test "a shutdown says goodbye, and doesn't wait for an idle player" with scenari
     expect since.exit_codes() == [0]
   })
 }
+
+fn code_in(text: Str, name: Str) -> Text {
+  rest = text.cut_text("If you're cut off, reconnect and type: rejoin blue {name} ").1
+    else panic("no code was told")
+  rest.cut('\n').0
+}
+
+fn code_of(name: Str) -> Text { code_in(send(name, "show\n"), name) }
+
+test "each player alone is told a code at the deal, and show repeats it" with scenarios {
+  with_server(() => {
+    gather("BLUE", pair)
+    dealt = [send("ann", "start\n"), receive("bob")]
+    for at, name in pair {
+      code = code_in(dealt[at], name)
+      expect code.size == 8 and code_of(name) == code
+      expect not dealt[1 - at].contains(code)
+    }
+
+    _ = send("bob", "quit\n")
+    expect not send("ann", "show\n").contains("rejoin")
+  })
+}

@@ -6,6 +6,7 @@ import ./game { Board, Game, Hand, Move, Name, Player, max_players, min_players 
 import ./line { Laid, Seat }
 import ./refusal { Refusal }
 import ./screen
+import ./seat_code { SeatCode }
 
 const thinking_time = 2m  // After this, a rival may skip the player's turn.
 
@@ -13,11 +14,14 @@ pub data Notice { to: Name, text: Text }
 
 // A finished game is kept until the next begins, so that its tune can be shown again.
 pub type Room {
+  title: Name,
   pub readonly names: List<Name> = [],
   latest: Game? = none,
+  codes: List<SeatCode> = [],  // one for each seat of the latest game
   turn_began: MonotonicTime? = none,
 }
   claim @names.size <= 4 and are_distinct(@names)
+  claim if @latest is some(latest) { @codes.size == latest.board.players.size }
   claim if @latest is some(latest) and not latest.board.is_over() {
     are_seated(@names, latest.board.players)
   }
@@ -55,7 +59,7 @@ spec fn has_dropped_out(name: Name, before: [Player], after: [Player]) -> Bool {
   }
 }
 
-pub fn Room.new() -> Room { Room {} }
+pub fn Room.new(title: Name) -> Room { Room { title } }
 
 fn Room.is_playing(self) -> Bool { @latest is some(latest) and not latest.board.is_over() }
 
@@ -119,7 +123,14 @@ pub fn Room.leave(edit self, name: Name, now: MonotonicTime) -> List<Notice> {
   notices
 }
 
-pub fn Room.start(edit self, take pile: Deck, now: MonotonicTime) -> List<Notice> fails Refusal {
+pub fn Room.start(
+  edit self,
+  take pile: Deck,
+  take codes: List<SeatCode>,
+  now: MonotonicTime,
+) -> List<Notice> fails Refusal {
+  require codes.size == @names.size
+
   claim succeeds == (not (old self).is_playing() and old @names.size >= 2)
   claim if fails { self == old self } else { @is_playing() and @turn_began == now }
 
@@ -135,15 +146,16 @@ pub fn Room.start(edit self, take pile: Deck, now: MonotonicTime) -> List<Notice
   dealt = Game(@names, pile)
   @names.push(@names.remove(0))
   @latest = dealt
+  @codes = codes
   @turn_began = now
   opening = screen.opening(dealt.board)
-  @names.map(to => Notice { to, text: opening + view(dealt, to) })
+  @names.map(to => Notice { to, text: opening + @view(dealt, to) })
 }
 
 pub fn Room.show(self, name: Name) -> List<Notice> fails Refusal {
   require @names.has(name)
 
-  [Notice { to: name, text: view(@latest else fail Refusal.no_game, name) }]
+  [Notice { to: name, text: @view(@latest else fail Refusal.no_game, name) }]
 }
 
 pub fn Room.play(edit self, name: Name, move: Move, now: MonotonicTime) -> List<Notice>
@@ -218,13 +230,15 @@ fn Room.current(self) -> edit Game? {
 
 fn Room.tell_all(self, text: Str) -> List<Notice> { @names.map(to => Notice { to, text }) }
 
-fn view(latest: Game, name: Name) -> Text {
+// A seat's code is only ever told here.
+fn Room.view(self, latest: Game, name: Name) -> Text {
   proved require latest.board.is_over()
     or any player in latest.board.players { player.name == name }
 
   if latest.board.is_over() { return screen.finished_tune(latest.board) }
   seat = seat_of(latest.board, name)
-  screen.position(latest.board, seat, latest.hand(seat))
+  screen.way_back(@title, name, @codes[seat])
+    + screen.position(latest.board, seat, latest.hand(seat))
 }
 
 // Everyone who hasn't left gets the news, and a prompt that's made from their own hand.

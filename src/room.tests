@@ -8,13 +8,19 @@ fn told(notices: [Notice], name: Str) -> Text {
 }
 
 fn room_of(names: [Name]) -> Room {
-  var room = Room()
+  var room = Room("blue")
   for name in names { _ = room.join(name) }
   room
 }
 
 fn rigged_deck() -> Deck {
   cards.stacked("D A D C C  C B F G G", "Dm7 G7 A7  Bm7b5 Am7 C7")
+}
+
+const seat_codes: List<SeatCode> = ["AAAA0000", "BBBB1111", "CCCC2222", "DDDD3333"]
+
+fn Room.deal(edit self, pile: Deck) -> List<Notice> {
+  @start(pile, seat_codes[..@names.size], now())
 }
 
 fn move_of(words: Str) -> Move {
@@ -28,8 +34,9 @@ fn Room.say(edit self, name: Name, words: Str) -> List<Notice> {
 
 test "players are told of captures and steals, and the next one sees the position" {
   var room = room_of(["ann", "bob"])
-  expect told(room.start(rigged_deck(), now()), "bob") == """
+  expect told(room.deal(rigged_deck()), "bob") == """
     A new tune in C major, 48 beats long. Turns go: ann, bob.
+    If you're cut off, reconnect and type: rejoin blue bob BBBB1111
 
     Score: ann 0, bob 0
     Your notes: C F G G B
@@ -71,7 +78,7 @@ test "players are told of captures and steals, and the next one sees the positio
 
 test "a move can be tried in private, with one's own cards" {
   var room = room_of(["ann", "bob"])
-  _ = room.start(rigged_deck(), now())
+  _ = room.deal(rigged_deck())
   _ = room.say("ann", "D")
   expect room.preview("ann", move_of("A Dm7")) fails :captures_nothing
   _ = room.say("bob", "C")
@@ -87,8 +94,7 @@ test "a move can be tried in private, with one's own cards" {
 // All that ann is told, in a game where bob keeps back these cards.
 fn heard_by_ann(bobs_notes: Str, bobs_chords: Str) -> Text {
   var room = room_of(["ann", "bob"])
-  var notices =
-    room.start(cards.stacked("D A D C C  F {bobs_notes}", "Dm7 G7 A7  {bobs_chords}"), now())
+  var notices = room.deal(cards.stacked("D A D C C  F {bobs_notes}", "Dm7 G7 A7  {bobs_chords}"))
   notices += room.say("ann", "D")
   notices += room.show("bob")
   notices += room.say("bob", "F")
@@ -104,18 +110,18 @@ test "what a player is told doesn't depend on a rival's hand" {
 
 test "a game needs two players, and takes no newcomers" {
   var room = room_of(["ann"])
-  expect room.start(rigged_deck(), now()) fails :too_few_players
+  expect room.deal(rigged_deck()) fails :too_few_players
   expect room.show("ann") fails :no_game
   expect room.say("ann", "D") fails :no_game
   _ = room.join("bob")
-  _ = room.start(rigged_deck(), now())
-  expect room.start(rigged_deck(), now()) fails :game_in_progress
+  _ = room.deal(rigged_deck())
+  expect room.deal(rigged_deck()) fails :game_in_progress
   expect room.join("cy") fails :game_in_progress
 }
 
 test "a game ends when one player is left, and the room goes on" {
   var room = room_of(["ann", "bob", "cy"])
-  _ = room.start(rigged_deck(), now())
+  _ = room.deal(rigged_deck())
   expect told(room.leave("ann", now()), "bob").ends_with("Your turn, on beat 1 of 48.\n")
   ending = "Score: ann 0 (left), bob 0, cy 0 (left)\nbob wins! Type start for another tune.\n"
   expect told(room.leave("cy", now()), "bob").ends_with(ending)
@@ -123,13 +129,13 @@ test "a game ends when one player is left, and the room goes on" {
   _ = room.join("di")
   expect told(room.show("di"), "di").ends_with(ending)
   expect room.say("di", "D") fails :no_game
-  expect told(room.start(rigged_deck(), now()), "di").contains("Turns go: bob, di.")
+  expect told(room.deal(rigged_deck()), "di").contains("Turns go: bob, di.")
 }
 
 test "the lead goes round the room, from game to game" {
   var room = room_of(["ann", "bob", "cy"])
   for order in ["ann, bob, cy", "bob, cy, ann", "cy, ann, bob", "ann, bob, cy"] {
-    expect told(room.start(rigged_deck(), now()), "ann").contains("Turns go: {order}.")
+    expect told(room.deal(rigged_deck()), "ann").contains("Turns go: {order}.")
     while room.current() is some(current) {
       mover = copy current.board.players[current.board.turn].name
       _ = room.play(mover, robot.greedy_move(current), now())
@@ -169,7 +175,7 @@ test "through whole games, a try at any turn foretells what the move would do" {
   var out_of_turn = ""
   for players in 2..5 {
     var room = room_of(robot.everyone[..players])
-    _ = room.start(robot.seeded_deck(players, players), now())
+    _ = room.deal(robot.seeded_deck(players, players))
     while room.current() is some(current) {
       for seat, player in current.board.players {
         said = checked_tries(room, player.name, current.hand(seat))

@@ -1,6 +1,8 @@
-// The words that players read during a game. Only the public board and one hand ever come in here.
-import ./game { Board, Hand, Move, tune_beats }
+// The words that players read during a game. Only the public board and one player's secrets ever
+// come in here.
+import ./game { Board, Hand, Move, Name, tune_beats }
 import ./line { Capture, Laid, Seat }
+import ./seat_code { SeatCode }
 import ./sheet
 import ./spelling
 
@@ -29,6 +31,10 @@ pub const rules = """
 pub fn opening(board: Board) -> Text {
   "A new tune in {spelling.note_name(board.key, board.key)} major, {tune_beats} beats long."
     + " Turns go: {board.players.map(player => player.name).join(", ")}.\n"
+}
+
+pub fn way_back(room: Name, name: Name, code: SeatCode) -> Text {
+  "If you're cut off, reconnect and type: rejoin {room} {name} {code}\n"
 }
 
 // Tells of a move, given the board that it led to.

@@ -1,23 +1,26 @@
-// The proof that nobody sees a card until it's played. Each function does one thing in two rooms
-// that differ in all that a viewer mustn't know, and shows that the viewer is told the same in
-// both. The rooms then still look alike, so this goes for a whole game. Nothing calls this code.
+// The proof that nobody sees a rival's code, or a card until it's played. Each function does one
+// thing in two rooms that differ in all that a viewer mustn't know, and shows that the viewer is
+// told the same in both. The rooms then still look alike, so this goes for a whole game. Nothing
+// calls this code.
 part of room
 
 pub type Twins { a: Room, b: Room, viewer: Name }
 
-// The rooms may differ in every rival's hand, and in all of the undrawn cards.
-spec fn Twins.look_alike(self) -> Bool { @agree_in_public() and @have_same_own_cards() }
+// The rooms may differ in every rival's hand and code, and in all of the undrawn cards.
+spec fn Twins.look_alike(self) -> Bool { @agree_in_public() and @have_same_own_secrets() }
 
 spec fn Twins.agree_in_public(self) -> Bool {
-  @a.names == @b.names
+  @a.title == @b.title
+    and @a.names == @b.names
     and @a.turn_began == @b.turn_began
     and identical(@a.latest?.board, @b.latest?.board)
 }
 
-spec fn Twins.have_same_own_cards(self) -> Bool {
+spec fn Twins.have_same_own_secrets(self) -> Bool {
   if @a.latest is some(in_a) and @b.latest is some(in_b) {
     every seat, player in in_a.board.players {
-      player.name != @viewer or in_a.held_by(seat) == in_b.held_by(seat)
+      player.name != @viewer
+        or (in_a.held_by(seat) == in_b.held_by(seat) and @a.codes.get(seat) == @b.codes.get(seat))
     }
   }
 }
@@ -77,19 +80,22 @@ pub fn Twins.skip_reveals_nothing(edit self, name: Name, now: MonotonicTime) -> 
   proof_only(@look_alike() and sound_alike(in_a, in_b, @viewer))
 }
 
-// The viewer learns the key and their own cards, and nothing else about the deck.
+// The viewer learns the key, their own cards and their own code, and nothing else.
 pub fn Twins.start_reveals_nothing(
   edit self,
   piles: (Deck, Deck),
+  codes: (List<SeatCode>, List<SeatCode>),
   now: MonotonicTime,
 ) -> ProofOnly<Bool> fails nothing {
   proved require @look_alike(), piles.0.key == piles.1.key
   claim result
 
-  in_a = reply(() => @a.start(piles.0, now))
-  in_b = reply(() => @b.start(piles.1, now))
+  in_a = reply(() => @a.start(piles.0, codes.0, now))
+  in_b = reply(() => @b.start(piles.1, codes.1, now))
   prove @agree_in_public()
-  proof_only(@agree_in_public() and if @have_same_own_cards() { sound_alike(in_a, in_b, @viewer) })
+  proof_only(
+    @agree_in_public() and if @have_same_own_secrets() { sound_alike(in_a, in_b, @viewer) }
+  )
 }
 
 // A rival's try tells the viewer nothing at all, by the claim on `Room.preview`.
@@ -110,7 +116,9 @@ pub fn Twins.own_move_reveals_nothing(edit self, move: Move, now: MonotonicTime)
 
   in_a = reply(() => @a.play(@viewer, move, now))
   in_b = reply(() => @b.play(@viewer, move, now))
-  proof_only(@agree_in_public() and if @have_same_own_cards() { sound_alike(in_a, in_b, @viewer) })
+  proof_only(
+    @agree_in_public() and if @have_same_own_secrets() { sound_alike(in_a, in_b, @viewer) }
+  )
 }
 
 // A rival's move shows only the cards that it plays. One that's refused has no notices and changes

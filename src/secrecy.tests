@@ -1,4 +1,5 @@
-// Plays whole games twice, with different hidden cards, and compares what one player is told.
+// Plays whole games twice, with different hidden cards and codes, and compares what one player is
+// told.
 import random
 import ./command { Action }
 import ./music { Chord, Quality }
@@ -8,11 +9,17 @@ import ./robot { everyone }
 data Event { name: Name, action: Action? }
 
 // Returns the notices, or else the refusal as a notice to whoever was refused.
-fn Room.apply(edit self, event: Event, pile: Deck, time: MonotonicTime) -> List<Notice> {
+fn Room.apply(
+  edit self,
+  event: Event,
+  pile: Deck,
+  codes: [SeatCode],
+  time: MonotonicTime,
+) -> List<Notice> {
   Event { name, action } = event
   {
     match action else return @leave(name, time) {
-      :start => @start(pile, time)
+      :start => @start(pile, codes, time)
       :show => @show(name)
       :skip => @skip(name, time)
       :play(move) => @play(name, move, time)
@@ -88,8 +95,8 @@ fn play_card<T: Equal>(edit tracker: Tracker<T>, seat: Seat, card: T, viewer: Se
   tracker.draw(seat, viewer)
 }
 
-// Returns all that the viewer is told in a game, and then in its replay with other cards in the
-// place of each one that the viewer never saw.
+// Returns all that the viewer is told in a game, and then in its replay with other codes for
+// the rivals, and other cards in the place of each one that the viewer never saw.
 fn heard_twice(seed: Int, players: Int, viewer: Seat) -> (Text, Text) {
   var rng = random.new(seed), pile = robot.seeded_deck(seed, seed % 12)
   var notes = track(pile.notes, players, 5, viewer), chords = track(pile.chords, players, 3, viewer)
@@ -97,7 +104,7 @@ fn heard_twice(seed: Int, players: Int, viewer: Seat) -> (Text, Text) {
   name = everyone[viewer]
   while events.is_empty() or room.is_playing() {
     event = next_event(room, name, edit rng)
-    notices = room.apply(event, pile, now() + 50s * events.size)
+    notices = room.apply(event, pile, seat_codes[..players], now() + 50s * events.size)
     events.push(event)
     heard.add(told(notices, name))
     if event.action is some(:play(move)) and not notices[0].text.starts_with("Sorry") {
@@ -112,15 +119,21 @@ fn heard_twice(seed: Int, players: Int, viewer: Seat) -> (Text, Text) {
   }
 
   for at in chords.hidden { pile.chords[at] = pile.chords[at].shifted(1 + rng.below(11)) }
+  codes = List.filled_by(players, seat => if seat == viewer {
+    seat_codes[seat]
+  } else {
+    seat_code.random()
+  })
+
   var twin = room_of(everyone[..players]), replayed = ""
   for at, event in events {
-    replayed.add(told(twin.apply(event, pile, now() + 50s * at), name))
+    replayed.add(told(twin.apply(event, pile, codes, now() + 50s * at), name))
   }
 
   (heard, replayed)
 }
 
-test "through whole games, what a player is told depends on no card that they haven't seen" {
+test "through whole games, what a player is told depends on no card or code that's hidden" {
   players = each(2..5)
   var all_heard = ""
   for seed in 0..8 {
