@@ -17,9 +17,13 @@ pub data Member { room: Name, name: Name }
 // If `is_last` is set, the connection ends after this text.
 pub data Outbox { text: Text = "", is_last: Bool = false }
 
+// Why a member's connection ends.
+pub type Exit = quit | cut_off
+
 pub shared port Shared = SharedState<Club>
 
-// A room lasts only while someone is in it, so the listener's limit on connections bounds both.
+// A room lasts only while someone is connected to it, so the listener's limit on connections bounds
+// both.
 pub type Club { rooms: Table<Name, Room> = Table(), outboxes: Table<Member, Outbox> = Table() }
 
 fn Club.visit_tables(edit self, edit visitor: Visitor) {
@@ -38,14 +42,19 @@ pub fn Club.join(edit self, edit tx: Tx, member: Member) fails Refusal {
   @deliver(edit tx, member.room, notices)
 }
 
-pub fn Club.leave(edit self, edit tx: Tx, member: Member) {
-  // A cleanup that was interrupted runs again.
+pub fn Club.leave(edit self, edit tx: Tx, member: Member, exit: Exit) {
+  // A connection's cleanup runs after a `quit` too, and again if it was interrupted.
   if not @outboxes.has(member) { return }
 
   @outboxes.remove(member)
-  notices = @rooms.at_to_edit(member.room).leave(member.name, Clock.monotonic())
+  edit place = @rooms.at_to_edit(member.room)
+  notices = match exit {
+    :quit => place.leave(member.name, Clock.monotonic())
+    :cut_off => place.cut_off(member.name, Clock.monotonic())
+  }
+
   @deliver(edit tx, member.room, notices)
-  if @rooms.at(member.room).names.is_empty() { @rooms.remove(member.room) }
+  if @rooms.at(member.room).connected().is_empty() { @rooms.remove(member.room) }
 }
 
 pub fn Club.act(edit self, edit tx: Tx, member: Member, action: Action) fails Refusal {

@@ -7,7 +7,7 @@ test "a player who never reads is cut off, and the others go on" {
   for _ in 0..2000 {
     state.join(edit tx, bob)
     expect state.take_outbox(bob) == Outbox { text: "bob joins. In the room: ann, bob.\n" }
-    state.leave(edit tx, bob)
+    state.leave(edit tx, bob, :quit)
   }
 
   outbox = state.take_outbox(ann)
@@ -15,7 +15,7 @@ test "a player who never reads is cut off, and the others go on" {
   expect outbox.text.size < max_outbox_size + 100
 }
 
-type Step = join(Who) | leave(Who) | start(Who) | show(Who) | skip(Who) | play(Who, Int)
+type Step = join(Who) | leave(Who, Exit) | start(Who) | show(Who) | skip(Who) | play(Who, Int)
 type Who = Int where 0 <= it < 7
 
 fn member(who: Who) -> Member {
@@ -24,7 +24,7 @@ fn member(who: Who) -> Member {
 
 fn Step.who(self) -> Who {
   match self {
-    :join(who) | :leave(who) | :start(who) | :show(who) | :skip(who) | :play(who, _) => who
+    :join(who) | :leave(who, _) | :start(who) | :show(who) | :skip(who) | :play(who, _) => who
   }
 }
 
@@ -32,7 +32,7 @@ fn Club.take_step(edit self, step: Step) fails Refusal {
   var tx = Tx.for_test()
   (who, action) = match step {
     :join(who) => return @join(edit tx, member(who))
-    :leave(who) => return @leave(edit tx, member(who))
+    :leave(who, exit) => return @leave(edit tx, member(who), exit)
     :start(who) => (who, Action.start)
     :show(who) => (who, Action.show)
     :skip(who) => (who, Action.skip)
@@ -42,14 +42,17 @@ fn Club.take_step(edit self, step: Step) fails Refusal {
   if @outboxes.has(member(who)) { @act(edit tx, member(who), action) }
 }
 
-test "no order of comings and goings panics, or leaves anything behind" (steps: List<Step>) {
+test "no order of comings and goings panics, or leaves anything behind" (
+  steps: List<Step>,
+  exit: Exit,
+) {
   var state = Club {}
   for who in 0..3 { state.take_step(:join(who)) }
   for step in steps {
     state.take_step(step) catch _ {}
   }
 
-  for who in 0..7 { state.take_step(:leave(who)) }
+  for who in 0..7 { state.take_step(:leave(who, exit)) }
   expect state.rooms.is_empty() and state.outboxes.is_empty()
 }
 

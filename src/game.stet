@@ -16,7 +16,8 @@ const chords_in_hand = 3
 pub type Name = Text
   where 1 <= it.size <= 10 and it.bytes.all(byte => byte.is_letter() or byte.is_digit())
 
-pub data Player { name: Name, has_left: Bool = false }
+// A player who is away has no connection, but is still in the game.
+pub data Player { name: Name, has_left: Bool = false, is_away: Bool = false }
 
 // All that every player may see.
 pub data Board { key: Pitch, line: Line, players: List<Player>, turn: Seat }
@@ -74,6 +75,10 @@ pub fn Board.is_over(self) -> Bool {
   claim result == (@line.notes.size >= 48 or @players.count(player => not player.has_left) < 2)
 
   @line.notes.size >= tune_beats or @players.count(player => not player.has_left) < min_players
+}
+
+pub fn Board.is_away(self, name: Name) -> Bool {
+  @players.any(player => player.name == name and player.is_away)
 }
 
 // The player stayed, and nobody who stayed has more points.
@@ -220,6 +225,10 @@ pub fn Game.pass_turn(edit self) {
   @board.turn = @board.next_seat()
 }
 
+pub fn Game.set_away(edit self, seat: Seat, is_away: Bool) {
+  @board.players[seat].is_away = is_away
+}
+
 // The player's captures stay on the line, and can still be stolen.
 pub fn Game.leave(edit self, seat: Seat) {
   claim @board.players == (old @board.players).with_item_at(seat, Player {
@@ -236,6 +245,7 @@ pub fn Game.leave(edit self, seat: Seat) {
   claim @board.line == old @board.line and @board.key == old @board.key and @hands == old @hands
 
   @board.players[seat].has_left = true
+  @board.players[seat].is_away = false
   if seat == @board.turn { @board.turn = @board.next_seat() }
 }
 

@@ -138,7 +138,7 @@ test "each turn has its own two minutes before it can be skipped" with scenarios
     expect send("bob", "skip\n").ends_with(too_soon)
 
     // Someone else's leaving doesn't give ann more time.
-    close("di")
+    _ = send("di", "quit\n")
     wait(5s)
     expect send("ann", "skip\n").ends_with("Sorry, it's your own turn, so play a note.\n")
     expect send("cy", "skip\n").ends_with("cy skips ann's turn.\nWaiting for bob.\n")
@@ -149,7 +149,7 @@ test "each turn has its own two minutes before it can be skipped" with scenarios
     expect send("ann", "skip\n").ends_with(too_soon)
 
     wait(2m)
-    close("cy")
+    _ = send("cy", "quit\n")
     expect receive("bob").ends_with("cy leaves.\nWaiting for ann.\n")
     expect send("bob", "skip\n") == too_soon
   })
@@ -361,5 +361,75 @@ test "each player alone is told a code at the deal, and show repeats it" with sc
 
     _ = send("bob", "quit\n")
     expect not send("ann", "show\n").contains("rejoin")
+  })
+}
+
+test "a player who is cut off is away, and their turn waits for them" with scenarios {
+  with_server(() => {
+    deal(pair)
+    _ = send("ann", "play {first_note("ann")}\n")
+    close("bob")
+    expect receive("ann") == "bob is away.\n"
+    shown = send("ann", "show\n")
+    expect shown.contains("\nScore: ann 0, bob 0 (away)\n")
+      and shown.ends_with("Waiting for bob.\n")
+  })
+}
+
+test "an hour's silence in a game leaves a player away" with scenarios {
+  with_server(() => {
+    deal(pair)
+    wait(40m)
+    _ = send("ann", "show\n")
+    wait(20m)
+    expect receive("bob") == "You've been silent for an hour. Goodbye.\n"
+    expect receive("ann") == "bob is away.\n"
+  })
+}
+
+test "a room goes, with its game, once nobody is connected to it" with scenarios {
+  does_ann_quit = each(false, true)
+  with_server(() => {
+    deal(["ann", "bob", "di"])
+    close("bob")
+    close("di")
+    expect receive("ann").count(" is away.\n") == 2
+    if does_ann_quit { _ = send("ann", "quit\n") } else { close("ann") }
+    _ = receive("cy")
+    expect send("cy", "join blue cy\n") == "cy joins. In the room: cy.\n"
+    expect send("cy", "show\n") == "Sorry, no game is being played. Type start to begin one.\n"
+  })
+}
+
+// Plays 47 beats, in which only ann captures.
+fn play_to_anns_lead() {
+  var has_captured = false
+  for beat in 0..47 {
+    name = pair[beat % 2]
+    _ = receive(name)
+    move = if name == "ann" { try_chords(name) } else { none }
+    _ = send(name, "play {move else first_note(name)}\n")
+    if move is not none { has_captured = true }
+  }
+
+  expect has_captured
+  _ = receive("bob")
+}
+
+test "a player who is away can win, and is then no longer in the room" with scenarios {
+  with_server(() => {
+    deal(pair)
+    play_to_anns_lead()
+    close("ann")
+    expect receive("bob") == "ann is away.\n"
+    ending = send("bob", "play {first_note("bob")}\n")
+    expect ending.ends_with("\nann wins! Type start for another tune.\n")
+    expect not ending.contains("(away)") and not ending.contains("(left)")
+    expect send("bob", "start\n") == "Sorry, a game needs at least two players.\n"
+
+    expect send("ann", "join blue ann\n").ends_with("ann joins. In the room: bob, ann.\n")
+    tune = send("ann", "show\n")
+    expect tune.starts_with("\nThe finished tune") and ending.ends_with(tune)
+    expect send("ann", "start\n").contains("Turns go: bob, ann.")
   })
 }

@@ -12,7 +12,8 @@ const thinking_time = 2m  // After this, a rival may skip the player's turn.
 
 pub data Notice { to: Name, text: Text }
 
-// A finished game is kept until the next begins, so that its tune can be shown again.
+// A finished game is kept until the next begins, so that its tune can be shown again. During a
+// game, `names` includes the players who are away.
 pub type Room {
   title: Name,
   pub readonly names: List<Name> = [],
@@ -62,6 +63,12 @@ spec fn has_dropped_out(name: Name, before: [Player], after: [Player]) -> Bool {
 pub fn Room.new(title: Name) -> Room { Room { title } }
 
 fn Room.is_playing(self) -> Bool { @latest is some(latest) and not latest.board.is_over() }
+
+// Those in the room who aren't away.
+pub fn Room.connected(self) -> List<Name> {
+  current = @current() else return @names
+  @names.filter(name => not current.board.is_away(name))
+}
 
 fn seat_of(board: Board, name: Name) -> Seat {
   proved require any player in board.players { player.name == name }
@@ -120,7 +127,17 @@ pub fn Room.leave(edit self, name: Name, now: MonotonicTime) -> List<Notice> {
   notices = announce(current, news)
   @names.retain(other => other != name)
   if had_turn { @turn_began = now }
+  @dismiss_away_if_over()
   notices
+}
+
+// The player's connection has ended without a `quit`.
+pub fn Room.cut_off(edit self, name: Name, now: MonotonicTime) -> List<Notice> {
+  require @names.has(name)
+
+  edit current = @current() else return @leave(name, now)
+  current.set_away(seat_of(current.board, name), true)
+  @tell_all("{name} is away.\n")
 }
 
 pub fn Room.start(
@@ -180,6 +197,7 @@ pub fn Room.play(edit self, name: Name, move: Move, now: MonotonicTime) -> List<
   laid = current.play(seat, move)
   notices = announce(current, screen.move_made(current.board, seat, move, laid))
   @turn_began = now
+  @dismiss_away_if_over()
   notices
 }
 
@@ -228,7 +246,14 @@ fn Room.current(self) -> edit Game? {
   if @is_playing() { @latest } else { none }
 }
 
-fn Room.tell_all(self, text: Str) -> List<Notice> { @names.map(to => Notice { to, text }) }
+// Call this only as a game ends, or during one. Later, a newcomer may have one of those names.
+fn Room.dismiss_away_if_over(edit self) {
+  if @latest is some(latest) and latest.board.is_over() {
+    @names.retain(name => not latest.board.is_away(name))
+  }
+}
+
+fn Room.tell_all(self, text: Str) -> List<Notice> { @connected().map(to => Notice { to, text }) }
 
 // A seat's code is only ever told here.
 fn Room.view(self, latest: Game, name: Name) -> Text {
@@ -241,9 +266,10 @@ fn Room.view(self, latest: Game, name: Name) -> Text {
     + screen.position(latest.board, seat, latest.hand(seat))
 }
 
-// Everyone who hasn't left gets the news, and a prompt that's made from their own hand.
+// Everyone who hasn't left and isn't away gets the news, and a prompt that's made from their own
+// hand.
 fn announce(current: Game, news: Str) -> List<Notice> {
-  spec present = current.board.players.filter(player => not player.has_left)
+  spec present = current.board.players.filter(player => not player.has_left and not player.is_away)
   claim result.size == present.size
   claim every at, notice in result {
     seat = seat_of(current.board, present[at].name)
@@ -251,7 +277,7 @@ fn announce(current: Game, news: Str) -> List<Notice> {
       and notice.text == news + prompt(current.board, seat, current.hand(seat))
   }
 
-  current.board.players.filter(player => not player.has_left).map(player => {
+  current.board.players.filter(player => not player.has_left and not player.is_away).map(player => {
     seat = seat_of(current.board, player.name)
     Notice { to: player.name, text: news + prompt(current.board, seat, current.hand(seat)) }
   })

@@ -189,3 +189,16 @@ test "through whole games, a try at any turn foretells what the move would do" {
 
   expect out_of_turn.contains("That would capture") and out_of_turn.contains("That would steal")
 }
+
+test "a game that ends as a player quits lets go of whoever is away, who may still win it" {
+  var room = room_of(["ann", "bob"])
+  _ = room.deal(rigged_deck())
+  expect room.cut_off("bob", now()) == [Notice { to: "ann", text: "bob is away.\n" }]
+  expect room.say("ann", "D").map(notice => notice.to) == ["ann"]
+  expect room.leave("ann", now()).is_empty() and room.names.is_empty()
+
+  // The finished game doesn't count a new bob as away.
+  for name in robot.everyone { _ = room.join(name) }
+  expect room.leave("cy", now()).map(notice => notice.to) == ["ann", "bob", "di"]
+  expect told(room.show("bob"), "bob").contains("Score: ann 0 (left), bob 0\nbob wins!")
+}

@@ -106,9 +106,9 @@ pub fn changes(board: Board) -> Text {
 pub fn scores(board: Board) -> Text {
   var entries = List<Text>()
   for seat, player in board.players {
-    entries.push(
-      "{player.name} {board.line.score(seat)}{if player.has_left { " (left)" } else { "" }}"
-    )
+    is_away = player.is_away and not board.is_over()
+    mark = if player.has_left { " (left)" } else if is_away { " (away)" } else { "" }
+    entries.push("{player.name} {board.line.score(seat)}{mark}")
   }
 
   "Score: {entries.join(", ")}\n"

@@ -3,7 +3,7 @@ import net
 import shared_state
 import tasks
 import server/listener
-import ./club { Member, Outbox, Shared }
+import ./club { Exit, Member, Outbox, Shared }
 import ./command
 import ./refusal { Refusal }
 import ./screen
@@ -20,11 +20,11 @@ pub const options: listener.Options = listener.Options {
   limits: tasks.Limits { cpu: :per_slice(10s), memory: 2 << 20 },
 }
 
-// However the connection ends, even in a panic, dropping this takes its player out of the room.
-unique type Presence { member: Member } cleanup leave(member)
+// However the connection ends, even in a panic, dropping this tells its player's room.
+unique type Presence { member: Member } cleanup leave(member, :cut_off)
 
-fn leave(member: Member) {
-  shared_state.change(Shared, (state, tx) => state.leave(edit tx, member))
+fn leave(member: Member, exit: Exit) {
+  shared_state.change(Shared, (state, tx) => state.leave(edit tx, member, exit))
 }
 
 pub fn handle_connection(edit connection: listener.Connection) {
@@ -39,8 +39,11 @@ pub fn handle_connection(edit connection: listener.Connection) {
         :help => reply(edit connection, joined, command.help_text)
         :rules => reply(edit connection, joined, screen.rules + sheet.legend)
         :quit => {
+          member = joined else return connection.send("Goodbye.\n")
+
           // Nothing waits until the player has left, so they hear all that happened before then.
-          unsent = if joined is some(member) { take_outbox(member).text } else { "" }
+          unsent = take_outbox(member).text
+          leave(member, :quit)
           presence = none
           return connection.send("{unsent}Goodbye.\n")
         }
