@@ -202,6 +202,7 @@ pub fn Room.play(edit self, name: Name, move: Move, now: MonotonicTime) -> List<
 }
 
 // No clock runs by itself, so a class can stop to talk, but one absent player can't block a game.
+// Skipping a player who is away puts them out, so that nobody waits for them twice.
 pub fn Room.skip(edit self, name: Name, now: MonotonicTime) -> List<Notice> fails Refusal {
   require @names.has(name)
 
@@ -219,8 +220,13 @@ pub fn Room.skip(edit self, name: Name, now: MonotonicTime) -> List<Notice> fail
   slow = current.board.players[current.board.turn].name
   if slow == name { fail Refusal.own_turn }
   if not has_had_time { fail Refusal.too_soon }
+  news = "{name} skips {slow}'s turn.\n"
+  if current.board.is_away(slow) {
+    return @leave(slow, now).map(notice => Notice { to: notice.to, text: news + notice.text })
+  }
+
   current.pass_turn()
-  notices = announce(current, "{name} skips {slow}'s turn.\n")
+  notices = announce(current, news)
   @turn_began = now
   notices
 }

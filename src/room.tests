@@ -202,3 +202,20 @@ test "a game that ends as a player quits lets go of whoever is away, who may sti
   expect room.leave("cy", now()).map(notice => notice.to) == ["ann", "bob", "di"]
   expect told(room.show("bob"), "bob").contains("Score: ann 0 (left), bob 0\nbob wins!")
 }
+
+test "a skip puts out a player who is away, and costs a connected one only the turn" {
+  var room = room_of(robot.everyone)
+  _ = room.deal(rigged_deck())
+  _ = room.cut_off("bob", now())
+  _ = room.cut_off("di", now())
+  expect told(room.skip("cy", now() + 2m), "ann") == "cy skips ann's turn.\nWaiting for bob.\n"
+  expect room.skip("ann", now() + 4m - 1ms) fails :too_soon
+  expect told(room.skip("ann", now() + 4m), "ann")
+    == "ann skips bob's turn.\nbob leaves.\nWaiting for cy.\n"
+  expect room.skip("ann", now() + 6m - 1ms) fails :too_soon
+  expect told(room.show("ann"), "ann").contains("Score: ann 0, bob 0 (left), cy 0, di 0 (away)\n")
+
+  _ = room.leave("cy", now() + 5m)
+  expect told(room.skip("ann", now() + 7m), "ann").contains("di 0 (left)\nann wins!")
+  expect room.names == ["ann"]
+}
