@@ -14,39 +14,62 @@ const output_added = tasks.Notify.new()
 
 pub data Member { room: Name, name: Name }
 
+// One connection's stay in a room. No two have the same number, even if they're for one member.
+pub type Session { member: Member, number: Int }
+
 // If `is_last` is set, the connection ends after this text.
 pub data Outbox { text: Text = "", is_last: Bool = false }
 
-// Why a member's connection ends.
+// Why a session ends.
 pub type Exit = quit | cut_off
 
 pub shared port Shared = SharedState<Club>
 
 // A room lasts only while someone is connected to it, so the listener's limit on connections bounds
 // both.
-pub type Club { rooms: Table<Name, Room> = Table(), outboxes: Table<Member, Outbox> = Table() }
+pub type Club {
+  rooms: Table<Name, Room> = Table(),
+  sessions: Table<Member, Session> = Table(),  // the one that speaks for each connected member
+  outboxes: Table<Int, Outbox> = Table(),      // by the session's number
+  sessions_begun: Int = 0,
+}
 
 fn Club.visit_tables(edit self, edit visitor: Visitor) {
   @rooms.visit(edit visitor)
+  @sessions.visit(edit visitor)
   @outboxes.visit(edit visitor)
 }
 
 pub fn new() -> SharedState<Club> { shared_state.new(Club {}, Club.visit_tables) }
 
-// This is woken whenever the member's outbox grows.
-pub fn Member.doorbell(self) -> tasks.Notify { output_added.derive_from_text("{@room} {@name}") }
+// This is woken whenever the session's outbox grows.
+pub fn Session.doorbell(self) -> tasks.Notify { output_added.derive(@number) }
 
-pub fn Club.join(edit self, edit tx: Tx, member: Member) fails Refusal {
+pub fn Club.join(edit self, edit tx: Tx, member: Member) -> Session fails Refusal {
   notices = @rooms.get_or_insert(member.room, Room(member.room)).join(member.name)
-  @outboxes.put(member, Outbox {})
+  session = @begin_session(member)
   @deliver(edit tx, member.room, notices)
+  session
 }
 
-pub fn Club.leave(edit self, edit tx: Tx, member: Member, exit: Exit) {
-  // A connection's cleanup runs after a `quit` too, and again if it was interrupted.
-  if not @outboxes.has(member) { return }
+fn Club.begin_session(edit self, member: Member) -> Session {
+  session = Session { member, number: @sessions_begun }
+  @sessions_begun += 1
+  @sessions.put(member, session)
+  @outboxes.put(session.number, Outbox {})
+  session
+}
 
-  @outboxes.remove(member)
+fn Club.is_current(self, session: Session) -> Bool { @sessions.get(session.member) == session }
+
+pub fn Club.leave(edit self, edit tx: Tx, session: Session, exit: Exit) {
+  @outboxes.remove(session.number)
+
+  // A connection's cleanup runs after a `quit` too, and again if it was interrupted.
+  if not @is_current(session) { return }
+
+  member = session.member
+  @sessions.remove(member)
   edit place = @rooms.at_to_edit(member.room)
   notices = match exit {
     :quit => place.leave(member.name, Clock.monotonic())
@@ -57,7 +80,8 @@ pub fn Club.leave(edit self, edit tx: Tx, member: Member, exit: Exit) {
   if @rooms.at(member.room).connected().is_empty() { @rooms.remove(member.room) }
 }
 
-pub fn Club.act(edit self, edit tx: Tx, member: Member, action: Action) fails Refusal {
+pub fn Club.act(edit self, edit tx: Tx, session: Session, action: Action) fails Refusal {
+  member = session.member
   edit place = @rooms.at_to_edit(member.room)
   now = Clock.monotonic()
   notices = match action {
@@ -71,22 +95,22 @@ pub fn Club.act(edit self, edit tx: Tx, member: Member, action: Action) fails Re
   @deliver(edit tx, member.room, notices)
 }
 
-pub fn Club.has_output(self, member: Member) -> Bool { @outboxes.at(member).text != "" }
+pub fn Club.has_output(self, session: Session) -> Bool { @outboxes.at(session.number).text != "" }
 
-pub fn Club.take_outbox(edit self, member: Member) -> Outbox {
-  replace(edit @outboxes.at_to_edit(member), Outbox {})
+pub fn Club.take_outbox(edit self, session: Session) -> Outbox {
+  replace(edit @outboxes.at_to_edit(session.number), Outbox {})
 }
 
-pub fn Club.tell(edit self, edit tx: Tx, member: Member, text: Str) {
-  edit outbox = @outboxes.at_to_edit(member)
+pub fn Club.tell(edit self, edit tx: Tx, session: Session, text: Str) {
+  edit outbox = @outboxes.at_to_edit(session.number)
   if outbox.is_last { return }
   outbox.is_last = outbox.text.size + text.size > max_outbox_size
   outbox.text.add(if outbox.is_last { "You fell too far behind. Goodbye.\n" } else { text })
-  tx.wake_all(member.doorbell())
+  tx.wake_all(session.doorbell())
 }
 
 fn Club.deliver(edit self, edit tx: Tx, room_name: Name, notices: [Notice]) {
   for notice in notices {
-    @tell(edit tx, Member { room: room_name, name: notice.to }, notice.text)
+    @tell(edit tx, @sessions.at(Member { room: room_name, name: notice.to }), notice.text)
   }
 }

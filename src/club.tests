@@ -3,14 +3,14 @@ const bob = Member { room: "blue", name: "bob" }
 
 test "a player who never reads is cut off, and the others go on" {
   var state = Club {}, tx = Tx.for_test()
-  state.join(edit tx, ann)
+  silent = state.join(edit tx, ann)
   for _ in 0..2000 {
-    state.join(edit tx, bob)
-    expect state.take_outbox(bob) == Outbox { text: "bob joins. In the room: ann, bob.\n" }
-    state.leave(edit tx, bob, :quit)
+    session = state.join(edit tx, bob)
+    expect state.take_outbox(session) == Outbox { text: "bob joins. In the room: ann, bob.\n" }
+    state.leave(edit tx, session, :quit)
   }
 
-  outbox = state.take_outbox(ann)
+  outbox = state.take_outbox(silent)
   expect outbox.is_last and outbox.text.ends_with("\nYou fell too far behind. Goodbye.\n")
   expect outbox.text.size < max_outbox_size + 100
 }
@@ -31,15 +31,18 @@ fn Step.who(self) -> Who {
 fn Club.take_step(edit self, step: Step) fails Refusal {
   var tx = Tx.for_test()
   (who, action) = match step {
-    :join(who) => return @join(edit tx, member(who))
-    :leave(who, exit) => return @leave(edit tx, member(who), exit)
+    :join(who) => {
+      _ = @join(edit tx, member(who))
+      return
+    }
+    :leave(who, exit) => return @leave(edit tx, @sessions.get(member(who)) else return, exit)
     :start(who) => (who, Action.start)
     :show(who) => (who, Action.show)
     :skip(who) => (who, Action.skip)
     :play(who, note) => (who, Action.play(game.Move { note: note.floor_mod(12) }))
   }
 
-  if @outboxes.has(member(who)) { @act(edit tx, member(who), action) }
+  if @sessions.get(member(who)) is some(session) { @act(edit tx, session, action) }
 }
 
 test "no order of comings and goings panics, or leaves anything behind" (
@@ -53,7 +56,7 @@ test "no order of comings and goings panics, or leaves anything behind" (
   }
 
   for who in 0..7 { state.take_step(:leave(who, exit)) }
-  expect state.rooms.is_empty() and state.outboxes.is_empty()
+  expect state.rooms.is_empty() and state.sessions.is_empty() and state.outboxes.is_empty()
 }
 
 // What the member's room would show them now.
@@ -81,8 +84,8 @@ test "a member is sent no hand or code but their own, and nothing from another r
   for step in opening + steps {
     state.take_step(step) catch _ {}
     for who in 0..7 {
-      if not state.outboxes.has(member(who)) { continue }
-      text = state.take_outbox(member(who)).text
+      session = state.sessions.get(member(who)) else continue
+      text = state.take_outbox(session).text
       if member(who).room != member(step.who()).room { expect text == "" }
       if step is :show(asker) and asker != who { expect text == "" }
       shown = hand_lines(text)

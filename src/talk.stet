@@ -3,7 +3,7 @@ import net
 import shared_state
 import tasks
 import server/listener
-import ./club { Exit, Member, Outbox, Shared }
+import ./club { Exit, Member, Outbox, Session, Shared }
 import ./command
 import ./refusal { Refusal }
 import ./screen
@@ -21,17 +21,17 @@ pub const options: listener.Options = listener.Options {
 }
 
 // However the connection ends, even in a panic, dropping this tells its player's room.
-unique type Presence { member: Member } cleanup leave(member, :cut_off)
+unique type Presence { session: Session } cleanup leave(session, :cut_off)
 
-fn leave(member: Member, exit: Exit) {
-  shared_state.change(Shared, (state, tx) => state.leave(edit tx, member, exit))
+fn leave(session: Session, exit: Exit) {
+  shared_state.change(Shared, (state, tx) => state.leave(edit tx, session, exit))
 }
 
 pub fn handle_connection(edit connection: listener.Connection) {
   connection.send(greeting)
   var presence: Presence? = none
   loop {
-    joined = presence?.member
+    joined = presence?.session
     line = next_line(edit connection, joined) else return
     {
       match command.parse(line.utf8_lossy()) {
@@ -39,23 +39,23 @@ pub fn handle_connection(edit connection: listener.Connection) {
         :help => reply(edit connection, joined, command.help_text)
         :rules => reply(edit connection, joined, screen.rules + sheet.legend)
         :quit => {
-          member = joined else return connection.send("Goodbye.\n")
+          session = joined else return connection.send("Goodbye.\n")
 
           // Nothing waits until the player has left, so they hear all that happened before then.
-          unsent = take_outbox(member).text
-          leave(member, :quit)
+          unsent = take_outbox(session).text
+          leave(session, :quit)
           presence = none
           return connection.send("{unsent}Goodbye.\n")
         }
         :join(room, name) => {
           if joined is not none { fail Refusal.already_joined }
           member = Member { room, name }
-          shared_state.change(Shared, (state, tx) => state.join(edit tx, member))
-          presence = Presence { member }
+          session = shared_state.change(Shared, (state, tx) => state.join(edit tx, member))
+          presence = Presence { session }
         }
         :act(action) => {
-          member = joined else fail Refusal.not_joined
-          shared_state.change(Shared, (state, tx) => state.act(edit tx, member, action))
+          session = joined else fail Refusal.not_joined
+          shared_state.change(Shared, (state, tx) => state.act(edit tx, session, action))
         }
       }
     } catch Refusal(reason) {
@@ -65,18 +65,18 @@ pub fn handle_connection(edit connection: listener.Connection) {
 }
 
 // A member's reply goes through their outbox, so that it can't overtake earlier news of their room.
-fn reply(edit connection: listener.Connection, joined: Member?, text: Str) {
-  member = joined else return connection.send(text)
-  shared_state.change(Shared, (state, tx) => state.tell(edit tx, member, text))
+fn reply(edit connection: listener.Connection, joined: Session?, text: Str) {
+  session = joined else return connection.send(text)
+  shared_state.change(Shared, (state, tx) => state.tell(edit tx, session, text))
 }
 
-fn take_outbox(member: Member) -> Outbox {
-  shared_state.change(Shared, (state, _) => state.take_outbox(member))
+fn take_outbox(session: Session) -> Outbox {
+  shared_state.change(Shared, (state, _) => state.take_outbox(session))
 }
 
 // Like `read_line`, but refuses any line that's too long. It drops such a line a piece at a time,
 // since the room's news would have to wait for `Connection.skip_line`.
-fn next_line(edit connection: listener.Connection, joined: Member?) -> List<u8>? {
+fn next_line(edit connection: listener.Connection, joined: Session?) -> List<u8>? {
   var is_refused = false
   loop {
     line = read_line(edit connection, joined) catch :too_long {
@@ -96,22 +96,22 @@ fn next_line(edit connection: listener.Connection, joined: Member?) -> List<u8>?
 
 // Waits for a line, and meanwhile passes on what happens in the member's room. Returns none if
 // they have fallen too far behind to go on.
-fn read_line(edit connection: listener.Connection, joined: Member?) -> List<u8>? {
-  member = joined else {
+fn read_line(edit connection: listener.Connection, joined: Session?) -> List<u8>? {
+  session = joined else {
     connection.mark_idle()
     return connection.read_line(max_line_size)
   }
 
   loop {
-    outbox = take_outbox(member)
+    outbox = take_outbox(session)
     connection.send(outbox.text)
     if outbox.is_last { return none }
 
     connection.mark_idle()
     line = connection.read_line_or(
       max_line_size,
-      member.doorbell(),
-      () => shared_state.read(Shared, state => state.has_output(member)),
+      session.doorbell(),
+      () => shared_state.read(Shared, state => state.has_output(session)),
     )
     if line is not none { return line }
   }
