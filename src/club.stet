@@ -52,6 +52,21 @@ pub fn Club.join(edit self, edit tx: Tx, member: Member) -> Session fails Refusa
   session
 }
 
+pub fn Club.rejoin(edit self, edit tx: Tx, typed_room: Str, typed_name: Str, code: Str) -> Session
+    fails Refusal {
+  room_name = Name.of(typed_room) else fail Refusal.no_seat
+  edit place = @rooms.get_to_edit(room_name) else fail Refusal.no_seat
+  (name, notices) = place.rejoin(typed_name, code)
+  member = Member { room: room_name, name }
+  if @sessions.get(member) is some(earlier) {
+    @dismiss(edit tx, earlier, "Your seat has moved to another connection. Goodbye.\n")
+  }
+
+  session = @begin_session(member)
+  @deliver(edit tx, room_name, notices)
+  session
+}
+
 fn Club.begin_session(edit self, member: Member) -> Session {
   session = Session { member, number: @sessions_begun }
   @sessions_begun += 1
@@ -60,12 +75,13 @@ fn Club.begin_session(edit self, member: Member) -> Session {
   session
 }
 
+// A session whose seat has moved lasts until its connection closes, but can't touch the room.
 fn Club.is_current(self, session: Session) -> Bool { @sessions.get(session.member) == session }
 
+// This is safe to repeat. A connection's cleanup runs after a `quit` too, and again if it was
+// interrupted.
 pub fn Club.leave(edit self, edit tx: Tx, session: Session, exit: Exit) {
   @outboxes.remove(session.number)
-
-  // A connection's cleanup runs after a `quit` too, and again if it was interrupted.
   if not @is_current(session) { return }
 
   member = session.member
@@ -81,6 +97,8 @@ pub fn Club.leave(edit self, edit tx: Tx, session: Session, exit: Exit) {
 }
 
 pub fn Club.act(edit self, edit tx: Tx, session: Session, action: Action) fails Refusal {
+  if not @is_current(session) { return }
+
   member = session.member
   edit place = @rooms.at_to_edit(member.room)
   now = Clock.monotonic()
@@ -104,8 +122,20 @@ pub fn Club.take_outbox(edit self, session: Session) -> Outbox {
 pub fn Club.tell(edit self, edit tx: Tx, session: Session, text: Str) {
   edit outbox = @outboxes.at_to_edit(session.number)
   if outbox.is_last { return }
-  outbox.is_last = outbox.text.size + text.size > max_outbox_size
-  outbox.text.add(if outbox.is_last { "You fell too far behind. Goodbye.\n" } else { text })
+  if outbox.text.size + text.size > max_outbox_size {
+    return @dismiss(edit tx, session, "You fell too far behind. Goodbye.\n")
+  }
+
+  outbox.text.add(text)
+  tx.wake_all(session.doorbell())
+}
+
+// Has the session's connection close, after what's waiting and this goodbye.
+fn Club.dismiss(edit self, edit tx: Tx, session: Session, goodbye: Str) {
+  edit outbox = @outboxes.at_to_edit(session.number)
+  if outbox.is_last { return }
+  outbox.text.add(goodbye)
+  outbox.is_last = true
   tx.wake_all(session.doorbell())
 }
 

@@ -6,10 +6,19 @@ import ./spelling
 // What a player can do once they're in a room.
 pub type Action = start | show | skip | play(Move) | preview(Move)
 
-pub type Command = nothing | help | rules | quit | join(room: Name, name: Name) | act(Action)
+pub type Command =
+  | nothing
+  | help
+  | rules
+  | quit
+  | join(room: Name, name: Name)
+  | rejoin(room: Text, name: Text, code: Text)  // A misspelled word is refused like any wrong one.
+  | act(Action)
 
 pub const help_text = """
   join ROOM NAME    sit down in a room, which opens if it's new
+  rejoin ROOM NAME CODE
+                    get your seat back after you've been cut off in a game
   start             deal a game for the two to four players in the room
   play NOTE         add a note to the line, as in: play F#
   play NOTE CHORD   add a note and then lay a chord, as in: play F# D7
@@ -33,6 +42,10 @@ pub fn parse(line: Str) -> Command fails Refusal {
     "join" => {
       [room, name] = arguments else fail Refusal.usage("join ROOM NAME")
       :join(parse_name(room.lower_ascii()), parse_name(name))
+    }
+    "rejoin" => {
+      [room, name, code] = arguments else fail Refusal.usage("rejoin ROOM NAME CODE")
+      :rejoin(room.lower_ascii(), name, code)
     }
     "start" => :act(:start)
     "show" => :act(:show)
@@ -61,6 +74,8 @@ expect parse(" JOIN  Blue Ann ") == :join("blue", "Ann")
 expect parse("join blue") fails :usage(_)
 expect parse("join blue a\u{1b}c") fails :bad_name
 expect parse("join blue abcdefghijk") fails :bad_name
+expect parse("REJOIN Blue Bob k7qm2xpd") == :rejoin("blue", "Bob", "k7qm2xpd")
+expect parse(each("rejoin blue bob", "rejoin blue bob K7QM 2XPD")) fails :usage(_)
 expect parse("play f#") == :act(:play(Move { note: 6 }))
 expect parse("play F# D7") == :act(:play(Move { note: 6, chord: spelling.parse_chord("D7") }))
 expect parse(each("play", "play F# D7 G7")) fails :usage(_)

@@ -40,7 +40,8 @@ test "a mistake is explained, and quit closes the connection" with scenarios {
     expect send("ann", "\ndance\n") == "Sorry, that isn't a command. Type help for the list.\n"
     expect send("ann", "join red ann\n") == "Sorry, you're already in a room.\n"
     expect send("bob", "join blue ANN\n").ends_with("Sorry, someone in that room has that name.\n")
-    expect send("ann", "help\n").contains("join ROOM NAME")
+    help = send("ann", "help\n")
+    expect help.starts_with("join ROOM NAME") and help.contains("\nrejoin ROOM NAME CODE")
     expect send("ann", "rules\n").contains("To steal, explain all of one rival's stretch")
 
     reply = write_bytes("ann", "quit\n", 1s)
@@ -364,26 +365,46 @@ test "each player alone is told a code at the deal, and show repeats it" with sc
   })
 }
 
-test "a player who is cut off is away, and their turn waits for them" with scenarios {
+const no_seat = "Sorry, no seat matches that.\n"
+const moved = "Your seat has moved to another connection. Goodbye.\n"
+
+// Opens a new connection, and returns its reply to a `rejoin` with these words.
+fn rejoin(connection: Str, words: Str) -> Text {
+  _ = receive(connection)
+  send(connection, "rejoin {words}\n")
+}
+
+test "a player who is cut off is away, and comes back to their cards and their turn"
+    with scenarios {
   with_server(() => {
     deal(pair)
     _ = send("ann", "play {first_note("ann")}\n")
+    _ = receive("bob")
+    before = send("bob", "show\n")
     close("bob")
     expect receive("ann") == "bob is away.\n"
     shown = send("ann", "show\n")
     expect shown.contains("\nScore: ann 0, bob 0 (away)\n")
       and shown.ends_with("Waiting for bob.\n")
+
+    code = code_in(before, "bob")
+    expect rejoin("bob", "BLUE Bob {code.lower_ascii()}") == "bob is back.\n{before}"
+    expect receive("ann") == "bob is back.\n"
+    note = first_note("bob")
+    expect send("bob", "play {note}\n").starts_with("bob plays {note} on beat 2.\n")
   })
 }
 
 test "an hour's silence in a game leaves a player away" with scenarios {
   with_server(() => {
     deal(pair)
+    code = code_of("bob")
     wait(40m)
     _ = send("ann", "show\n")
     wait(20m)
     expect receive("bob") == "You've been silent for an hour. Goodbye.\n"
     expect receive("ann") == "bob is away.\n"
+    expect rejoin("new", "blue bob {code}").starts_with("bob is back.\n")
   })
 }
 
@@ -391,11 +412,16 @@ test "a room goes, with its game, once nobody is connected to it" with scenarios
   does_ann_quit = each(false, true)
   with_server(() => {
     deal(["ann", "bob", "di"])
+    codes = pair.map(name => code_of(name))
     close("bob")
     close("di")
     expect receive("ann").count(" is away.\n") == 2
     if does_ann_quit { _ = send("ann", "quit\n") } else { close("ann") }
     _ = receive("cy")
+    for at, name in pair {
+      expect send("cy", "rejoin blue {name} {codes[at]}\n") == no_seat
+    }
+
     expect send("cy", "join blue cy\n") == "cy joins. In the room: cy.\n"
     expect send("cy", "show\n") == "Sorry, no game is being played. Type start to begin one.\n"
   })
@@ -419,6 +445,7 @@ fn play_to_anns_lead() {
 test "a player who is away can win, and is then no longer in the room" with scenarios {
   with_server(() => {
     deal(pair)
+    code = code_of("ann")
     play_to_anns_lead()
     close("ann")
     expect receive("bob") == "ann is away.\n"
@@ -427,9 +454,103 @@ test "a player who is away can win, and is then no longer in the room" with scen
     expect not ending.contains("(away)") and not ending.contains("(left)")
     expect send("bob", "start\n") == "Sorry, a game needs at least two players.\n"
 
-    expect send("ann", "join blue ann\n").ends_with("ann joins. In the room: bob, ann.\n")
+    expect rejoin("ann", "blue ann {code}") == no_seat
+    expect send("ann", "join blue ann\n") == "ann joins. In the room: bob, ann.\n"
     tune = send("ann", "show\n")
     expect tune.starts_with("\nThe finished tune") and ending.ends_with(tune)
+    expect rejoin("other", "blue ann {code}") == no_seat
     expect send("ann", "start\n").contains("Turns go: bob, ann.")
+    expect send("other", "rejoin blue ann {code}\n") == no_seat
+  })
+}
+
+test "every wrong rejoin gets the same refusal, and nobody else hears of it" with scenarios {
+  with_server(() => {
+    deal(pair)
+    gather("green", ["cy"])
+    anns = code_of("ann")
+    bobs = code_of("bob")
+    close("bob")
+    _ = receive("ann")
+    for words in [
+      "blue bob {anns}",
+      "blue cy {bobs}",
+      "red bob {bobs}",
+      "green cy {bobs}",
+      "blue ann {bobs}",
+      "blue bob {bobs[..7]}",
+      "blue bob {bobs}0",
+      "blue b*b {bobs}",
+      "bluebluebl\u{fc} bob {bobs}",
+    ] {
+      expect rejoin("new", words) == no_seat
+    }
+
+    expect send("new", "join blue bob\n") == "Sorry, that room is in the middle of a game.\n"
+    for name in ["ann", "cy"] {
+      for words in ["blue bob {bobs}", "blue b*b 0"] {
+        expect send(name, "rejoin {words}\n") == "Sorry, you're already in a room.\n"
+      }
+    }
+
+    expect receive("ann") == ""
+    expect send("new", "rejoin blue bob {bobs}\n").starts_with("bob is back.\n")
+  })
+}
+
+test "a seat moves from a connection that's still open, as often as it's asked" with scenarios {
+  with_server(() => {
+    deal(pair)
+    shown = send("bob", "show\n")
+    for (from, to) in [("bob", "second"), ("second", "third")] {
+      expect rejoin(to, "blue bob {code_in(shown, "bob")}") == "bob is back.\n{shown}"
+      farewell = write_bytes(from, "", 1s)
+      expect farewell.bytes() == moved and farewell.is_closed()
+      close(from)
+      wait(10s)
+      expect receive("ann") == "bob is back.\n"
+    }
+
+    expect send("third", "show\n") == shown
+  })
+}
+
+test "coming and going doesn't put off a skip, which puts an absent player out" with scenarios {
+  with_server(() => {
+    deal(["ann", "bob", "cy"])
+    code = code_of("bob")
+    _ = send("ann", "play {first_note("ann")}\n")
+    began = Clock.monotonic()  // A reply is returned a tenth of a second after it's made.
+    wait(began + 60s - Clock.monotonic())
+    close("bob")
+    wait(30s)
+    expect rejoin("bob", "blue bob {code}").starts_with("bob is back.\n")
+    wait(began + 100s - Clock.monotonic())
+    close("bob")
+    expect receive("cy").ends_with("bob is away.\nbob is back.\nbob is away.\n")
+    wait(began + 119s - Clock.monotonic())
+    expect send("cy", "skip\n") == "Sorry, a player gets two minutes before they can be skipped.\n"
+    wait(began + 120s - Clock.monotonic())
+    reply = send("cy", "skip\n")
+    expect reply.starts_with("cy skips bob's turn.\nbob leaves.\n")
+    expect reply.contains("\nScore: ann 0, bob 0 (left), cy 0\n")
+
+    for at, name in ["cy", "ann", "cy", "ann"] {
+      note = first_note(name)
+      expect send(name, "play {note}\n").starts_with("{name} plays {note} on beat {at + 2}.\n")
+    }
+
+    expect rejoin("bob", "blue bob {code}") == no_seat
+  })
+}
+
+test "a player who quits is out at once, and their code is refused" with scenarios {
+  with_server(() => {
+    deal(pair)
+    code = code_of("bob")
+    expect send("bob", "quit\n") == "Goodbye.\n"
+    heard = receive("ann")
+    expect heard.starts_with("bob leaves.\n") and heard.contains("bob 0 (left)\nann wins!")
+    expect rejoin("new", "blue bob {code}") == no_seat
   })
 }

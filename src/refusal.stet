@@ -11,6 +11,7 @@ pub type Refusal =
   | already_joined
   | name_taken
   | room_full
+  | no_seat
   | too_few_players
   | game_in_progress
   | no_game
@@ -34,6 +35,7 @@ pub fn Refusal.reply(self) -> Text {
     :already_joined => "you're already in a room"
     :name_taken => "someone in that room has that name"
     :room_full => "that room is full"
+    :no_seat => "no seat matches that"
     :too_few_players => "a game needs at least two players"
     :game_in_progress => "that room is in the middle of a game"
     :no_game => "no game is being played. Type start to begin one"

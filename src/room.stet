@@ -1,6 +1,7 @@
 // One room, its players and their game. Each rule returns what to tell them, and sends nothing.
 part secrecy
 
+import sha256
 import ./deck { Deck }
 import ./game { Board, Game, Hand, Move, Name, Player, max_players, min_players }
 import ./line { Laid, Seat }
@@ -138,6 +139,17 @@ pub fn Room.cut_off(edit self, name: Name, now: MonotonicTime) -> List<Notice> {
   edit current = @current() else return @leave(name, now)
   current.set_away(seat_of(current.board, name), true)
   @tell_all("{name} is away.\n")
+}
+
+// Returns the player's name as the room spells it. They needn't be away, since a connection that's
+// lost can look open for a long time.
+pub fn Room.rejoin(edit self, typed_name: Str, code: Str) -> (Name, List<Notice>) fails Refusal {
+  edit current = @current() else fail Refusal.no_seat
+  name = @names.first_where(each => each.equals_no_case_ascii(typed_name)) else fail Refusal.no_seat
+  seat = seat_of(current.board, name)
+  if not sha256.constant_time_eq(@codes[seat], code.upper_ascii()) { fail Refusal.no_seat }
+  current.set_away(seat, false)
+  (name, @tell_all("{name} is back.\n") + @show(name))
 }
 
 pub fn Room.start(

@@ -42,15 +42,23 @@ pub fn handle_connection(edit connection: listener.Connection) {
           session = joined else return connection.send("Goodbye.\n")
 
           // Nothing waits until the player has left, so they hear all that happened before then.
-          unsent = take_outbox(session).text
+          unsent = take_outbox(session)
           leave(session, :quit)
           presence = none
-          return connection.send("{unsent}Goodbye.\n")
+          return connection.send(
+            if unsent.is_last { unsent.text } else { "{unsent.text}Goodbye.\n" }
+          )
         }
         :join(room, name) => {
           if joined is not none { fail Refusal.already_joined }
           member = Member { room, name }
           session = shared_state.change(Shared, (state, tx) => state.join(edit tx, member))
+          presence = Presence { session }
+        }
+        :rejoin(room, name, code) => {
+          if joined is not none { fail Refusal.already_joined }
+          session =
+            shared_state.change(Shared, (state, tx) => state.rejoin(edit tx, room, name, code))
           presence = Presence { session }
         }
         :act(action) => {
@@ -95,7 +103,7 @@ fn next_line(edit connection: listener.Connection, joined: Session?) -> List<u8>
 }
 
 // Waits for a line, and meanwhile passes on what happens in the member's room. Returns none if
-// they have fallen too far behind to go on.
+// they have fallen too far behind to go on, or their seat has moved.
 fn read_line(edit connection: listener.Connection, joined: Session?) -> List<u8>? {
   session = joined else {
     connection.mark_idle()
