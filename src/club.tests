@@ -15,7 +15,15 @@ test "a player who never reads is cut off, and the others go on" {
   expect outbox.text.size < max_outbox_size + 100
 }
 
-type Step = join(Who) | leave(Who, Exit) | start(Who) | show(Who) | skip(Who) | play(Who, Int)
+type Step =
+  | join(Who)
+  | rejoin(Who)
+  | leave(Who, Exit)
+  | start(Who)
+  | show(Who)
+  | skip(Who)
+  | play(Who, Int)
+
 type Who = Int where 0 <= it < 7
 
 fn member(who: Who) -> Member {
@@ -24,7 +32,8 @@ fn member(who: Who) -> Member {
 
 fn Step.who(self) -> Who {
   match self {
-    :join(who) | :leave(who, _) | :start(who) | :show(who) | :skip(who) | :play(who, _) => who
+    :join(who) | :rejoin(who) | :leave(who, _) => who
+    :start(who) | :show(who) | :skip(who) | :play(who, _) => who
   }
 }
 
@@ -35,6 +44,7 @@ fn Club.take_step(edit self, step: Step) fails Refusal {
       _ = @join(edit tx, member(who))
       return
     }
+    :rejoin(who) => return @rejoin_with_own_code(who)
     :leave(who, exit) => return @leave(edit tx, @sessions.get(member(who)) else return, exit)
     :start(who) => (who, Action.start)
     :show(who) => (who, Action.show)
@@ -43,6 +53,35 @@ fn Club.take_step(edit self, step: Step) fails Refusal {
   }
 
   if @sessions.get(member(who)) is some(session) { @act(edit tx, session, action) }
+}
+
+fn Club.code_of(self, who: Who) -> Text? {
+  place = try @rooms.get(member(who).room)
+  if not place.names.has(member(who).name) { return none }
+  shown = @own_view(who) catch _ { return none }
+  lines = code_lines(shown)
+  line = try lines.first()
+  line.cut_last(' ').1.map(code => copy code)
+}
+
+// Any connection that had the seat then tries everything, and closes.
+fn Club.rejoin_with_own_code(edit self, who: Who) {
+  var tx = Tx.for_test()
+  earlier = copy @sessions.get(member(who))
+  code = @code_of(who) else return
+  _ = @rejoin(edit tx, member(who).room, member(who).name, code) catch _ { panic("it was refused") }
+  stale = earlier else return
+  before = copy @rooms.at(member(who).room)
+  plays = List.filled_by(12, note => Action.play(game.Move { note }))
+  for action in plays + [:start, :show, :skip] {
+    @act(edit tx, stale, action) catch _ { panic("the room heard it") }
+  }
+
+  farewell = @take_outbox(stale)
+  expect farewell.is_last
+    and farewell.text.ends_with("Your seat has moved to another connection. Goodbye.\n")
+  for exit in Exit.all { @leave(edit tx, stale, exit) }
+  expect @rooms.at(member(who).room) == before
 }
 
 test "no order of comings and goings panics, or leaves anything behind" (
@@ -57,6 +96,33 @@ test "no order of comings and goings panics, or leaves anything behind" (
 
   for who in 0..7 { state.take_step(:leave(who, exit)) }
   expect state.rooms.is_empty() and state.sessions.is_empty() and state.outboxes.is_empty()
+}
+
+test "a room's sessions are those of its connected names, and it has one" (steps: List<Step>) {
+  var state = Club {}
+  opening: List<Step> = [:join(0), :join(1), :join(2), :start(0), :rejoin(0), :leave(1, :cut_off)]
+  for step in opening + steps {
+    state.take_step(step) catch _ {}
+    for who in 0..7 {
+      connected = state.rooms.get(member(who).room)?.connected()
+      expect connected?.is_empty() != true
+      expect state.sessions.has(member(who)) == (connected?.has(member(who).name) == true)
+    }
+
+    expect state.outboxes.size() == state.sessions.size()
+  }
+}
+
+test "a player who falls too far behind in a game is away, and can come back" {
+  var state = Club {}, tx = Tx.for_test()
+  for step in [Step.join(0), :join(1), :start(0)] { state.take_step(step) }
+  for _ in 0..1000 { state.take_step(:show(1)) }
+  slow = copy state.sessions.at(member(1))
+  expect state.take_outbox(slow).is_last
+  state.leave(edit tx, slow, :cut_off)
+  state.take_step(:rejoin(1))
+  expect state.take_outbox(state.sessions.at(member(0))).text
+    .ends_with("p1 is away.\np1 is back.\n")
 }
 
 // What the member's room would show them now.

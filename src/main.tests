@@ -554,3 +554,68 @@ test "a player who quits is out at once, and their code is refused" with scenari
     expect rejoin("new", "blue bob {code}") == no_seat
   })
 }
+
+test "of two who rejoin at once, one ends up with the seat" with scenarios {
+  with_server(() => {
+    deal(pair)
+    line = "rejoin blue ann {code_of("ann")}\n"
+    heard = simulate(only: [], () => tasks.map(["second", "third"], each => send(each, line)))
+    expect heard.all(text => text.count("ann is back.") == 1)
+    expect heard.count(text => text.ends_with(moved)) == 1
+    expect receive("ann") == moved
+    expect receive("bob") == "ann is back.\nann is back.\n"
+  })
+}
+
+test "what the old connection sends counts only if it comes before the seat moves" with scenarios {
+  verb = each("play", "quit", "show")
+  with_server(() => {
+    deal(["ann", "bob", "cy"])
+    lines = [
+      if verb == "play" { "play {first_note("ann")}\n" } else { "{verb}\n" },
+      "rejoin blue ann {code_of("ann")}\n",
+    ]
+    _ = receive("new")
+    replies = simulate(only: [], () => tasks.map_index(2, i => send(["ann", "new"][i], lines[i])))
+    heard = receive("cy")
+    if replies[0] == moved {
+      expect heard == "ann is back.\n" and replies[1].ends_with("Your turn, on beat 1 of 48.\n")
+    } else if verb == "quit" {
+      expect replies == ["Goodbye.\n", no_seat] and heard == "ann leaves.\nWaiting for bob.\n"
+    } else {
+      expect replies[0].ends_with(moved) and replies[1].starts_with("ann is back.\n")
+      expect heard.starts_with("ann plays ") == (verb == "play")
+      expect heard.ends_with("ann is back.\n")
+    }
+  })
+}
+
+test "a skip that races with a rejoin either puts the player out or finds them back"
+    with scenarios {
+  with_server(() => {
+    deal(["ann", "bob", "cy"])
+    lines = ["rejoin blue ann {code_of("ann")}\n", "skip\n"]
+    close("ann")
+    wait(2m, jumps: 1)
+    for name in ["ann", "cy"] { _ = receive(name) }
+    replies = simulate(only: [], () => tasks.map_index(2, i => send(pair[i], lines[i])))
+    news = if replies[0] == no_seat {
+      "bob skips ann's turn.\nann leaves.\n"
+    } else {
+      "ann is back.\nbob skips ann's turn.\n"
+    }
+
+    expect receive("cy") == "{news}Waiting for bob.\n"
+  })
+}
+
+test "a seat moves from a connection that's in the middle of a long line" with scenarios {
+  with_server(() => {
+    deal(pair)
+    code = code_of("bob")
+    expect send("bob", "x".repeat(300)) == too_long
+    expect rejoin("new", "blue bob {code}").starts_with("bob is back.\n")
+    farewell = write_bytes("bob", "", 1s)
+    expect farewell.bytes() == moved and farewell.is_closed()
+  })
+}

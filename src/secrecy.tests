@@ -5,8 +5,9 @@ import ./command { Action }
 import ./music { Chord, Quality }
 import ./robot { everyone }
 
-// Something that a player does. None stands for leaving.
-data Event { name: Name, action: Action? }
+type Deed = act(Action) | leave | cut_off | rejoin
+
+data Event { name: Name, deed: Deed }
 
 // Returns the notices, or else the refusal as a notice to whoever was refused.
 fn Room.apply(
@@ -16,14 +17,17 @@ fn Room.apply(
   codes: [SeatCode],
   time: MonotonicTime,
 ) -> List<Notice> {
-  Event { name, action } = event
+  Event { name, deed } = event
   {
-    match action else return @leave(name, time) {
-      :start => @start(pile, codes, time)
-      :show => @show(name)
-      :skip => @skip(name, time)
-      :play(move) => @play(name, move, time)
-      :preview(move) => @preview(name, move)
+    match deed {
+      :leave => @leave(name, time)
+      :cut_off => @cut_off(name, time)
+      :rejoin => @rejoin(name, codes[everyone.find(name) else panic("not a player")]).1
+      :act(:start) => @start(pile, codes, time)
+      :act(:show) => @show(name)
+      :act(:skip) => @skip(name, time)
+      :act(:play(move)) => @play(name, move, time)
+      :act(:preview(move)) => @preview(name, move)
     }
   } catch Refusal(reason) {
     [Notice { to: name, text: reason.reply() }]
@@ -39,24 +43,35 @@ fn any_move(edit rng: random.Rng) -> Move {
 
 // Mostly a good move. The viewer also fishes for cards, with moves that they may not hold.
 fn next_event(room: Room, viewer: Name, edit rng: random.Rng) -> Event {
-  current = room.latest else return Event { name: viewer, action: :start }
+  current = room.latest else return Event { name: viewer, deed: :act(:start) }
   anyone = room.names[rng.below(room.names.size)]
   own = current.hand(seat_of(current.board, viewer))
   fishing = any_move(edit rng)
-  match rng.below(100) {
-    0 if anyone != viewer => Event { name: anyone, action: none }
-    1..=9 => Event { name: anyone, action: :skip }
-    10..=19 => Event { name: anyone, action: :show }
-    20..=29 => Event { name: anyone, action: :preview(fishing) }
-    30..=39 => Event { name: viewer, action: :preview(Move { ..fishing, note: own.notes[0] }) }
+  mover = current.board.players[current.board.turn].name
+  for name in [viewer, anyone] {
+    if current.board.is_away(name) { return Event { name, deed: :rejoin } }
+  }
+
+  match rng.below(110) {
+    0 if anyone != viewer => Event { name: anyone, deed: :leave }
+    100..=106 => Event { name: anyone, deed: :cut_off }
+    107..=109 => Event { name: anyone, deed: :rejoin }
+    1..=9 => Event { name: anyone, deed: :act(:skip) }
+    10..=19 => Event { name: anyone, deed: :act(:show) }
+    20..=29 => Event { name: anyone, deed: :act(:preview(fishing)) }
+    30..=39 => Event { name: viewer, deed: :act(:preview(Move { ..fishing, note: own.notes[0] })) }
     40..=49 => Event {
       name: viewer,
-      action: :preview(Move { note: own.notes[0], chord: own.chords[0] }),
+      deed: :act(:preview(Move { note: own.notes[0], chord: own.chords[0] })),
     }
-    50..=59 => Event { name: viewer, action: :play(Move { ..fishing, note: own.notes[0] }) }
+    50..=59 => Event { name: viewer, deed: :act(:play(Move { ..fishing, note: own.notes[0] })) }
     else => Event {
-      name: current.board.players[current.board.turn].name,
-      action: :play(robot.greedy_move(current)),
+      name: mover,
+      deed: if current.board.is_away(mover) {
+        :rejoin
+      } else {
+        :act(:play(robot.greedy_move(current)))
+      },
     }
   }
 }
@@ -107,7 +122,7 @@ fn heard_twice(seed: Int, players: Int, viewer: Seat) -> (Text, Text) {
     notices = room.apply(event, pile, seat_codes[..players], now() + 50s * events.size)
     events.push(event)
     heard.add(told(notices, name))
-    if event.action is some(:play(move)) and not notices[0].text.starts_with("Sorry") {
+    if event.deed is :act(:play(move)) and not notices[0].text.starts_with("Sorry") {
       seat = everyone.find(event.name) else panic("not a player")
       play_card(edit notes, seat, move.note, viewer)
       if move.chord is some(chord) { play_card(edit chords, seat, chord, viewer) }
@@ -147,6 +162,8 @@ test "through whole games, what a player is told depends on no card or code that
     " steals ",
     " skips ",
     " leaves.",
+    " is away.",
+    " is back.",
     "That would capture",
     "don't hold that chord",
     "don't hold that note",
