@@ -1,4 +1,5 @@
-// Plays whole games against the built server on real sockets, in many full rooms at once.
+// Plays whole games against the built server on real sockets, in many full rooms at once. Every
+// player pastes a huge line, and moves to a new connection in the middle of the game.
 import exec
 import net
 import settings
@@ -8,6 +9,7 @@ import server/listener
 
 const rooms = 50
 const players = 4
+const way_back_title = "If you're cut off, reconnect and type: "
 
 fn main() {
   program = Env.get("PROGRAM") else panic("PROGRAM isn't set")
@@ -38,8 +40,30 @@ fn play_game(port: net.Port, room: Int) -> Text {
   }
 
   clients[0].send("start\n")
+  var ways_back = List<Text>()
+  for edit client in clients {
+    ways_back.push(last_field(read_to(edit client, [way_back_title]), way_back_title))
+  }
+
   for beat in 0..48 {
-    take_turn(edit clients[beat % players], "p{beat % players}", beat + 1)
+    seat = beat % players
+    if beat / players == 5 {
+      clients[seat].send("{"x".repeat(1_000_000)}\n")
+      _ = read_to(edit clients[seat], ["Sorry, that line is too long."])
+
+      // Half of the old connections close first. The others are still open as their seat moves.
+      earlier = replace(edit sockets[seat], net.connect("127.0.0.1", port))
+      if seat % 2 == 0 {
+        _ = take earlier
+        _ = read_to(edit clients[seat + 1], ["p{seat} is away."])
+      }
+
+      clients[seat] = listener.wrap_outgoing(sockets[seat].id(), 30s)
+      clients[seat].send("{ways_back[seat]}\n")
+      _ = read_to(edit clients[seat], ["p{seat} is back."])
+    }
+
+    take_turn(edit clients[seat], "p{seat}", beat + 1)
   }
 
   var tunes = List<Text>()
