@@ -81,6 +81,10 @@ fn Club.is_current(self, session: Session) -> Bool { @sessions.get(session.membe
 // This is safe to repeat. A connection's cleanup runs after a `quit` too, and again if it was
 // interrupted.
 pub fn Club.leave(edit self, edit tx: Tx, session: Session, exit: Exit) {
+  claim if not (old self).is_current(session) {
+    identical(@rooms, old @rooms) and identical(@sessions, old @sessions)
+  }
+
   @outboxes.remove(session.number)
   if not @is_current(session) { return }
 
@@ -97,6 +101,8 @@ pub fn Club.leave(edit self, edit tx: Tx, session: Session, exit: Exit) {
 }
 
 pub fn Club.act(edit self, edit tx: Tx, session: Session, action: Action) fails Refusal {
+  claim if not (old self).is_current(session) { identical(self, old self) }
+
   if not @is_current(session) { return }
 
   member = session.member

@@ -78,6 +78,8 @@ pub fn Board.is_over(self) -> Bool {
 }
 
 pub fn Board.is_away(self, name: Name) -> Bool {
+  claim result == any player in @players { player.name == name and player.is_away }
+
   @players.any(player => player.name == name and player.is_away)
 }
 
@@ -225,7 +227,20 @@ pub fn Game.pass_turn(edit self) {
   @board.turn = @board.next_seat()
 }
 
+// The game is as it was, cards and all, except that this seat's player is now away, or is back.
+pub spec fn Game.is_only_marked(self, before: Game, seat: Int, is_away: Bool) -> Bool {
+  before.board.players.get(seat) is some(player)
+    and @board.players == before.board.players.with_item_at(seat, Player { ..player, is_away })
+    and @board.line == before.board.line
+    and @board.turn == before.board.turn
+    and @board.key == before.board.key
+    and @hands == before.hands
+    and @pile == before.pile
+}
+
 pub fn Game.set_away(edit self, seat: Seat, is_away: Bool) {
+  claim @is_only_marked(old self, seat, is_away)
+
   @board.players[seat].is_away = is_away
 }
 

@@ -58,7 +58,37 @@ spec fn has_dropped_out(name: Name, before: [Player], after: [Player]) -> Bool {
   after.size == before.size and every seat, player in before {
     after[seat].name == player.name
       and after[seat].has_left == (player.has_left or player.name == name)
+      and after[seat].is_away == (player.is_away and player.name != name)
   }
+}
+
+// The player was away as the room's game ended.
+spec fn was_away_at_end(before: Room, after: Room, name: Name) -> Bool {
+  before.is_playing()
+    and not after.is_playing()
+    and after.latest is some(latest)
+    and latest.board.is_away(name)
+}
+
+spec fn waits_for_away(board: Board) -> Bool { board.players.get(board.turn)?.is_away == true }
+
+// Nothing has changed but whether this player is away.
+spec fn is_only_marked(before: Room, after: Room, name: Name, is_away: Bool) -> Bool {
+  after == Room { ..before, latest: after.latest }
+    and before.latest is some(was)
+    and after.latest is some(latest)
+    and any seat, player in was.board.players {
+      player.name == name and latest.is_only_marked(was, seat, is_away)
+    }
+}
+
+// The player is in a game that's on, and the code is their seat's, in either case.
+spec fn Room.has_code(self, name: Name, code: Str) -> Bool {
+  @latest is some(latest)
+    and not latest.board.is_over()
+    and any seat, player in latest.board.players {
+      player.name == name and not player.has_left and @codes.get(seat) == code.upper_ascii()
+    }
 }
 
 pub fn Room.new(title: Name) -> Room { Room { title } }
@@ -95,10 +125,14 @@ pub fn Room.join(edit self, name: Name) -> List<Notice> fails Refusal {
   @tell_all("{name} joins. In the room: {@names.join(", ")}.\n")
 }
 
-pub fn Room.leave(edit self, name: Name, now: MonotonicTime) -> List<Notice> {
+// The others read `cause` ahead of the news.
+pub fn Room.leave(edit self, name: Name, now: MonotonicTime, cause: Str = "") -> List<Notice> {
   require @names.has(name)
 
-  claim @names == (old @names).filter(other => other != name)
+  claim @names == (old @names)
+    .filter(other => other != name)
+    .filter(other => not was_away_at_end(old self, self, other))
+  claim @codes == old @codes
   claim @latest?.board.line == old @latest?.board.line
 
   // Between games, leaving changes neither the last tune nor who won it.
@@ -116,7 +150,11 @@ pub fn Room.leave(edit self, name: Name, now: MonotonicTime) -> List<Notice> {
       }
   }
 
-  news = "{name} leaves.\n"
+  claim if (old self).is_playing() {
+    @latest is some(after) and is_announced(result, after, "{cause}{name} leaves.\n")
+  }
+
+  news = "{cause}{name} leaves.\n"
   edit current = @current() else {
     @names.retain(other => other != name)
     return @tell_all(news)
@@ -128,13 +166,29 @@ pub fn Room.leave(edit self, name: Name, now: MonotonicTime) -> List<Notice> {
   notices = announce(current, news)
   @names.retain(other => other != name)
   if had_turn { @turn_began = now }
+  spec stayed = @names
+  prove stayed == (old @names).filter(other => other != name)
   @dismiss_away_if_over()
+  prove @latest is some(after)
+    and if after.board.is_over() {
+      @names == stayed.filter(other => not after.board.is_away(other))
+    } else {
+      @names == stayed
+    }
+
+  prove @names == stayed.filter(other => not was_away_at_end(old self, self, other))
   notices
 }
 
 // The player's connection has ended without a `quit`.
 pub fn Room.cut_off(edit self, name: Name, now: MonotonicTime) -> List<Notice> {
   require @names.has(name)
+
+  claim if (old self).is_playing() {
+    is_only_marked(old self, self, name, true)
+  } else {
+    @names == (old @names).filter(other => other != name) and @latest == old @latest
+  }
 
   edit current = @current() else return @leave(name, now)
   current.set_away(seat_of(current.board, name), true)
@@ -144,6 +198,20 @@ pub fn Room.cut_off(edit self, name: Name, now: MonotonicTime) -> List<Notice> {
 // Returns the player's name as the room spells it. They needn't be away, since a connection that's
 // lost can look open for a long time.
 pub fn Room.rejoin(edit self, typed_name: Str, code: Str) -> (Name, List<Notice>) fails Refusal {
+  claim succeeds
+    == ((old @names).first_where(each => each.equals_no_case_ascii(typed_name)) is some(name)
+      and (old self).has_code(name, code))
+  claim if fails { fails :no_seat and self == old self }
+
+  // Only its own code gives a seat back, and only its player is told more than that they're back.
+  claim if succeeds {
+    (name, notices) = result
+    name.equals_no_case_ascii(typed_name)
+      and (old self).has_code(name, code)
+      and is_only_marked(old self, self, name, false)
+      and every notice in notices { notice.to == name or notice.text == "{name} is back.\n" }
+  }
+
   edit current = @current() else fail Refusal.no_seat
   name = @names.first_where(each => each.equals_no_case_ascii(typed_name)) else fail Refusal.no_seat
   seat = seat_of(current.board, name)
@@ -167,6 +235,7 @@ pub fn Room.start(
   claim if succeeds {
     @latest?.board.players == (old @names).map(name => Player { name })
       and @latest?.board.turn == 0
+      and @codes == old codes
       and @names == (old @names)[1..] + [(old @names)[0]]
   }
 
@@ -203,6 +272,8 @@ pub fn Room.play(edit self, name: Name, move: Move, now: MonotonicTime) -> List<
   }
 
   claim if fails { self == old self } else { has_passed_turn(old self, self, now) }
+  claim @names == (old @names).filter(other => not was_away_at_end(old self, self, other))
+  claim @codes == old @codes
 
   edit current = @current() else fail Refusal.no_game
   seat = seat_of(current.board, name)
@@ -224,8 +295,36 @@ pub fn Room.skip(edit self, name: Name, now: MonotonicTime) -> List<Notice> fail
       and not has_turn(before.board, name)
       and old @turn_began is some(began)
       and now - began >= 2m)
-  claim if fails { self == old self } else { has_passed_turn(old self, self, now) }
-  claim @latest?.board.line == old @latest?.board.line
+  claim if fails { self == old self }
+  claim @latest?.board.line == old @latest?.board.line and @codes == old @codes
+
+  // A player who is away drops out. Any other loses only the turn.
+  claim if succeeds {
+    old @latest is some(before)
+      and @latest is some(after)
+      and if waits_for_away(before.board) {
+        slow = before.board.players[before.board.turn].name
+        has_dropped_out(slow, before.board.players, after.board.players)
+          and after.board.is_next_after(before.board.turn, after.board.turn)
+          and @turn_began == now
+          and @names == (old @names)
+            .filter(other => other != slow)
+            .filter(other => not was_away_at_end(old self, self, other))
+      } else {
+        has_passed_turn(old self, self, now) and @names == old @names
+      }
+  }
+
+  claim if succeeds and old @latest is some(before) {
+    slow = before.board.players[before.board.turn].name
+    skipped = "{name} skips {slow}'s turn.\n"
+    @latest is some(after)
+      and is_announced(
+        result,
+        after,
+        if waits_for_away(before.board) { "{skipped}{slow} leaves.\n" } else { skipped },
+      )
+  }
 
   has_had_time = @turn_began is some(began) and now - began >= thinking_time
   edit current = @current() else fail Refusal.no_game
@@ -233,10 +332,7 @@ pub fn Room.skip(edit self, name: Name, now: MonotonicTime) -> List<Notice> fail
   if slow == name { fail Refusal.own_turn }
   if not has_had_time { fail Refusal.too_soon }
   news = "{name} skips {slow}'s turn.\n"
-  if current.board.is_away(slow) {
-    return @leave(slow, now).map(notice => Notice { to: notice.to, text: news + notice.text })
-  }
-
+  if current.board.is_away(slow) { return @leave(slow, now, cause: news) }
   current.pass_turn()
   notices = announce(current, news)
   @turn_began = now
@@ -299,6 +395,16 @@ fn announce(current: Game, news: Str) -> List<Notice> {
     seat = seat_of(current.board, player.name)
     Notice { to: player.name, text: news + prompt(current.board, seat, current.hand(seat)) }
   })
+}
+
+// What `announce` claims, for its callers to pass on.
+spec fn is_announced(notices: [Notice], current: Game, news: Str) -> Bool {
+  present = current.board.players.filter(player => not player.has_left and not player.is_away)
+  notices.size == present.size and every at, notice in notices {
+    seat = seat_of(current.board, present[at].name)
+    notice.to == present[at].name
+      and notice.text == news + prompt(current.board, seat, current.hand(seat))
+  }
 }
 
 // The next player sees the position, and everyone sees the tune once the game is over.

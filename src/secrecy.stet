@@ -57,8 +57,33 @@ pub fn Twins.leave_reveals_nothing(edit self, name: Name, now: MonotonicTime) ->
 
   in_a = Reply.told(@a.leave(name, now))
   in_b = Reply.told(@b.leave(name, now))
+  prove identical(@a.latest?.board, @b.latest?.board)
+  prove @a.names == @b.names
+  prove @have_same_own_secrets()
   prove @look_alike()
   proof_only(@look_alike() and sound_alike(in_a, in_b, @viewer))
+}
+
+pub fn Twins.cut_off_reveals_nothing(edit self, name: Name, now: MonotonicTime) -> ProofOnly<Bool>
+    fails nothing {
+  proved require @look_alike()
+  claim result
+
+  in_a = Reply.told(@a.cut_off(name, now))
+  in_b = Reply.told(@b.cut_off(name, now))
+  proof_only(@look_alike() and sound_alike(in_a, in_b, @viewer))
+}
+
+// The player types the code that they have in each room. A refusal is always the same and changes
+// nothing, by the claim on `Room.rejoin`, so there's nothing to compare.
+pub fn Twins.rejoin_reveals_nothing(edit self, name: Str, codes: (Str, Str)) -> ProofOnly<Bool>
+    fails nothing {
+  proved require @look_alike()
+  claim result
+
+  (_, in_a) = @a.rejoin(name, codes.0) catch _ { return proof_only(true) }
+  (_, in_b) = @b.rejoin(name, codes.1) catch _ { return proof_only(true) }
+  proof_only(@look_alike() and sound_alike(:told(in_a), :told(in_b), @viewer))
 }
 
 pub fn Twins.show_reveals_nothing(self, name: Name) -> ProofOnly<Bool> fails nothing {
@@ -75,8 +100,15 @@ pub fn Twins.skip_reveals_nothing(edit self, name: Name, now: MonotonicTime) -> 
   proved require @look_alike()
   claim result
 
+  spec puts_out = @a.latest is some(latest) and waits_for_away(latest.board)
   in_a = reply(() => @a.skip(name, now))
   in_b = reply(() => @b.skip(name, now))
+  prove identical(@a.latest?.board, @b.latest?.board)
+  prove @a.names == @b.names
+  prove @have_same_own_secrets()
+  prove @look_alike()
+  prove if not puts_out { sound_alike(in_a, in_b, @viewer) }
+  prove if puts_out { sound_alike(in_a, in_b, @viewer) }
   proof_only(@look_alike() and sound_alike(in_a, in_b, @viewer))
 }
 
