@@ -41,6 +41,15 @@ spec fn sound_alike(in_a: Reply, in_b: Reply, viewer: Name) -> Bool {
   }
 }
 
+spec fn Room.has_announced(self, said: Reply, news: Str) -> Bool {
+  said is :told(notices) and @latest is some(latest) and is_announced(notices, latest, news)
+}
+
+proof fn announcements_sound_alike(twins: Twins, in_a: Reply, in_b: Reply, news: Str) {
+  require twins.look_alike(), twins.a.has_announced(in_a, news), twins.b.has_announced(in_b, news)
+  claim sound_alike(in_a, in_b, twins.viewer)
+}
+
 pub fn Twins.join_reveals_nothing(edit self, name: Name) -> ProofOnly<Bool> fails nothing {
   proved require @look_alike()
   claim result
@@ -55,12 +64,17 @@ pub fn Twins.leave_reveals_nothing(edit self, name: Name, now: MonotonicTime) ->
   proved require @look_alike()
   claim result
 
+  spec was_playing = @a.is_playing()
   in_a = Reply.told(@a.leave(name, now))
   in_b = Reply.told(@b.leave(name, now))
   prove identical(@a.latest?.board, @b.latest?.board)
   prove @a.names == @b.names
   prove @have_same_own_secrets()
   prove @look_alike()
+  prove if was_playing { sound_alike(in_a, in_b, @viewer) } by {
+    announcements_sound_alike(self, in_a, in_b, "{name} leaves.\n")
+  }
+
   proof_only(@look_alike() and sound_alike(in_a, in_b, @viewer))
 }
 
