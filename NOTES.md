@@ -46,6 +46,8 @@ None.
   out, as `quit` would, and the others read of the skip and then that the player leaves.
 - When a game ends, whoever is away is no longer in the room. Nobody is told, and the finished tune
   doesn't mark them.
+- A lost connection counts as connected until the server sees it end, which can take the hour. Till
+  then its player isn't away, and their name stays taken after the game.
 - A seat's code is eight random letters and digits, in either case, and is good for one game. Its
   player is told it at the deal and by `show`.
 - `rejoin` gives a seat back, and closes any connection that still has it. Missed news isn't

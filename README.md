@@ -17,8 +17,9 @@ Each player connects with a plain line client, such as `nc 127.0.0.1 9000`. They
 | `play F#` | Adds a note from your hand to the line |
 | `play F# D7` | Adds a note, and then lays a chord |
 | `try F# D7` | Tells you in private what that move would capture |
-| `show` | Shows the line, the score and your cards |
+| `show` | Shows the line, the score, your cards and your seat's code |
 | `skip` | Passes over a rival who has had the turn for two minutes |
+| `rejoin blue bob K7QM2XPD` | Gives you your seat back, on a new connection |
 | `rules`, `help`, `quit` | What they say |
 
 A game in progress looks like this:
@@ -32,6 +33,20 @@ A game in progress looks like this:
     by      ann         bob
     Changes: Dm7 -1- Bm7b5
     Score: ann 4, bob 4
+
+## If you're cut off
+
+At each deal you're told a `rejoin` line with a secret code, which is good for your seat in that
+game. If your connection ends by anything but `quit`, you're *away*. You keep your cards, captures
+and place in the turns, and can still win. Reconnect and type that line to go on. It also works
+while your old connection still looks open, and closes that one.
+
+There are two limits:
+
+- Your turn waits for you, but after its usual two minutes a rival may `skip` it. If you're away
+  then, you're out of the game.
+- A room goes, with its game, once nobody is connected to it. So if all of its players are cut off
+  at once, the game is lost.
 
 ## The rules
 
@@ -84,29 +99,47 @@ command, and they say nothing of a call that panics.
 - A move or a skip gives the turn to the next player who hasn't left, and restarts the room's timer.
   So does the leaving of the player whose turn it is, and the timer also restarts at each deal. A
   skip is accepted exactly when it has run for two minutes of a rival's turn.
-- Leaving takes just that player out of the game, and leaves the line alone. Once a game is over,
-  leaving doesn't change who won it.
+- Leaving takes just that player out of the game, and leaves the line alone. So does skipping a
+  player who is away, and any other skip takes nobody out. Once a game is over, leaving doesn't
+  change who won it.
 - During a game, a room's names are exactly the players who haven't left, so a member always has a
-  seat. That whoever leaves, shows, skips, tries or plays is a member is checked on every call.
+  seat. That whoever leaves, is cut off, shows, skips, tries or plays is a member is checked on
+  every call.
 
-**Secret cards**
+**Being away**
 
-- Nothing that a room tells a player, not even a refusal, depends on a rival's unplayed cards or on
-  the undrawn ones. That's proved for joining, leaving, `start`, `show`, `skip`, `try` and `play`,
-  and a new command needs its own proof in src/secrecy.stet. It says nothing of timing.
+- During a game, being cut off or coming back changes only whether that player is away. The cards,
+  captures, line, turn, timer and codes stay as they were.
+- A room accepts `rejoin` exactly when the name is that of a player who is still in its game, and
+  the code is that seat's. Otherwise it always gives the same refusal, and stays as it was. The
+  others are told only that the player is back.
+- When a game ends, those who are away leave the room, and nobody else does but a player who quit or
+  was put out.
+- Once a seat has moved, the old connection's commands and its closing change no room. That `rejoin`
+  does move it, so that a seat has one connection at most, is only tested. So is that a room goes
+  when nobody is connected.
+
+**Secret cards and codes**
+
+- Nothing that a room tells a player, not even a refusal, depends on a rival's code or unplayed
+  cards, or on the undrawn ones, except that `rejoin` shows whether a guess at a code was right.
+  That's proved for joining, leaving, being cut off, `rejoin`, `start`, `show`, `skip`, `try` and
+  `play`, and a new command needs its own proof in src/secrecy.stet. It says nothing of timing.
 - A deal gives each seat the next five notes and three chords of its deck, so none is dealt twice.
-- That the deck is well shuffled is only tested. So is that each notice and refusal reaches only its
-  own player's connection. Another test replays whole games with every unseen card changed.
+- That the deck is well shuffled, and that codes are random and new at each deal, is only tested. So
+  is that each notice and refusal reaches only its own player's connection. Another test replays
+  whole games with every unseen card and code changed.
 
-Reading commands, spelling, the cards in the deck, keeping rooms apart, and connections are only
-tested too. test/run.stet plays fifty four-player games at once against the built server.
+Reading commands, refusing long lines, spelling, the cards in the deck, keeping rooms apart, and
+connections are only tested too. test/run.stet plays fifty four-player games at once against the
+built server, and every player in them pastes a huge line and rejoins.
 
 ## The code
 
 | In src/ | Job |
 |-|-|
 | music, stretch, line | Notes and chords; explaining and scoring; capturing and stealing |
-| transposition, secrecy | The proofs about keys, and about hidden cards |
-| deck, game, room | The cards; turns; who is told what |
+| transposition, secrecy | The proofs about keys, and about hidden cards and codes |
+| deck, seat_code, game, room | The cards; the codes; turns; who is told what |
 | spelling, sheet, screen, command, refusal | Text in and out |
 | club, talk, main | Shared state; one connection; the listener |
