@@ -66,8 +66,8 @@ There are two limits:
 
 ## What's proved, and what's only tested
 
-The proofs cover every line, hand and move. They begin at a room, once it's given a name and a
-command, and they say nothing of a call that panics.
+The proofs cover every line, hand and move. All but one begin at a room, once it's given a name and
+a command, and they say nothing of a call that panics.
 
 **Captures**
 
@@ -115,9 +115,9 @@ command, and they say nothing of a call that panics.
   others are told only that the player is back.
 - When a game ends, those who are away leave the room, and nobody else does but a player who quit or
   was put out.
-- Once a seat has moved, the old connection's commands and its closing change no room. That `rejoin`
-  does move it, so that a seat has one connection at most, is only tested. So is that a room goes
-  when nobody is connected.
+- A connection that no longer holds its seat changes no room, by a command or by closing. That
+  `rejoin` takes the seat from the old connection, so that it answers to one at most, is only
+  tested. So is that a room goes when nobody is connected.
 
 **Secret cards and codes**
 
