@@ -20,6 +20,10 @@ None.
 10. Without my code, nobody can take my seat or see my cards, and the server tells my code only to
     me.
 11. A seat answers to one connection at most.
+12. A computer keeps every rule that I keep, and never holds up the game.
+13. No hint or computer's move depends on cards that its player can't see, and my hint tells my
+    rivals nothing of my cards.
+14. In another key, the hint and the computer's move are the same, shifted.
 
 ## Other rules that a player would notice
 
@@ -39,7 +43,7 @@ None.
 - The first to join leads the first game, and the lead then goes round. A tie is a shared win.
 - Nobody can join a room during its game. Between games, `show` prints the last tune again.
 - A player who quits is out of that game, and can't win it. Their captures stay. If only one player
-  is left, the game ends.
+  is left, the game ends. A computer counts as a player.
 - A player whose connection ends in any other way during a game is away. They keep their seat, their
   turn waits for them, and they can win. Between games, they just leave the room.
 - Going away and coming back don't restart the two minutes. Skipping a player who is away puts them
@@ -52,12 +56,22 @@ None.
   player is told it at the deal and by `show`.
 - `rejoin` gives a seat back, and closes any connection that still has it. Missed news isn't
   replayed. A wrong room, name or code, however it's spelled, a finished game and a player who's out
-  all get the same refusal.
+  all get the same refusal. So does a computer's name, since it has no code.
+- Between games, anyone in a room may invite or dismiss a computer. It takes a seat and a name as if
+  it had joined, and stays from game to game. The score marks it, even after it's dismissed.
+- `invite` checks its form before the name, and `easy` may be in either case. `dismiss` treats a
+  misspelled name like any that isn't a computer's.
+- A computer moves as soon as the turn reaches it, so it's never skipped. The news before its move
+  ends with "Waiting for max.", as it would for anyone.
+- A hint is refused out of turn, or with no game on, as `play` is. It doesn't restart the two
+  minutes, and it's never an easy computer's move.
+- The others hear only of a turn's first hint. A turn that comes round again after skips is a new
+  one, and one that its player rejoins isn't.
 - Room and player names are 1 to 10 ASCII letters or digits, and case doesn't tell them apart.
   There are no passwords or hosts, so anyone who knows a room's name can join it.
 - A chord's suffix is case-sensitive, since CM7 is Cmaj7 and not Cm7.
 - A line of over 256 bytes is refused once, without waiting for its end, and none of it is carried
   out.
 - A connection is closed after an hour of silence, or falling 64 KB behind.
-- Nothing is saved. A room goes, with its game, once nobody is connected to it, and a restart ends
-  every game.
+- Nothing is saved. A room goes, with its game and its computers, once no person is connected to it,
+  and a restart ends every game.
