@@ -1,5 +1,6 @@
 // Lets tests write cards by name.
 import ./deck { Deck }
+import ./game { Move }
 import ./music { Chord, Pitch }
 import ./spelling
 
@@ -10,6 +11,12 @@ pub fn notes(names: Str) -> List<Pitch> { names.words().map(name => note(name)) 
 pub fn chord(name: Str) -> Chord { spelling.parse_chord(name) else panic("not a chord") }
 
 pub fn chords(names: Str) -> List<Chord> { names.words().map(name => chord(name)) }
+
+// As in "F#" or "F# D7".
+pub fn move(words: Str) -> Move {
+  (first, second) = words.cut(' ')
+  Move { note: note(first), chord: second.map(name => chord(name)) }
+}
 
 // A deck in C with these cards on top. Each player in turn is dealt five notes and three chords.
 pub fn stacked(note_names: Str, chord_names: Str) -> Deck {

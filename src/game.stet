@@ -16,6 +16,9 @@ const chords_in_hand = 3
 pub type Name = Text
   where 1 <= it.size <= 10 and it.bytes.all(byte => byte.is_letter() or byte.is_digit())
 
+// How well a computer plays. An easy one never steals, and captures only from a chord's root.
+pub type Level = full | easy
+
 // A player who is away has no connection, but is still in the game.
 pub data Player { name: Name, has_left: Bool = false, is_away: Bool = false }
 

@@ -149,10 +149,19 @@ pub spec fn is_outcome(laid: Laid, before: Line, after: Line, chord: Chord, seat
     and if laid.stolen is some(lost) { before.captures.has(lost) }
 }
 
+// What would come of laying a chord.
+pub fn Line.foresee(self, chord: Chord, owner: Seat) -> Laid? {
+  span = try @target(chord, owner)
+  capture = Capture { span, chord, owner }
+  place = @place_under(span) else return Laid { capture, stolen: none }
+  Laid { capture, stolen: @captures[place] }
+}
+
 // Lays a chord on its target. If it has none, nothing changes.
 pub fn Line.lay(edit self, chord: Chord, owner: Seat) -> Laid? {
   claim @notes == old @notes
   claim result?.capture.span == (old self).target(chord, owner)
+  claim result == (old self).foresee(chord, owner)
   claim if result is some(laid) {
     is_outcome(laid, old self, self, chord, owner)
   } else {

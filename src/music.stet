@@ -6,7 +6,8 @@ pub type Pitch = Int where 0 <= it < 12
 // Semitones upward, within an octave.
 pub type Interval = Int where 0 <= it < 12
 
-// Each column is an interval above the root.
+// Each column is an interval above the root. The rows are in the order that breaks a tie between
+// two best moves.
 pub table Quality | third: Interval | fifth: Interval | seventh: Interval {
   major           | 4               | 7               | 11
   dominant        | 4               | 7               | 10

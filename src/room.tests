@@ -23,13 +23,8 @@ fn Room.deal(edit self, pile: Deck) -> List<Notice> {
   @start(pile, seat_codes[..@names.size], now())
 }
 
-fn move_of(words: Str) -> Move {
-  (note, chord) = words.cut(' ')
-  Move { note: cards.note(note), chord: chord.map(each => cards.chord(each)) }
-}
-
 fn Room.say(edit self, name: Name, words: Str) -> List<Notice> {
-  @play(name, move_of(words), now())
+  @play(name, cards.move(words), now())
 }
 
 test "players are told of captures and steals, and the next one sees the position" {
@@ -56,7 +51,7 @@ test "players are told of captures and steals, and the next one sees the positio
   _ = room.say("ann", "D")
   _ = room.say("bob", "F")
   _ = room.say("ann", "C G7")
-  expect told(room.preview("bob", move_of("G Bm7b5")), "bob")
+  expect told(room.preview("bob", cards.move("G Bm7b5")), "bob")
     .starts_with("That would steal ann's G7 with a smoother Bm7b5 on beats 4-6")
   expect told(room.say("bob", "G Bm7b5"), "ann") == """
     bob plays G on beat 8.
@@ -80,15 +75,15 @@ test "a move can be tried in private, with one's own cards" {
   var room = room_of(["ann", "bob"])
   _ = room.deal(rigged_deck())
   _ = room.say("ann", "D")
-  expect room.preview("ann", move_of("A Dm7")) fails :captures_nothing
+  expect room.preview("ann", cards.move("A Dm7")) fails :captures_nothing
   _ = room.say("bob", "C")
-  expect room.preview("ann", move_of("A Dm7")) == [
+  expect room.preview("ann", cards.move("A Dm7")) == [
     Notice {
       to: "ann",
       text: "That would capture with Dm7 on beats 1-3 for 4 points: D root, C seventh, A fifth.\n",
     },
   ]
-  expect room.preview("bob", move_of("F Dm7")) fails :chord_not_held
+  expect room.preview("bob", cards.move("F Dm7")) fails :chord_not_held
 }
 
 // All that ann is told, in a game where bob keeps back these cards.
