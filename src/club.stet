@@ -112,6 +112,7 @@ pub fn Club.act(edit self, edit tx: Tx, session: Session, action: Action) fails 
     :start => place.start(deck.shuffled(), place.names.map(_ => seat_code.random()), now)
     :skip => place.skip(member.name, now)
     :show => place.show(member.name)
+    :hint => place.hint(member.name)
     :play(move) => place.play(member.name, move, now)
     :preview(move) => place.preview(member.name, move)
   }

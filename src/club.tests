@@ -73,7 +73,7 @@ fn Club.rejoin_with_own_code(edit self, who: Who) {
   stale = earlier else return
   before = copy @rooms.at(member(who).room)
   plays = List.filled_by(12, note => Action.play(game.Move { note }))
-  for action in plays + [:start, :show, :skip] {
+  for action in plays + [:start, :show, :skip, :hint] {
     @act(edit tx, stale, action) catch _ { panic("the room heard it") }
   }
 

@@ -4,7 +4,7 @@ import ./refusal { Refusal }
 import ./spelling
 
 // What a player can do once they're in a room.
-pub type Action = start | show | skip | play(Move) | preview(Move)
+pub type Action = start | show | skip | hint | play(Move) | preview(Move)
 
 pub type Command =
   | nothing
@@ -23,6 +23,7 @@ pub const help_text = """
   play NOTE         add a note to the line, as in: play F#
   play NOTE CHORD   add a note and then lay a chord, as in: play F# D7
   try NOTE CHORD    see in private what that move would capture
+  hint              see in private your best move, on your turn
   show              see the line, the score and your cards
   skip              pass over a rival who has had the turn for two minutes
   rules             read how the game is played
@@ -50,6 +51,7 @@ pub fn parse(line: Str) -> Command fails Refusal {
     "start" => :act(:start)
     "show" => :act(:show)
     "skip" => :act(:skip)
+    "hint" => :act(:hint)
     "play" => :act(:play(parse_move(arguments)))
     "try" => {
       if arguments.size != 2 { fail Refusal.usage("try NOTE CHORD") }

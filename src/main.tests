@@ -619,3 +619,27 @@ test "a seat moves from a connection that's in the middle of a long line" with s
     expect farewell.bytes() == moved and farewell.is_closed()
   })
 }
+
+test "a hint is private, and doesn't put off a skip" with scenarios {
+  with_server(() => {
+    expect send("ann", "hint\n").ends_with("Sorry, you aren't in a room. Type join ROOM NAME.\n")
+    gather("blue", pair)
+    expect send("ann", "help\n").contains("\nhint ")
+    expect send("ann", "hint\n") == "Sorry, no game is being played. Type start to begin one.\n"
+    expect receive("bob") == ""
+    _ = send("ann", "start\n")
+    began = Clock.monotonic()
+    _ = receive("bob")
+
+    wait(1m)
+    advice = send("ann", "hint\n")
+    expect advice.starts_with("Hint: play ") and advice.ends_with("\nThat would only add a note.\n")
+    expect receive("bob") == "ann takes a hint.\n"
+    expect send("ann", "HINT\n") == advice
+    expect send("bob", "hint\n") == "Sorry, it isn't your turn.\n"
+    expect receive("ann") == ""
+
+    wait(began + 120s - Clock.monotonic())
+    expect send("bob", "skip\n").starts_with("bob skips ann's turn.\n")
+  })
+}

@@ -8,10 +8,13 @@ import ./line { Laid, Seat }
 import ./refusal { Refusal }
 import ./screen
 import ./seat_code { SeatCode }
+import ./strategy
 
 const thinking_time = 2m  // After this, a rival may skip the player's turn.
 
 pub data Notice { to: Name, text: Text }
+
+data Turn { began: MonotonicTime, has_had_hint: Bool = false }
 
 // A finished game is kept until the next begins, so that its tune can be shown again. During a
 // game, `names` includes the players who are away.
@@ -20,7 +23,7 @@ pub type Room {
   pub readonly names: List<Name> = [],
   latest: Game? = none,
   codes: List<SeatCode> = [],  // one for each seat of the latest game
-  turn_began: MonotonicTime? = none,
+  turn: Turn? = none,
 }
   claim @names.size <= 4 and are_distinct(@names)
   claim if @latest is some(latest) { @codes.size == latest.board.players.size }
@@ -51,7 +54,7 @@ spec fn has_passed_turn(before: Room, after: Room, now: MonotonicTime) -> Bool {
     and after.latest is some(latest)
     and latest.board.players == was.board.players
     and latest.board.is_next_after(was.board.turn, latest.board.turn)
-    and after.turn_began == now
+    and after.turn == Turn { began: now }
 }
 
 spec fn has_dropped_out(name: Name, before: [Player], after: [Player]) -> Bool {
@@ -144,9 +147,10 @@ pub fn Room.leave(edit self, name: Name, now: MonotonicTime, cause: Str = "") ->
       and @latest is some(after)
       and has_dropped_out(name, before.board.players, after.board.players)
       and if has_turn(before.board, name) {
-        after.board.is_next_after(before.board.turn, after.board.turn) and @turn_began == now
+        after.board.is_next_after(before.board.turn, after.board.turn)
+          and @turn == Turn { began: now }
       } else {
-        after.board.turn == before.board.turn and @turn_began == old @turn_began
+        after.board.turn == before.board.turn and @turn == old @turn
       }
   }
 
@@ -165,7 +169,7 @@ pub fn Room.leave(edit self, name: Name, now: MonotonicTime, cause: Str = "") ->
   current.leave(seat)
   notices = announce(current, news)
   @names.retain(other => other != name)
-  if had_turn { @turn_began = now }
+  if had_turn { @turn = Turn { began: now } }
   spec stayed = @names
   prove stayed == (old @names).filter(other => other != name)
   @dismiss_away_if_over()
@@ -229,7 +233,7 @@ pub fn Room.start(
   require codes.size == @names.size
 
   claim succeeds == (not (old self).is_playing() and old @names.size >= 2)
-  claim if fails { self == old self } else { @is_playing() and @turn_began == now }
+  claim if fails { self == old self } else { @is_playing() and @turn == Turn { began: now } }
 
   // Players sit in the order of `names`, and the lead goes round.
   claim if succeeds {
@@ -245,7 +249,7 @@ pub fn Room.start(
   @names.push(@names.remove(0))
   @latest = dealt
   @codes = codes
-  @turn_began = now
+  @turn = Turn { began: now }
   opening = screen.opening(dealt.board)
   @names.map(to => Notice { to, text: opening + @view(dealt, to) })
 }
@@ -279,7 +283,7 @@ pub fn Room.play(edit self, name: Name, move: Move, now: MonotonicTime) -> List<
   seat = seat_of(current.board, name)
   laid = current.play(seat, move)
   notices = announce(current, screen.move_made(current.board, seat, move, laid))
-  @turn_began = now
+  @turn = Turn { began: now }
   @dismiss_away_if_over()
   notices
 }
@@ -293,8 +297,8 @@ pub fn Room.skip(edit self, name: Name, now: MonotonicTime) -> List<Notice> fail
     == (old @latest is some(before)
       and not before.board.is_over()
       and not has_turn(before.board, name)
-      and old @turn_began is some(began)
-      and now - began >= 2m)
+      and old @turn is some(turn)
+      and now - turn.began >= 2m)
   claim if fails { self == old self }
   claim @latest?.board.line == old @latest?.board.line and @codes == old @codes
 
@@ -306,7 +310,7 @@ pub fn Room.skip(edit self, name: Name, now: MonotonicTime) -> List<Notice> fail
         slow = before.board.players[before.board.turn].name
         has_dropped_out(slow, before.board.players, after.board.players)
           and after.board.is_next_after(before.board.turn, after.board.turn)
-          and @turn_began == now
+          and @turn == Turn { began: now }
           and @names == (old @names)
             .filter(other => other != slow)
             .filter(other => not was_away_at_end(old self, self, other))
@@ -326,7 +330,7 @@ pub fn Room.skip(edit self, name: Name, now: MonotonicTime) -> List<Notice> fail
       )
   }
 
-  has_had_time = @turn_began is some(began) and now - began >= thinking_time
+  has_had_time = @turn is some(turn) and now - turn.began >= thinking_time
   edit current = @current() else fail Refusal.no_game
   slow = current.board.players[current.board.turn].name
   if slow == name { fail Refusal.own_turn }
@@ -335,7 +339,7 @@ pub fn Room.skip(edit self, name: Name, now: MonotonicTime) -> List<Notice> fail
   if current.board.is_away(slow) { return @leave(slow, now, cause: news) }
   current.pass_turn()
   notices = announce(current, news)
-  @turn_began = now
+  @turn = Turn { began: now }
   notices
 }
 
@@ -353,6 +357,20 @@ pub fn Room.preview(self, name: Name, move: Move) -> List<Notice> fails Refusal 
   current = @current() else fail Refusal.no_game
   (next, laid) = current.preview(seat_of(current.board, name), move)
   [Notice { to: name, text: screen.move_tried(Board { ..current.board, line: next }, laid) }]
+}
+
+pub fn Room.hint(edit self, name: Name) -> List<Notice> fails Refusal {
+  require @names.has(name)
+
+  current = @current() else fail Refusal.no_game
+  seat = seat_of(current.board, name)
+  if seat != current.board.turn { fail Refusal.not_your_turn }
+  move = strategy.best_move(current.board, current.hand(seat), :full)
+  advice = [Notice { to: name, text: screen.hint(current.board, move) }] + @preview(name, move)
+  edit turn = @turn else panic("a deal begins a turn")
+  if turn.has_had_hint { return advice }
+  turn.has_had_hint = true
+  advice + @tell_all("{name} takes a hint.\n").filter(notice => notice.to != name)
 }
 
 // The game that's in progress.

@@ -214,3 +214,81 @@ test "a skip puts out a player who is away, and costs a connected one only the t
   expect told(room.skip("ann", now() + 7m), "ann").contains("di 0 (left)\nann wins!")
   expect room.names == ["ann"]
 }
+
+test "a hint gives the best move, and the others hear only of a turn's first" {
+  var room = room_of(["ann", "bob"])
+  _ = room.deal(cards.stacked("D C F G A  E E E E E  B", "Dm7 G7 Fmaj7"))
+  _ = room.say("ann", "D")
+  _ = room.say("bob", "E")
+  shown = room.show("ann")
+  advice = """
+    Hint: play F Dm7
+    That would capture with Dm7 on beats 1-3 for 5 points: D root, E passing, F third.
+
+    """
+  for news in ["ann takes a hint.\n", ""] {
+    notices = room.hint("ann")
+    expect told(notices, "ann") == advice and told(notices, "bob") == news
+  }
+
+  expect room.hint("bob") fails :not_your_turn
+  expect room.show("ann") == shown
+}
+
+test "a hint may be a note alone, and there's none without a game" {
+  var room = room_of(["ann", "bob"])
+  expect room.hint("ann") fails :no_game
+  _ = room.deal(cards.stacked("B D E G A  E E E Bb Bb", ""))
+  expect told(room.hint("ann"), "ann") == "Hint: play D\nThat would only add a note.\n"
+  _ = room.say("ann", "E")
+  expect told(room.hint("bob"), "bob") == "Hint: play Bb\nThat would only add a note.\n"
+  _ = room.leave("ann", now())
+  expect room.hint("bob") fails :no_game
+}
+
+// Returns who else hears of the hint.
+fn Room.hear_hint(edit self, name: Name) -> List<Name> {
+  @hint(name).map(notice => notice.to).filter(to => to != name)
+}
+
+test "a turn has a first hint however it begins, and nothing else gives it another" {
+  var room = room_of(robot.everyone)
+  _ = room.deal(rigged_deck())
+  _ = room.cut_off("di", now())
+  expect room.hear_hint("ann") == ["bob", "cy"]
+  _ = room.leave("di", now())
+  _ = room.cut_off("ann", now())
+  _ = room.rejoin("ann", seat_codes[0])
+  expect room.say("ann", "F") fails :note_not_held
+  expect room.hear_hint("ann").is_empty()
+
+  // Her turn comes round again, still on beat 1.
+  for at, name in ["bob", "cy", "ann"] {
+    _ = room.skip(name, now() + 2m * (at + 1))
+    expect room.hear_hint(name).size == 2
+  }
+
+  _ = room.say("ann", "D")
+  expect room.hear_hint("bob") == ["cy", "ann"]
+  _ = room.leave("bob", now())
+  expect room.hear_hint("cy") == ["ann"]
+  _ = room.leave("ann", now())
+  _ = room.join("bob")
+  _ = room.deal(rigged_deck())
+  expect room.hear_hint("cy") == ["bob"]
+}
+
+test "in every key, a hint can be typed back, and says what a try would" {
+  key = each(0..12)
+  var room = room_of(["ann", "bob"])
+  _ = room.deal(robot.seeded_deck(key, key))
+  while room.current() is some(current) {
+    mover = copy current.board.players[current.board.turn].name
+    best = strategy.best_move(current.board, current.hand(current.board.turn), :full)
+    advice = told(room.hint(mover), mover)
+    (first, rest) = advice.cut('\n')
+    expect cards.move(first.trim_prefix("Hint: play ")) == best
+    expect rest == told(room.preview(mover, best), mover)
+    _ = room.play(mover, best, now())
+  }
+}

@@ -56,6 +56,12 @@ pub fn move_tried(board: Board, laid: Laid?) -> Text {
   "That would steal {theft(board, lost)} with a smoother {analysis}\n"
 }
 
+pub fn hint(board: Board, move: Move) -> Text {
+  note = spelling.note_name(board.key, move.note)
+  chord = move.chord else return "Hint: play {note}\n"
+  "Hint: play {note} {spelling.chord_name(board.key, chord)}\n"
+}
+
 fn theft(board: Board, lost: Capture) -> Text {
   "{board.players[lost.owner].name}'s {spelling.chord_name(board.key, lost.chord)}"
 }

@@ -12,7 +12,7 @@ spec fn Twins.look_alike(self) -> Bool { @agree_in_public() and @have_same_own_s
 spec fn Twins.agree_in_public(self) -> Bool {
   @a.title == @b.title
     and @a.names == @b.names
-    and @a.turn_began == @b.turn_began
+    and @a.turn == @b.turn
     and identical(@a.latest?.board, @b.latest?.board)
 }
 

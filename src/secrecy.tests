@@ -26,6 +26,7 @@ fn Room.apply(
       :act(:start) => @start(pile, codes, time)
       :act(:show) => @show(name)
       :act(:skip) => @skip(name, time)
+      :act(:hint) => @hint(name)
       :act(:play(move)) => @play(name, move, time)
       :act(:preview(move)) => @preview(name, move)
     }
@@ -52,10 +53,11 @@ fn next_event(room: Room, viewer: Name, edit rng: random.Rng) -> Event {
     if current.board.is_away(name) { return Event { name, deed: :rejoin } }
   }
 
-  match rng.below(110) {
+  match rng.below(125) {
     0 if anyone != viewer => Event { name: anyone, deed: :leave }
     100..=106 => Event { name: anyone, deed: :cut_off }
     107..=109 => Event { name: anyone, deed: :rejoin }
+    110..=124 => Event { name: anyone, deed: :act(:hint) }
     1..=9 => Event { name: anyone, deed: :act(:skip) }
     10..=19 => Event { name: anyone, deed: :act(:show) }
     20..=29 => Event { name: anyone, deed: :act(:preview(fishing)) }
@@ -164,6 +166,8 @@ test "through whole games, what a player is told depends on no card or code that
     " leaves.",
     " is away.",
     " is back.",
+    " takes a hint.",
+    "Hint: play ",
     "That would capture",
     "don't hold that chord",
     "don't hold that note",
