@@ -19,8 +19,10 @@ pub type Name = Text
 // How well a computer plays. An easy one never steals, and captures only from a chord's root.
 pub type Level = full | easy
 
-// A player who is away has no connection, but is still in the game.
-pub data Player { name: Name, has_left: Bool = false, is_away: Bool = false }
+// A player who is away has no connection, but is still in the game. Only a computer has a level.
+pub data Player { name: Name, level: Level? = none, has_left: Bool = false, is_away: Bool = false }
+
+pub fn Player.is_connected(self) -> Bool { @level is none and not @has_left and not @is_away }
 
 // All that every player may see.
 pub data Board { key: Pitch, line: Line, players: List<Player>, turn: Seat }
@@ -37,10 +39,10 @@ pub type Game { pub readonly board: Board, hands: List<Hand>, pile: Deck }
   // A game never waits for a player who has left.
   claim @board.is_over() or not @board.players[@board.turn].has_left
 
-pub fn Game.new(names: [Name], take pile: Deck) -> Game {
+pub fn Game.new(names: [Name], take pile: Deck, computers: Map<Name, Level> = Map()) -> Game {
   require min_players <= names.size <= max_players
 
-  claim result.board.players == names.map(name => Player { name })
+  claim result.board.players == names.map(name => Player { name, level: computers.get(name) })
   claim result.board.turn == 0 and result.board.key == old pile.key
   claim result.board.line.notes.is_empty() and result.board.line.captures.is_empty()
 
@@ -59,7 +61,7 @@ pub fn Game.new(names: [Name], take pile: Deck) -> Game {
     for _ in 0..chords_in_hand { hand.chords.push(draw(edit pile.chords)) }
   }
 
-  players = names.map(name => Player { name })
+  players = names.map(name => Player { name, level: computers.get(name) })
   Game { board: Board { key: pile.key, line: Line(), players, turn: 0 }, hands, pile }
 }
 
@@ -250,8 +252,9 @@ pub fn Game.set_away(edit self, seat: Seat, is_away: Bool) {
 // The player's captures stay on the line, and can still be stolen.
 pub fn Game.leave(edit self, seat: Seat) {
   claim @board.players == (old @board.players).with_item_at(seat, Player {
-    name: (old @board.players)[seat].name,
+    ..(old @board.players)[seat],
     has_left: true,
+    is_away: false,
   })
 
   claim if seat == old @board.turn {

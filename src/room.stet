@@ -3,7 +3,7 @@ part secrecy
 
 import sha256
 import ./deck { Deck }
-import ./game { Board, Game, Hand, Move, Name, Player, max_players, min_players }
+import ./game { Board, Game, Hand, Level, Move, Name, Player, max_players, min_players }
 import ./line { Laid, Seat }
 import ./refusal { Refusal }
 import ./screen
@@ -16,13 +16,14 @@ pub data Notice { to: Name, text: Text }
 
 data Turn { began: MonotonicTime, has_had_hint: Bool = false }
 
-// A finished game is kept until the next begins, so that its tune can be shown again. During a
-// game, `names` includes the players who are away.
+// A finished game is kept until the next begins, so that its tune can be shown again. `names`
+// includes the computers, and during a game, the players who are away.
 pub type Room {
   title: Name,
   pub readonly names: List<Name> = [],
+  computers: Map<Name, Level> = Map(),
   latest: Game? = none,
-  codes: List<SeatCode> = [],  // one for each seat of the latest game
+  codes: List<SeatCode?> = [],  // one for each seat of the latest game, and none for a computer's
   turn: Turn? = none,
 }
   claim @names.size <= 4 and are_distinct(@names)
@@ -90,7 +91,10 @@ spec fn Room.has_code(self, name: Name, code: Str) -> Bool {
   @latest is some(latest)
     and not latest.board.is_over()
     and any seat, player in latest.board.players {
-      player.name == name and not player.has_left and @codes.get(seat) == code.upper_ascii()
+      player.name == name
+        and not player.has_left
+        and @codes.get(seat) is some(some(own))
+        and own == code.upper_ascii()
     }
 }
 
@@ -98,10 +102,11 @@ pub fn Room.new(title: Name) -> Room { Room { title } }
 
 fn Room.is_playing(self) -> Bool { @latest is some(latest) and not latest.board.is_over() }
 
-// Those in the room who aren't away.
+// The people in the room who aren't away.
 pub fn Room.connected(self) -> List<Name> {
-  current = @current() else return @names
-  @names.filter(name => not current.board.is_away(name))
+  people = @names.filter(name => not @computers.has(name))
+  current = @current() else return people
+  people.filter(name => not current.board.is_away(name))
 }
 
 fn seat_of(board: Board, name: Name) -> Seat {
@@ -114,18 +119,32 @@ fn seat_of(board: Board, name: Name) -> Seat {
     else panic("nobody joins in the middle of a game")
 }
 
+// There's no game on, a seat is free, and so is the name, in any case.
+spec fn Room.has_seat_for(self, name: Name) -> Bool {
+  not @is_playing()
+    and @names.size < 4
+    and not @names.any(other => other.equals_no_case_ascii(name))
+}
+
 pub fn Room.join(edit self, name: Name) -> List<Notice> fails Refusal {
-  claim succeeds
-    == (not (old self).is_playing()
-      and old @names.size < 4
-      and not (old @names).any(other => other.equals_no_case_ascii(name)))
+  claim succeeds == (old self).has_seat_for(name)
   claim self == if succeeds { Room { ..old self, names: old @names + [name] } } else { old self }
 
+  @add_name(name)
+  @tell_all("{name} joins. In the room: {@names.join(", ")}.\n")
+}
+
+pub fn Room.invite(edit self, name: Name, level: Level) -> List<Notice> fails Refusal {
+  @add_name(name)
+  @computers[name] = level
+  @tell_all("{name} (computer) joins. In the room: {@names.join(", ")}.\n")
+}
+
+fn Room.add_name(edit self, name: Name) fails Refusal {
   if @is_playing() { fail Refusal.game_in_progress }
   if @names.any(other => other.equals_no_case_ascii(name)) { fail Refusal.name_taken }
   if @names.size >= max_players { fail Refusal.room_full }
   @names.push(name)
-  @tell_all("{name} joins. In the room: {@names.join(", ")}.\n")
 }
 
 // The others read `cause` ahead of the news.
@@ -219,17 +238,15 @@ pub fn Room.rejoin(edit self, typed_name: Str, code: Str) -> (Name, List<Notice>
   edit current = @current() else fail Refusal.no_seat
   name = @names.first_where(each => each.equals_no_case_ascii(typed_name)) else fail Refusal.no_seat
   seat = seat_of(current.board, name)
-  if not sha256.constant_time_eq(@codes[seat], code.upper_ascii()) { fail Refusal.no_seat }
+  own_code = @codes[seat] else fail Refusal.no_seat
+  if not sha256.constant_time_eq(own_code, code.upper_ascii()) { fail Refusal.no_seat }
   current.set_away(seat, false)
   (name, @tell_all("{name} is back.\n") + @show(name))
 }
 
-pub fn Room.start(
-  edit self,
-  take pile: Deck,
-  take codes: List<SeatCode>,
-  now: MonotonicTime,
-) -> List<Notice> fails Refusal {
+// A computer isn't given the code that's offered for its seat.
+pub fn Room.start(edit self, take pile: Deck, codes: [SeatCode], now: MonotonicTime) -> List<Notice>
+    fails Refusal {
   require codes.size == @names.size
 
   claim succeeds == (not (old self).is_playing() and old @names.size >= 2)
@@ -237,21 +254,28 @@ pub fn Room.start(
 
   // Players sit in the order of `names`, and the lead goes round.
   claim if succeeds {
-    @latest?.board.players == (old @names).map(name => Player { name })
+    @latest?.board.players == (old @names).map(name => Player { name, level: @computers.get(name) })
       and @latest?.board.turn == 0
-      and @codes == old codes
+      and (every seat, name in old @names {
+        @codes[seat] == if @computers.has(name) { none } else { codes[seat] }
+      })
       and @names == (old @names)[1..] + [(old @names)[0]]
   }
 
   if @is_playing() { fail Refusal.game_in_progress }
   if @names.size < min_players { fail Refusal.too_few_players }
-  dealt = Game(@names, pile)
+  dealt = Game(@names, pile, @computers)
+  @codes = List.filled_by(codes.size, seat => if @computers.has(@names[seat]) {
+    none
+  } else {
+    codes[seat]
+  })
+
   @names.push(@names.remove(0))
   @latest = dealt
-  @codes = codes
   @turn = Turn { began: now }
   opening = screen.opening(dealt.board)
-  @names.map(to => Notice { to, text: opening + @view(dealt, to) })
+  @connected().map(to => Notice { to, text: opening + @view(dealt, to) })
 }
 
 pub fn Room.show(self, name: Name) -> List<Notice> fails Refusal {
@@ -286,6 +310,25 @@ pub fn Room.play(edit self, name: Name, move: Move, now: MonotonicTime) -> List<
   @turn = Turn { began: now }
   @dismiss_away_if_over()
   notices
+}
+
+// Call this after anything that may pass the turn. It plays for each computer that the turn
+// reaches, until a person has it or the game is over.
+pub fn Room.play_computers(edit self, now: MonotonicTime) -> List<Notice> {
+  var notices = List<Notice>()
+  while @computer_move() is some((name, move)) {
+    notices += @play(name, move, now) catch _ { panic("the best move is an allowed one") }
+  }
+
+  notices
+}
+
+// If it's a computer's turn, returns its name and its move.
+fn Room.computer_move(self) -> (Name, Move)? {
+  current = try @current()
+  player = current.board.players[current.board.turn]
+  level = try player.level
+  (player.name, strategy.best_move(current.board, current.hand(current.board.turn), level))
 }
 
 // No clock runs by itself, so a class can stop to talk, but one absent player can't block a game.
@@ -394,14 +437,13 @@ fn Room.view(self, latest: Game, name: Name) -> Text {
 
   if latest.board.is_over() { return screen.finished_tune(latest.board) }
   seat = seat_of(latest.board, name)
-  screen.way_back(@title, name, @codes[seat])
-    + screen.position(latest.board, seat, latest.hand(seat))
+  code = @codes[seat] else panic("a computer is shown nothing")
+  screen.way_back(@title, name, code) + screen.position(latest.board, seat, latest.hand(seat))
 }
 
-// Everyone who hasn't left and isn't away gets the news, and a prompt that's made from their own
-// hand.
+// Everyone who is connected gets the news, and a prompt that's made from their own hand.
 fn announce(current: Game, news: Str) -> List<Notice> {
-  spec present = current.board.players.filter(player => not player.has_left and not player.is_away)
+  spec present = current.board.players.filter(player => player.is_connected())
   claim result.size == present.size
   claim every at, notice in result {
     seat = seat_of(current.board, present[at].name)
@@ -409,7 +451,7 @@ fn announce(current: Game, news: Str) -> List<Notice> {
       and notice.text == news + prompt(current.board, seat, current.hand(seat))
   }
 
-  current.board.players.filter(player => not player.has_left and not player.is_away).map(player => {
+  current.board.players.filter(player => player.is_connected()).map(player => {
     seat = seat_of(current.board, player.name)
     Notice { to: player.name, text: news + prompt(current.board, seat, current.hand(seat)) }
   })
@@ -417,7 +459,7 @@ fn announce(current: Game, news: Str) -> List<Notice> {
 
 // What `announce` claims, for its callers to pass on.
 spec fn is_announced(notices: [Notice], current: Game, news: Str) -> Bool {
-  present = current.board.players.filter(player => not player.has_left and not player.is_away)
+  present = current.board.players.filter(player => player.is_connected())
   notices.size == present.size and every at, notice in notices {
     seat = seat_of(current.board, present[at].name)
     notice.to == present[at].name

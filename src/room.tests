@@ -292,3 +292,61 @@ test "in every key, a hint can be typed back, and says what a try would" {
     _ = room.play(mover, best, now())
   }
 }
+
+// ann has two captures, and it's max's turn on beat 9.
+fn before_maxs_choice(level: Level) -> Room {
+  var room = room_of(["ann"])
+  _ = room.invite("max", level)
+  _ = room.deal(
+    cards.stacked("D A D C C  C B F E G  C G C A C Bb C F#", "Dm7 G7 A7  Bm7b5 Cmaj7 E7")
+  )
+  for beat, words in ["D", "C", "A Dm7", "B", "D", "F", "C G7", "E"] {
+    _ = room.say(if beat % 2 == 0 { "ann" } else { "max" }, words)
+  }
+
+  _ = room.skip("max", now() + 2m)
+  room
+}
+
+test "a computer's steal is told like anyone's, and an easy one captures instead" {
+  var room = before_maxs_choice(:full), easy = before_maxs_choice(:easy)
+  notices = room.play_computers(now())
+  expect notices.map(notice => notice.to) == ["ann"]
+  expect notices[0].text.lines()[..2] == [
+    "max plays F# on beat 9.",
+    "max steals ann's G7 with a smoother Bm7b5 on beats 4-6 for 4 points: B root, D third, F fifth.",
+  ]
+  expect notices[0].text.contains("\nScore: ann 4, max 4 (computer)\n")
+  expect notices[0].text.ends_with("Your turn, on beat 10 of 48.\n")
+  expect room.play_computers(now()).is_empty()
+
+  expect told(easy.play_computers(now()), "ann").lines()[..2] == [
+    "max plays G on beat 9.",
+    "max captures with Cmaj7 on beats 7-9 for 4 points: C root, E third, G fifth.",
+  ]
+}
+
+test "a computer has no code, and the one that was drawn for its seat is refused" {
+  var room = room_of(["ann"])
+  _ = room.invite("max", :full)
+  expect room.deal(rigged_deck()).map(notice => notice.to) == ["ann"]
+  expect room.rejoin("max", each(seat_codes[0], seat_codes[1])) fails :no_seat
+  expect room.connected() == ["ann"]
+}
+
+test "a computer's last note ends the game, which it can win, and lets go of whoever is away" {
+  var room = room_of(["ann", "bob"]), heard = ""
+  _ = room.invite("max", :full)
+  _ = room.deal(robot.seeded_deck(1, 0))
+  while room.current() is some(current) {
+    mover = copy current.board.players[current.board.turn].name
+    is_last = current.board.line.notes.size == 46
+    _ = room.play(mover, Move { note: current.hand(current.board.turn).notes[0] }, now())
+    if is_last { _ = room.cut_off("bob", now()) }
+    heard = told(room.play_computers(now()), "ann")
+  }
+
+  expect heard.starts_with("max plays ") and heard.contains(" on beat 48.\n")
+  expect heard.ends_with(" (computer)\nmax wins! Type start for another tune.\n")
+  expect room.names == ["max", "ann"]
+}
