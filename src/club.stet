@@ -25,8 +25,8 @@ pub type Exit = quit | cut_off
 
 pub shared port Shared = SharedState<Club>
 
-// A room lasts only while someone is connected to it, so the listener's limit on connections bounds
-// both.
+// A room lasts only while a person is connected to it, so the listener's limit on connections
+// bounds both.
 pub type Club {
   rooms: Table<Name, Room> = Table(),
   sessions: Table<Member, Session> = Table(),  // the one that speaks for each connected member
@@ -91,13 +91,19 @@ pub fn Club.leave(edit self, edit tx: Tx, session: Session, exit: Exit) {
   member = session.member
   @sessions.remove(member)
   edit place = @rooms.at_to_edit(member.room)
+  now = Clock.monotonic()
   notices = match exit {
-    :quit => place.leave(member.name, Clock.monotonic())
-    :cut_off => place.cut_off(member.name, Clock.monotonic())
+    :quit => place.leave(member.name, now)
+    :cut_off => place.cut_off(member.name, now)
   }
 
-  @deliver(edit tx, member.room, notices)
-  if @rooms.at(member.room).connected().is_empty() { @rooms.remove(member.room) }
+  if place.connected().is_empty() {
+    @rooms.remove(member.room)
+    return
+  }
+
+  moves = place.play_computers(now)
+  @deliver(edit tx, member.room, notices + moves)
 }
 
 pub fn Club.act(edit self, edit tx: Tx, session: Session, action: Action) fails Refusal {
@@ -109,6 +115,8 @@ pub fn Club.act(edit self, edit tx: Tx, session: Session, action: Action) fails 
   edit place = @rooms.at_to_edit(member.room)
   now = Clock.monotonic()
   notices = match action {
+    :invite(name, level) => place.invite(name, level)
+    :dismiss(name) => place.dismiss(name)
     :start => place.start(deck.shuffled(), place.names.map(_ => seat_code.random()), now)
     :skip => place.skip(member.name, now)
     :show => place.show(member.name)
@@ -117,7 +125,8 @@ pub fn Club.act(edit self, edit tx: Tx, session: Session, action: Action) fails 
     :preview(move) => place.preview(member.name, move)
   }
 
-  @deliver(edit tx, member.room, notices)
+  moves = place.play_computers(now)
+  @deliver(edit tx, member.room, notices + moves)
 }
 
 pub fn Club.has_output(self, session: Session) -> Bool { @outboxes.at(session.number).text != "" }

@@ -1,10 +1,18 @@
 // Reads a player's line as a command.
-import ./game { Move, Name }
+import ./game { Level, Move, Name }
 import ./refusal { Refusal }
 import ./spelling
 
 // What a player can do once they're in a room.
-pub type Action = start | show | skip | hint | play(Move) | preview(Move)
+pub type Action =
+  | invite(Name, Level)
+  | dismiss(Text)  // A misspelled name is refused like any that isn't a computer's.
+  | start
+  | show
+  | skip
+  | hint
+  | play(Move)
+  | preview(Move)
 
 pub type Command =
   | nothing
@@ -19,6 +27,9 @@ pub const help_text = """
   join ROOM NAME    sit down in a room, which opens if it's new
   rejoin ROOM NAME CODE
                     get your seat back after you've been cut off in a game
+  invite NAME       add a computer player to the room
+  invite NAME easy  add one that's easier to beat
+  dismiss NAME      send a computer player away
   start             deal a game for the two to four players in the room
   play NOTE         add a note to the line, as in: play F#
   play NOTE CHORD   add a note and then lay a chord, as in: play F# D7
@@ -48,6 +59,11 @@ pub fn parse(line: Str) -> Command fails Refusal {
       [room, name, code] = arguments else fail Refusal.usage("rejoin ROOM NAME CODE")
       :rejoin(room.lower_ascii(), name, code)
     }
+    "invite" => :act(parse_invitation(arguments))
+    "dismiss" => {
+      [name] = arguments else fail Refusal.usage("dismiss NAME")
+      :act(:dismiss(name))
+    }
     "start" => :act(:start)
     "show" => :act(:show)
     "skip" => :act(:skip)
@@ -58,6 +74,14 @@ pub fn parse(line: Str) -> Command fails Refusal {
       :act(:preview(parse_move(arguments)))
     }
     else => fail Refusal.unknown_command
+  }
+}
+
+fn parse_invitation(words: [Str]) -> Action fails Refusal {
+  match words {
+    [name] => :invite(parse_name(name), :full)
+    [name, level] if level.equals_no_case_ascii("easy") => :invite(parse_name(name), :easy)
+    else => fail Refusal.usage("invite NAME, or invite NAME easy")
   }
 }
 
@@ -78,6 +102,15 @@ expect parse("join blue a\u{1b}c") fails :bad_name
 expect parse("join blue abcdefghijk") fails :bad_name
 expect parse("REJOIN Blue Bob k7qm2xpd") == :rejoin("blue", "Bob", "k7qm2xpd")
 expect parse(each("rejoin blue bob", "rejoin blue bob K7QM 2XPD")) fails :usage(_)
+expect parse("invite easy") == :act(:invite("easy", :full))
+expect parse("INVITE Max Easy") == :act(:invite("Max", :easy))
+expect parse(each("invite m*x", "invite m*x easy")) fails :bad_name
+
+expect parse(
+  each("invite", "invite max full", "invite m*x hard", "invite max easy easy")
+) fails :usage(_)
+
+expect parse(each("dismiss", "dismiss max zed")) fails :usage("dismiss NAME")
 expect parse("play f#") == :act(:play(Move { note: 6 }))
 expect parse("play F# D7") == :act(:play(Move { note: 6, chord: spelling.parse_chord("D7") }))
 expect parse(each("play", "play F# D7 G7")) fails :usage(_)

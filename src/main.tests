@@ -452,7 +452,8 @@ test "a player who is away can win, and is then no longer in the room" with scen
     ending = send("bob", "play {first_note("bob")}\n")
     expect ending.ends_with("\nann wins! Type start for another tune.\n")
     expect not ending.contains("(away)") and not ending.contains("(left)")
-    expect send("bob", "start\n") == "Sorry, a game needs at least two players.\n"
+    expect send("bob", "start\n")
+      == "Sorry, a game needs at least two players. Type invite NAME to play a computer.\n"
 
     expect rejoin("ann", "blue ann {code}") == no_seat
     expect send("ann", "join blue ann\n") == "ann joins. In the room: bob, ann.\n"
@@ -641,5 +642,110 @@ test "a hint is private, and doesn't put off a skip" with scenarios {
 
     wait(began + 120s - Clock.monotonic())
     expect send("bob", "skip\n").starts_with("bob skips ann's turn.\n")
+  })
+}
+
+test "a computer takes a seat and a name until it's dismissed" with scenarios {
+  with_server(() => {
+    name_taken = "Sorry, someone in that room has that name.\n"
+    room_full = "Sorry, that room is full.\n"
+    gather("blue", ["ann"])
+    help = send("ann", "help\n")
+    expect help.contains("\ninvite NAME ") and help.contains("\ndismiss NAME ")
+    expect send("ann", "invite max\n") == "max (computer) joins. In the room: ann, max.\n"
+    expect send("ann", "invite MAX\n") == name_taken and send("ann", "invite Ann\n") == name_taken
+    expect send("bob", "join blue max\n").ends_with(name_taken)
+    expect send("ann", "invite zed hard\n")
+      == "Sorry, write that as: invite NAME, or invite NAME easy.\n"
+    for name in ["ann", "zed", "m*x"] {
+      expect send("ann", "dismiss {name}\n") == "Sorry, no computer here has that name.\n"
+    }
+
+    expect send("ann", "invite zed easy\ninvite Kit\n").ends_with("room: ann, max, zed, Kit.\n")
+    expect send("ann", "invite lu\n") == room_full and send("bob", "join blue bob\n") == room_full
+    expect send("ann", "dismiss Max\n") == "max leaves.\n"
+    expect send("bob", "join blue bob\n") == "bob joins. In the room: ann, zed, Kit, bob.\n"
+
+    // Anyone may dismiss one, and a person may then have its name.
+    expect send("bob", "dismiss kit\n") == "Kit leaves.\n"
+    expect receive("ann").ends_with("Kit, bob.\nKit leaves.\n")
+    gather("blue", ["Kit"])
+    expect send("Kit", "dismiss Kit\n") == "Sorry, no computer here has that name.\n"
+    expect send("Kit", "start\n").contains("\nScore: ann 0, zed 0 (computer), bob 0, Kit 0\n")
+  })
+}
+
+// Who plays on which beat, as in "max 2".
+fn moves_in(text: Str) -> List<Text> {
+  text.lines().filter_map(line => {
+    [name, "plays", _, "on", "beat", beat] = line.words().list() else return none
+    "{name} {beat.trim_suffix(".")}"
+  })
+}
+
+test "a computer answers each move at once, and leads the next game" with scenarios {
+  with_server(() => {
+    in_game = "Sorry, that room is in the middle of a game.\n"
+    gather("blue", ["ann"])
+    _ = send("ann", "invite max\n")
+    expect send("ann", "start\n").contains("\nScore: ann 0, max 0 (computer)\n")
+    for line in ["invite zed", "dismiss max", "dismiss ann"] {
+      expect send("ann", "{line}\n") == in_game
+    }
+
+    var reply = ""
+    for beat in 1..48 by 2 {
+      reply = send("ann", "play {first_note("ann")}\n")
+      expect moves_in(reply) == ["ann {beat}", "max {beat + 1}"]
+      expect reply.contains("The finished tune") == (beat == 47)
+    }
+
+    expect reply.ends_with(" (computer)\nmax wins! Type start for another tune.\n")
+    reply = send("ann", "start\nskip\n")
+    expect reply.contains("Turns go: max, ann.") and moves_in(reply) == ["max 1"]
+    expect reply.ends_with(
+      "Your turn, on beat 2 of 48.\nSorry, it's your own turn, so play a note.\n"
+    )
+  })
+}
+
+test "computers move as soon as a skip or someone's leaving gives them the turn" with scenarios {
+  (exit, news) = each(
+    ("close", "ann skips bob's turn.\nbob leaves.\n"),
+    ("quit", "bob leaves.\n"),
+    ("stay", "ann skips bob's turn.\n"),
+  )
+  with_server(() => {
+    gather("blue", pair)
+    _ = send("ann", "invite max\ninvite zed\nstart\n")
+    _ = send("ann", "play {first_note("ann")}\n")
+    if exit == "close" { close("bob") }
+    wait(2m)
+    _ = receive("ann")
+    if exit == "quit" { _ = send("bob", "quit\n") }
+    heard = if exit == "quit" { receive("ann") } else { send("ann", "skip\n") }
+    expect heard.starts_with("{news}Waiting for max.\nmax plays ")
+    expect moves_in(heard) == ["max 2", "zed 3"]
+    expect heard.ends_with("Your turn, on beat 4 of 48.\n")
+    if exit == "stay" {
+      expect send("bob", "skip\n").ends_with("two minutes before they can be skipped.\n")
+    }
+  })
+}
+
+test "a computer's seat can't be taken, and it doesn't keep a room open" with scenarios {
+  is_playing = each(true, false)
+  does_ann_quit = each(false, true)
+  with_server(() => {
+    gather("blue", ["ann"])
+    _ = send("ann", "invite max\ninvite zed\n")
+    if is_playing {
+      code = code_in(send("ann", "start\n"), "ann")
+      expect rejoin("cy", "blue max {code}") == no_seat
+    }
+
+    if does_ann_quit { _ = send("ann", "quit\n") } else { close("ann") }
+    _ = receive("cy")
+    expect send("cy", "join blue cy\n") == "cy joins. In the room: cy.\n"
   })
 }

@@ -12,6 +12,7 @@ pub type Refusal =
   | name_taken
   | room_full
   | no_seat
+  | no_computer
   | too_few_players
   | game_in_progress
   | no_game
@@ -36,7 +37,8 @@ pub fn Refusal.reply(self) -> Text {
     :name_taken => "someone in that room has that name"
     :room_full => "that room is full"
     :no_seat => "no seat matches that"
-    :too_few_players => "a game needs at least two players"
+    :no_computer => "no computer here has that name"
+    :too_few_players => "a game needs at least two players. Type invite NAME to play a computer"
     :game_in_progress => "that room is in the middle of a game"
     :no_game => "no game is being played. Type start to begin one"
     :not_your_turn => "it isn't your turn"

@@ -140,6 +140,15 @@ pub fn Room.invite(edit self, name: Name, level: Level) -> List<Notice> fails Re
   @tell_all("{name} (computer) joins. In the room: {@names.join(", ")}.\n")
 }
 
+pub fn Room.dismiss(edit self, typed_name: Str) -> List<Notice> fails Refusal {
+  if @is_playing() { fail Refusal.game_in_progress }
+  name = @computers.keys().first_where(each => each.equals_no_case_ascii(typed_name))
+    else fail Refusal.no_computer
+  @computers.swap_remove(name)
+  @names.retain(other => other != name)
+  @tell_all("{name} leaves.\n")
+}
+
 fn Room.add_name(edit self, name: Name) fails Refusal {
   if @is_playing() { fail Refusal.game_in_progress }
   if @names.any(other => other.equals_no_case_ascii(name)) { fail Refusal.name_taken }

@@ -23,6 +23,8 @@ fn Room.apply(
       :leave => @leave(name, time)
       :cut_off => @cut_off(name, time)
       :rejoin => @rejoin(name, codes[everyone.find(name) else panic("not a player")]).1
+      :act(:invite(guest, level)) => @invite(guest, level)
+      :act(:dismiss(guest)) => @dismiss(guest)
       :act(:start) => @start(pile, codes, time)
       :act(:show) => @show(name)
       :act(:skip) => @skip(name, time)
