@@ -19,9 +19,12 @@ type Step =
   | join(Who)
   | rejoin(Who)
   | leave(Who, Exit)
+  | invite(Who, Who, game.Level)
+  | dismiss(Who, Who)
   | start(Who)
   | show(Who)
   | skip(Who)
+  | hint(Who)
   | play(Who, Int)
 
 type Who = Int where 0 <= it < 7
@@ -33,7 +36,8 @@ fn member(who: Who) -> Member {
 fn Step.who(self) -> Who {
   match self {
     :join(who) | :rejoin(who) | :leave(who, _) => who
-    :start(who) | :show(who) | :skip(who) | :play(who, _) => who
+    :invite(who, _, _) | :dismiss(who, _) => who
+    :start(who) | :show(who) | :skip(who) | :hint(who) | :play(who, _) => who
   }
 }
 
@@ -46,9 +50,12 @@ fn Club.take_step(edit self, step: Step) fails Refusal {
     }
     :rejoin(who) => return @rejoin_with_own_code(who)
     :leave(who, exit) => return @leave(edit tx, @sessions.get(member(who)) else return, exit)
+    :invite(who, guest, level) => (who, Action.invite(member(guest).name, level))
+    :dismiss(who, guest) => (who, Action.dismiss(member(guest).name))
     :start(who) => (who, Action.start)
     :show(who) => (who, Action.show)
     :skip(who) => (who, Action.skip)
+    :hint(who) => (who, Action.hint)
     :play(who, note) => (who, Action.play(game.Move { note: note.floor_mod(12) }))
   }
 
@@ -57,7 +64,7 @@ fn Club.take_step(edit self, step: Step) fails Refusal {
 
 fn Club.code_of(self, who: Who) -> Text? {
   place = try @rooms.get(member(who).room)
-  if not place.names.has(member(who).name) { return none }
+  if not place.names.has(member(who).name) or place.computers.has(member(who).name) { return none }
   shown = @own_view(who) catch _ { return none }
   lines = code_lines(shown)
   line = try lines.first()
@@ -73,7 +80,7 @@ fn Club.rejoin_with_own_code(edit self, who: Who) {
   stale = earlier else return
   before = copy @rooms.at(member(who).room)
   plays = List.filled_by(12, note => Action.play(game.Move { note }))
-  for action in plays + [:start, :show, :skip, :hint] {
+  for action in plays + [:invite("max", :full), :dismiss("max"), :start, :show, :skip, :hint] {
     @act(edit tx, stale, action) catch _ { panic("the room heard it") }
   }
 
@@ -154,10 +161,59 @@ test "a member is sent no hand or code but their own, and nothing from another r
       text = state.take_outbox(session).text
       if member(who).room != member(step.who()).room { expect text == "" }
       if step is :show(asker) and asker != who { expect text == "" }
+      if step is :hint(asker) and asker != who {
+        expect text == "" or text == "{member(asker).name} takes a hint.\n"
+      }
+
       shown = hand_lines(text)
-      if not shown.is_empty() { expect shown == hand_lines(state.own_view(who)) }
+      if not shown.is_empty() {
+        own = hand_lines(state.own_view(who))
+        expect shown.chunks(2).all(hand => hand == own)
+      }
+
       codes = code_lines(text)
       if not codes.is_empty() { expect codes == code_lines(state.own_view(who)) }
+    }
+  }
+}
+
+// Has each person play every note there is, so that the game moves on.
+fn Club.play_round(edit self) {
+  for who in 0..5 {
+    for note in 0..12 {
+      @take_step(:play(who, note)) catch _ {}
+    }
+  }
+}
+
+// After each step, the round is played if it says so, and two minutes pass.
+test "whatever people do, no room waits for a computer or is kept open by one" (
+  steps: List<(Step, Bool)>,
+) {
+  var state = Club {}
+  for step in [Step.join(0), :invite(0, 2, :full), :join(1), :invite(1, 3, :easy), :start(0)] {
+    state.take_step(step)
+  }
+
+  for (step, plays_round) in steps {
+    state.take_step(step) catch _ {}
+    state.expect_no_wait()
+    if plays_round { state.play_round() }
+    state.expect_no_wait()
+    _ = tasks.sleep(2m)
+  }
+
+  for who in 0..7 { state.take_step(:leave(who, :cut_off)) }
+  expect state.rooms.is_empty()
+}
+
+fn Club.expect_no_wait(edit self) {
+  for who in 0..7 {
+    session = copy @sessions.get(member(who)) else continue
+    _ = @take_outbox(session)
+    shown = @own_view(who) catch _ { continue }
+    for name in @rooms.at(member(who).room).computers.keys() {
+      expect not shown.contains("Waiting for {name}.")
     }
   }
 }

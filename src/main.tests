@@ -749,3 +749,55 @@ test "a computer's seat can't be taken, and it doesn't keep a room open" with sc
     expect send("cy", "join blue cy\n") == "cy joins. In the room: cy.\n"
   })
 }
+
+test "a join and an invitation that race for a name or the last seat don't both get it"
+    with scenarios {
+  (line, refusal) = each(
+    ("invite cy\n", "Sorry, someone in that room has that name.\n"),
+    ("invite zed\n", "Sorry, that room is full.\n"),
+  )
+  with_server(() => {
+    gather("blue", pair)
+    _ = send("ann", "invite max\n")
+    for name in ["bob", "cy"] { _ = receive(name) }
+    lines = [line, "join blue cy\n"]
+    replies = simulate(only: [], () => tasks.map_index(2, i => send(["ann", "cy"][i], lines[i])))
+    expect replies.count(reply => reply.ends_with(refusal)) == 1
+    expect receive("bob").count(" joins. ") == 1
+  })
+}
+
+test "a dismissal that races with a start either comes before the deal or is refused"
+    with scenarios {
+  with_server(() => {
+    gather("blue", pair)
+    _ = send("ann", "invite max\n")
+    _ = receive("bob")
+    lines = ["start\n", "dismiss max\n"]
+    replies = simulate(only: [], () => tasks.map_index(2, i => send(pair[i], lines[i])))
+    if replies[1].starts_with("max leaves.\n") {
+      expect replies.all(reply => reply.contains("Turns go: ann, bob.\n"))
+    } else {
+      expect replies.all(reply => reply.contains("Turns go: ann, bob, max.\n"))
+      expect replies[1].ends_with("Sorry, that room is in the middle of a game.\n")
+    }
+  })
+}
+
+test "no command gets in between a move and the computer's answer" with scenarios {
+  verb = each("skip", "hint", "show")
+  with_server(() => {
+    gather("blue", ["ann"])
+    _ = send("ann", "invite max\n")
+    gather("blue", ["bob"])
+    _ = send("ann", "start\n")
+    lines = ["play {first_note("ann")}\n", "{verb}\n"]
+    _ = receive("bob")
+    replies = simulate(only: [], () => tasks.map_index(2, i => send(pair[i], lines[i])))
+    for reply in replies {
+      expect moves_in(reply) == ["ann 1", "max 2"]
+      expect reply.contains(" on beat 1.\nWaiting for max.\nmax plays ")
+      expect reply.count("Waiting for max.") == 1
+    }
+  })
+}

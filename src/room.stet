@@ -21,7 +21,7 @@ data Turn { began: MonotonicTime, has_had_hint: Bool = false }
 pub type Room {
   title: Name,
   pub readonly names: List<Name> = [],
-  computers: Map<Name, Level> = Map(),
+  pub readonly computers: Map<Name, Level> = Map(),
   latest: Game? = none,
   codes: List<SeatCode?> = [],  // one for each seat of the latest game, and none for a computer's
   turn: Turn? = none,

@@ -1,5 +1,6 @@
 // Plays whole games against the built server on real sockets, in many full rooms at once. Every
-// player pastes a huge line, and moves to a new connection in the middle of the game.
+// player pastes a huge line, and moves to a new connection in the middle of the game. Then, in
+// as many rooms, a lone student follows the hints against three computers.
 import exec
 import net
 import settings
@@ -21,6 +22,7 @@ fn main() {
 
   tunes = tasks.map_index(rooms, room => play_game(port, room))
   if Set.of(tunes).size != rooms { panic("two rooms played the same tune") }
+  _ = tasks.map_index(rooms, room => practice(port, room))
 
   // On Windows, :term is a kill.
   stopped = exec.stop(server, :term, 10s)
@@ -75,6 +77,21 @@ fn play_game(port: net.Port, room: Int) -> Text {
   if tunes.any(tune => tune != tunes[0]) { panic("the players saw different tunes") }
   if not tunes[0].contains(" points: ") { panic("nothing was captured") }
   tunes[0]
+}
+
+fn practice(port: net.Port, room: Int) {
+  socket = net.connect("127.0.0.1", port)
+  var client = listener.wrap_outgoing(socket.id(), 30s)
+  client.send("join alone{room} ann\ninvite max\ninvite zed easy\ninvite kit\nstart\n")
+  for beat in 1..48 by players {
+    _ = read_to(edit client, ["Your turn, on beat {beat} "])
+    client.send("hint\n")
+    client.send("{last_field(read_to(edit client, ["Hint: "]), "Hint: ")}\n")
+  }
+
+  _ = read_to(edit client, ["The finished tune"])
+  score = last_field(read_to(edit client, ["Score: "]), "Score: ")
+  if score.count("(computer)") != 3 { panic("the score doesn't mark the computers") }
 }
 
 // Plays the first move that captures, or else the first note.
