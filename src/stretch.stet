@@ -104,7 +104,7 @@ fn is_rise(from: Pitch, to: Pitch) -> Bool { music.interval(from, to) < 6 }
 pub fn points(notes: [Pitch], stretch: Stretch, chord: Chord) -> Int {
   require explains(notes, stretch, chord)
 
-  claim result == worth(notes, stretch, chord)
+  claim result == worth(notes, stretch, chord) and result > 0
 
   var total = 0
   for beat in stretch.start..stretch.end { total += job(notes, beat, chord).points }

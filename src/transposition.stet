@@ -1,17 +1,17 @@
 // The proof that shifting all notes and chords into another key changes no verdict.
 part of line
 
-spec fn are_notes_shifted(from: [Pitch], to: [Pitch], amount: Interval) -> Bool {
+pub spec fn are_notes_shifted(from: [Pitch], to: [Pitch], amount: Interval) -> Bool {
   from.size == to.size
     and every beat in 0..from.size { to[beat] == music.shift(from[beat], amount) }
 }
 
-spec fn are_chords_shifted(from: [Chord], to: [Chord], amount: Interval) -> Bool {
+pub spec fn are_chords_shifted(from: [Chord], to: [Chord], amount: Interval) -> Bool {
   from.size == to.size and every at in 0..from.size { to[at] == from[at].shifted(amount) }
 }
 
 // The same line in another key, with the same beats captured by the same players.
-spec fn is_shifted(from: Line, to: Line, amount: Interval) -> Bool {
+pub spec fn is_shifted(from: Line, to: Line, amount: Interval) -> Bool {
   are_notes_shifted(from.notes, to.notes, amount)
     and from.captures.size == to.captures.size
     and every at in 0..from.captures.size {
@@ -32,6 +32,49 @@ pub proof fn target_ignores_key(from: Line, to: Line, amount: Interval, chord: C
     to.can_capture(span, chord.shifted(amount), seat) == from.can_capture(span, chord, seat)
   } by {
     can_capture_ignores_key(from, to, amount, span, chord, seat)
+  }
+}
+
+pub spec fn is_same_capture(
+  from: Line,
+  to: Line,
+  amount: Interval,
+  a: Capture,
+  b: Capture,
+) -> Bool {
+  b.span == a.span
+    and b.chord == a.chord.shifted(amount)
+    and stretch.worth(to.notes, b.span, b.chord) == stretch.worth(from.notes, a.span, a.chord)
+}
+
+// What a chord would capture and steal is the same, and is worth as much.
+pub proof fn foresight_ignores_key(
+  from: Line,
+  to: Line,
+  amount: Interval,
+  chord: Chord,
+  seat: Seat,
+) {
+  require is_shifted(from, to, amount)
+
+  claim if from.foresee(chord, seat) is some(a) {
+    to.foresee(chord.shifted(amount), seat) is some(b)
+      and is_same_capture(from, to, amount, a.capture, b.capture)
+      and if a.stolen is some(lost) {
+        b.stolen is some(other) and is_same_capture(from, to, amount, lost, other)
+      } else {
+        b.stolen is none
+      }
+  } else {
+    to.foresee(chord.shifted(amount), seat) is none
+  }
+
+  target_ignores_key(from, to, amount, chord, seat)
+  if from.foresee(chord, seat) is some(laid) {
+    analysis_ignores_key(from.notes, to.notes, amount, laid.capture.span, chord)
+    if laid.stolen is some(lost) {
+      analysis_ignores_key(from.notes, to.notes, amount, lost.span, lost.chord)
+    }
   }
 }
 
