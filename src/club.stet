@@ -33,6 +33,10 @@ pub type Club {
   outboxes: Table<Int, Outbox> = Table(),      // by the session's number
   sessions_begun: Int = 0,
 }
+  // No command ever finds a room waiting for a computer, so none is skipped or holds up a game.
+  claim every name: Name {
+    if @rooms.get(name) is some(place) { not place.waits_for_computer() }
+  }
 
 fn Club.visit_tables(edit self, edit visitor: Visitor) {
   @rooms.visit(edit visitor)

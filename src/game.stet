@@ -35,6 +35,7 @@ pub data Move { note: Pitch, chord: Chord? = none }
 pub type Game { pub readonly board: Board, hands: List<Hand>, pile: Deck }
   claim @board.line.notes.size <= tune_beats
   claim @hands.size == @board.players.size and @board.turn < @board.players.size
+  claim every hand in @hands { hand.notes.size == 5 }
   claim every held in @board.line.captures { held.owner < @board.players.size }
   // A game never waits for a player who has left.
   claim @board.is_over() or not @board.players[@board.turn].has_left
@@ -72,7 +73,11 @@ spec fn is_dealt<T: Exact + Equal>(cards: [T], pile: [T], skipped: Int, count: I
 
 fn draw<T>(edit cards: List<T>) -> T { cards.pop() else panic("a deck outlasts any game") }
 
-pub fn Game.hand(self, seat: Seat) -> Hand { @hands[seat] }
+pub fn Game.hand(self, seat: Seat) -> Hand {
+  claim result.notes.size == 5 and @held_by(seat) == result
+
+  @hands[seat]
+}
 
 pub spec fn Game.held_by(self, seat: Int) -> Hand? { @hands.get(seat) }
 

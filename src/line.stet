@@ -151,6 +151,8 @@ pub spec fn is_outcome(laid: Laid, before: Line, after: Line, chord: Chord, seat
 
 // What would come of laying a chord.
 pub fn Line.foresee(self, chord: Chord, owner: Seat) -> Laid? {
+  claim (result is none) == @is_closed_to(chord, owner)
+
   span = try @target(chord, owner)
   capture = Capture { span, chord, owner }
   place = @place_under(span) else return Laid { capture, stolen: none }

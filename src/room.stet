@@ -31,6 +31,14 @@ pub type Room {
   claim if @latest is some(latest) and not latest.board.is_over() {
     are_seated(@names, latest.board.players)
   }
+  claim every name, _ in @computers { @names.has(name) }
+  // A computer plays at the level that it was invited at, has no code, and is never away.
+  claim if @latest is some(latest) and not latest.board.is_over() {
+    every seat, player in latest.board.players {
+      player.level == @computers.get(player.name)
+        and if player.level is not none { @codes[seat] is none and not player.is_away }
+    }
+  }
 
 spec fn are_distinct(names: [Name]) -> Bool {
   every later in 0..names.size {
@@ -58,9 +66,25 @@ spec fn has_passed_turn(before: Room, after: Room, now: MonotonicTime) -> Bool {
     and after.turn == Turn { began: now }
 }
 
+// What no turn changes.
+spec fn has_same_setup(before: Room, after: Room) -> Bool {
+  after.title == before.title
+    and after.codes == before.codes
+    and identical(after.computers, before.computers)
+    and after.latest?.board.key == before.latest?.board.key
+}
+
+// No hand has changed, unless it's this seat's.
+spec fn has_same_hands(before: Room, after: Room, but: Seat?) -> Bool {
+  if before.latest is some(was) and after.latest is some(latest) {
+    every seat, _ in was.board.players { seat == but or latest.held_by(seat) == was.held_by(seat) }
+  }
+}
+
 spec fn has_dropped_out(name: Name, before: [Player], after: [Player]) -> Bool {
   after.size == before.size and every seat, player in before {
     after[seat].name == player.name
+      and after[seat].level == player.level
       and after[seat].has_left == (player.has_left or player.name == name)
       and after[seat].is_away == (player.is_away and player.name != name)
   }
@@ -104,6 +128,8 @@ fn Room.is_playing(self) -> Bool { @latest is some(latest) and not latest.board.
 
 // The people in the room who aren't away.
 pub fn Room.connected(self) -> List<Name> {
+  claim every name in result { @names.has(name) and not @computers.has(name) }
+
   people = @names.filter(name => not @computers.has(name))
   current = @current() else return people
   people.filter(name => not current.board.is_away(name))
@@ -134,13 +160,47 @@ pub fn Room.join(edit self, name: Name) -> List<Notice> fails Refusal {
   @tell_all("{name} joins. In the room: {@names.join(", ")}.\n")
 }
 
+// Apart from the list of names, all that has changed is which computer, if any, has this one.
+spec fn is_only_relisted(before: Room, after: Room, name: Name, level: Level?) -> Bool {
+  after.title == before.title
+    and after.latest == before.latest
+    and after.codes == before.codes
+    and after.turn == before.turn
+    and after.computers.get(name) == level
+    and every other: Name {
+      other == name or after.computers.get(other) == before.computers.get(other)
+    }
+}
+
 pub fn Room.invite(edit self, name: Name, level: Level) -> List<Notice> fails Refusal {
+  claim succeeds == (old self).has_seat_for(name)
+  claim if fails { identical(self, old self) }
+  claim if succeeds {
+    @names == old @names + [name] and is_only_relisted(old self, self, name, level)
+  }
+
   @add_name(name)
   @computers[name] = level
   @tell_all("{name} (computer) joins. In the room: {@names.join(", ")}.\n")
 }
 
 pub fn Room.dismiss(edit self, typed_name: Str) -> List<Notice> fails Refusal {
+  claim succeeds
+    == (not (old self).is_playing()
+      and any name, _ in old @computers { name.equals_no_case_ascii(typed_name) })
+
+  claim if fails { identical(self, old self) }
+
+  // One computer goes, and nobody else.
+  claim if succeeds {
+    any name in old @names {
+      name.equals_no_case_ascii(typed_name)
+        and (old @computers).has(name)
+        and @names == (old @names).filter(other => other != name)
+        and is_only_relisted(old self, self, name, none)
+    }
+  }
+
   if @is_playing() { fail Refusal.game_in_progress }
   name = @computers.keys().first_where(each => each.equals_no_case_ascii(typed_name))
     else fail Refusal.no_computer
@@ -158,12 +218,12 @@ fn Room.add_name(edit self, name: Name) fails Refusal {
 
 // The others read `cause` ahead of the news.
 pub fn Room.leave(edit self, name: Name, now: MonotonicTime, cause: Str = "") -> List<Notice> {
-  require @names.has(name)
+  require @names.has(name), not @computers.has(name)
 
   claim @names == (old @names)
     .filter(other => other != name)
     .filter(other => not was_away_at_end(old self, self, other))
-  claim @codes == old @codes
+  claim has_same_setup(old self, self) and has_same_hands(old self, self, none)
   claim @latest?.board.line == old @latest?.board.line
 
   // Between games, leaving changes neither the last tune nor who won it.
@@ -214,7 +274,7 @@ pub fn Room.leave(edit self, name: Name, now: MonotonicTime, cause: Str = "") ->
 
 // The player's connection has ended without a `quit`.
 pub fn Room.cut_off(edit self, name: Name, now: MonotonicTime) -> List<Notice> {
-  require @names.has(name)
+  require @names.has(name), not @computers.has(name)
 
   claim if (old self).is_playing() {
     is_only_marked(old self, self, name, true)
@@ -233,12 +293,13 @@ pub fn Room.rejoin(edit self, typed_name: Str, code: Str) -> (Name, List<Notice>
   claim succeeds
     == ((old @names).first_where(each => each.equals_no_case_ascii(typed_name)) is some(name)
       and (old self).has_code(name, code))
-  claim if fails { fails :no_seat and self == old self }
+  claim if fails { fails :no_seat and identical(self, old self) }
 
   // Only its own code gives a seat back, and only its player is told more than that they're back.
   claim if succeeds {
     (name, notices) = result
     name.equals_no_case_ascii(typed_name)
+      and not @computers.has(name)
       and (old self).has_code(name, code)
       and is_only_marked(old self, self, name, false)
       and every notice in notices { notice.to == name or notice.text == "{name} is back.\n" }
@@ -259,7 +320,11 @@ pub fn Room.start(edit self, take pile: Deck, codes: [SeatCode], now: MonotonicT
   require codes.size == @names.size
 
   claim succeeds == (not (old self).is_playing() and old @names.size >= 2)
-  claim if fails { self == old self } else { @is_playing() and @turn == Turn { began: now } }
+  claim if fails {
+    identical(self, old self)
+  } else {
+    @is_playing() and @turn == Turn { began: now }
+  }
 
   // Players sit in the order of `names`, and the lead goes round.
   claim if succeeds {
@@ -269,6 +334,14 @@ pub fn Room.start(edit self, take pile: Deck, codes: [SeatCode], now: MonotonicT
         @codes[seat] == if @computers.has(name) { none } else { codes[seat] }
       })
       and @names == (old @names)[1..] + [(old @names)[0]]
+  }
+
+  // Each person reads the opening, and their own view.
+  claim if succeeds and @latest is some(dealt) {
+    result.size == @connected().size and every at, notice in result {
+      notice.to == @connected()[at]
+        and notice.text == screen.opening(dealt.board) + @view(dealt, notice.to)
+    }
   }
 
   if @is_playing() { fail Refusal.game_in_progress }
@@ -308,9 +381,17 @@ pub fn Room.play(edit self, name: Name, move: Move, now: MonotonicTime) -> List<
     }
   }
 
-  claim if fails { self == old self } else { has_passed_turn(old self, self, now) }
+  claim if fails { identical(self, old self) } else { has_passed_turn(old self, self, now) }
   claim @names == (old @names).filter(other => not was_away_at_end(old self, self, other))
-  claim @codes == old @codes
+  claim has_same_setup(old self, self) and has_same_hands(old self, self, old @latest?.board.turn)
+
+  // The move does what a try of it foresees, and that's what everyone is told.
+  claim if succeeds and old @latest is some(before) and @latest is some(after) {
+    before.preview(before.board.turn, move) returns (next, laid)
+      and identical(after.board.line, next)
+      and screen.move_made(after.board, before.board.turn, move, laid) returns _
+      and is_announced(result, after, screen.move_made(after.board, before.board.turn, move, laid))
+  }
 
   edit current = @current() else fail Refusal.no_game
   seat = seat_of(current.board, name)
@@ -318,15 +399,54 @@ pub fn Room.play(edit self, name: Name, move: Move, now: MonotonicTime) -> List<
   notices = announce(current, screen.move_made(current.board, seat, move, laid))
   @turn = Turn { began: now }
   @dismiss_away_if_over()
+  prove @latest is some(after)
+    and if after.board.is_over() {
+      @names == (old @names).filter(other => not after.board.is_away(other))
+    } else {
+      @names == old @names
+    }
+
   notices
+}
+
+pub spec fn Room.waits_for_computer(self) -> Bool {
+  @latest is some(latest)
+    and not latest.board.is_over()
+    and latest.board.players.get(latest.board.turn) is some(player)
+    and @computers.has(player.name)
+}
+
+// The game allows the move to the player whose turn it is, and it's the best of their own hand.
+spec fn is_best_in(current: Game, move: Move, level: Level) -> Bool {
+  current.allows(current.board.turn, move)
+    and current.held_by(current.board.turn) is some(hand)
+    and strategy.is_best(move, current.board, hand, level)
+}
+
+// It's this computer's turn, and the move is its best at the level that it was invited at.
+spec fn Room.is_computers_best(self, name: Name, move: Move) -> Bool {
+  @latest is some(latest)
+    and has_turn(latest.board, name)
+    and @computers.get(name) is some(level)
+    and is_best_in(latest, move, level)
 }
 
 // Call this after anything that may pass the turn. It plays for each computer that the turn
 // reaches, until a person has it or the game is over.
 pub fn Room.play_computers(edit self, now: MonotonicTime) -> List<Notice> {
+  claim terminates
+  claim not @waits_for_computer()
+  claim before Room.play(room, name, move, _) { room.is_computers_best(name, move) }
+  claim if not (old self).waits_for_computer() { result.is_empty() and identical(self, old self) }
+
   var notices = List<Notice>()
   while @computer_move() is some((name, move)) {
-    notices += @play(name, move, now) catch _ { panic("the best move is an allowed one") }
+    decreases game.tune_beats - (@latest?.board.line.notes.size else 0)
+
+    notices += @play(name, move, now) catch _ {
+      prove false  // A computer's move is never refused.
+      panic("the best move is an allowed one")
+    }
   }
 
   notices
@@ -334,10 +454,19 @@ pub fn Room.play_computers(edit self, now: MonotonicTime) -> List<Notice> {
 
 // If it's a computer's turn, returns its name and its move.
 fn Room.computer_move(self) -> (Name, Move)? {
+  claim (result is not none) == @waits_for_computer()
+  claim if result is some((name, move)) { @is_computers_best(name, move) }
+
   current = try @current()
   player = current.board.players[current.board.turn]
   level = try player.level
   (player.name, strategy.best_move(current.board, current.hand(current.board.turn), level))
+}
+
+spec fn news_of_skip(name: Name, board: Board) -> Str {
+  slow = board.players.get(board.turn)?.name else return ""
+  skipped = "{name} skips {slow}'s turn.\n"
+  if waits_for_away(board) { "{skipped}{slow} leaves.\n" } else { skipped }
 }
 
 // No clock runs by itself, so a class can stop to talk, but one absent player can't block a game.
@@ -351,8 +480,16 @@ pub fn Room.skip(edit self, name: Name, now: MonotonicTime) -> List<Notice> fail
       and not has_turn(before.board, name)
       and old @turn is some(turn)
       and now - turn.began >= 2m)
-  claim if fails { self == old self }
-  claim @latest?.board.line == old @latest?.board.line and @codes == old @codes
+  claim if fails { identical(self, old self) }
+  claim @latest?.board.line == old @latest?.board.line
+  claim has_same_setup(old self, self) and has_same_hands(old self, self, none)
+  claim if not (old self).is_playing() {
+    fails :no_game
+  } else if old @latest is some(before) and has_turn(before.board, name) {
+    fails :own_turn
+  } else if fails {
+    fails :too_soon
+  }
 
   // A player who is away drops out. Any other loses only the turn.
   claim if succeeds {
@@ -372,14 +509,7 @@ pub fn Room.skip(edit self, name: Name, now: MonotonicTime) -> List<Notice> fail
   }
 
   claim if succeeds and old @latest is some(before) {
-    slow = before.board.players[before.board.turn].name
-    skipped = "{name} skips {slow}'s turn.\n"
-    @latest is some(after)
-      and is_announced(
-        result,
-        after,
-        if waits_for_away(before.board) { "{skipped}{slow} leaves.\n" } else { skipped },
-      )
+    @latest is some(after) and is_announced(result, after, news_of_skip(name, before.board))
   }
 
   has_had_time = @turn is some(turn) and now - turn.began >= thinking_time
@@ -414,6 +544,42 @@ pub fn Room.preview(self, name: Name, move: Move) -> List<Notice> fails Refusal 
 pub fn Room.hint(edit self, name: Name) -> List<Notice> fails Refusal {
   require @names.has(name)
 
+  claim succeeds
+    == (old @latest is some(latest) and not latest.board.is_over() and has_turn(latest.board, name))
+
+  claim if not (old self).is_playing() { fails :no_game } else if fails { fails :not_your_turn }
+
+  // It costs nothing, plays nothing and leaves the timer running.
+  claim if fails {
+    identical(self, old self)
+  } else {
+    old @turn is some(turn)
+      and self == Room { ..old self, turn: Turn { ..turn, has_had_hint: true } }
+  }
+
+  // The player reads their best move, and then what `try` says of it.
+  claim if succeeds {
+    result.size >= 2 and result[0].to == name and result[1].to == name
+  }
+
+  claim if succeeds and old @latest is some(latest) {
+    any move: Move {
+      is_best_in(latest, move, :full)
+        and result[0].text == screen.hint(latest.board, move)
+        and (old self).preview(name, move) returns tried
+        and tried.first() == result[1]
+    }
+  }
+
+  // The others are told that there was a hint and no more, and only once in a turn.
+  claim if succeeds {
+    others = (old self).connected().filter(other => other != name)
+    result.size == 2 + if old @turn?.has_had_hint == true { 0 } else { others.size }
+      and every at in 2..result.size {
+        result[at] == Notice { to: others[at - 2], text: "{name} takes a hint.\n" }
+      }
+  }
+
   current = @current() else fail Refusal.no_game
   seat = seat_of(current.board, name)
   if seat != current.board.turn { fail Refusal.not_your_turn }
@@ -422,7 +588,8 @@ pub fn Room.hint(edit self, name: Name) -> List<Notice> fails Refusal {
   edit turn = @turn else panic("a deal begins a turn")
   if turn.has_had_hint { return advice }
   turn.has_had_hint = true
-  advice + @tell_all("{name} takes a hint.\n").filter(notice => notice.to != name)
+  others = @connected().filter(other => other != name)
+  advice + others.map(to => Notice { to, text: "{name} takes a hint.\n" })
 }
 
 // The game that's in progress.
@@ -432,6 +599,9 @@ fn Room.current(self) -> edit Game? {
 
 // Call this only as a game ends, or during one. Later, a newcomer may have one of those names.
 fn Room.dismiss_away_if_over(edit self) {
+  proved require @latest is some(latest)
+    and every name, _ in @computers { not latest.board.is_away(name) }
+
   if @latest is some(latest) and latest.board.is_over() {
     @names.retain(name => not latest.board.is_away(name))
   }

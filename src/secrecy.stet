@@ -12,6 +12,7 @@ spec fn Twins.look_alike(self) -> Bool { @agree_in_public() and @have_same_own_s
 spec fn Twins.agree_in_public(self) -> Bool {
   @a.title == @b.title
     and @a.names == @b.names
+    and identical(@a.computers, @b.computers)
     and @a.turn == @b.turn
     and identical(@a.latest?.board, @b.latest?.board)
 }
@@ -50,6 +51,19 @@ proof fn announcements_sound_alike(twins: Twins, in_a: Reply, in_b: Reply, news:
   claim sound_alike(in_a, in_b, twins.viewer)
 }
 
+proof fn same_names_stay(before: Twins, after: Twins, names: [Name]) {
+  require before.agree_in_public(), identical(after.a.latest?.board, after.b.latest?.board)
+  claim names.filter(other => not was_away_at_end(before.a, after.a, other))
+    == names.filter(other => not was_away_at_end(before.b, after.b, other))
+}
+
+proof fn previews_agree(a: Game, b: Game, seat: Seat, move: Move) {
+  require identical(a.board, b.board)
+  claim if a.preview(seat, move) returns in_a and b.preview(seat, move) returns in_b {
+    identical(in_a, in_b)
+  }
+}
+
 pub fn Twins.join_reveals_nothing(edit self, name: Name) -> ProofOnly<Bool> fails nothing {
   proved require @look_alike()
   claim result
@@ -59,19 +73,43 @@ pub fn Twins.join_reveals_nothing(edit self, name: Name) -> ProofOnly<Bool> fail
   proof_only(@look_alike() and sound_alike(in_a, in_b, @viewer))
 }
 
+pub fn Twins.invite_reveals_nothing(edit self, name: Name, level: Level) -> ProofOnly<Bool>
+    fails nothing {
+  proved require @look_alike()
+  claim result
+
+  in_a = reply(() => @a.invite(name, level))
+  in_b = reply(() => @b.invite(name, level))
+  proof_only(@look_alike() and sound_alike(in_a, in_b, @viewer))
+}
+
+pub fn Twins.dismiss_reveals_nothing(edit self, name: Str) -> ProofOnly<Bool> fails nothing {
+  proved require @look_alike()
+  claim result
+
+  in_a = reply(() => @a.dismiss(name))
+  in_b = reply(() => @b.dismiss(name))
+  proof_only(@look_alike() and sound_alike(in_a, in_b, @viewer))
+}
+
 pub fn Twins.leave_reveals_nothing(edit self, name: Name, now: MonotonicTime) -> ProofOnly<Bool>
     fails nothing {
   proved require @look_alike()
   claim result
 
-  spec was_playing = @a.is_playing()
+  spec before = self
   in_a = Reply.told(@a.leave(name, now))
   in_b = Reply.told(@b.leave(name, now))
+  prove @a.latest?.board.players == @b.latest?.board.players
+  prove @a.latest?.board.turn == @b.latest?.board.turn
   prove identical(@a.latest?.board, @b.latest?.board)
-  prove @a.names == @b.names
+  prove @a.names == @b.names by {
+    same_names_stay(before, self, before.a.names.filter(other => other != name))
+  }
+
   prove @have_same_own_secrets()
   prove @look_alike()
-  prove if was_playing { sound_alike(in_a, in_b, @viewer) } by {
+  prove if before.a.is_playing() { sound_alike(in_a, in_b, @viewer) } by {
     announcements_sound_alike(self, in_a, in_b, "{name} leaves.\n")
   }
 
@@ -97,6 +135,9 @@ pub fn Twins.rejoin_reveals_nothing(edit self, name: Str, codes: (Str, Str)) -> 
 
   (_, in_a) = @a.rejoin(name, codes.0) catch _ { return proof_only(true) }
   (_, in_b) = @b.rejoin(name, codes.1) catch _ { return proof_only(true) }
+  prove identical(@a.latest?.board, @b.latest?.board)
+  prove @look_alike()
+  prove @a.connected() == @b.connected()
   proof_only(@look_alike() and sound_alike(:told(in_a), :told(in_b), @viewer))
 }
 
@@ -114,15 +155,28 @@ pub fn Twins.skip_reveals_nothing(edit self, name: Name, now: MonotonicTime) -> 
   proved require @look_alike()
   claim result
 
-  spec puts_out = @a.latest is some(latest) and waits_for_away(latest.board)
-  in_a = reply(() => @a.skip(name, now))
-  in_b = reply(() => @b.skip(name, now))
+  spec before = self
+  in_a = Reply.told(@a.skip(name, now)) catch reason { Reply.refused(reason) }
+  in_b = Reply.told(@b.skip(name, now)) catch reason { Reply.refused(reason) }
+  prove (in_a is :told(_)) == (in_b is :told(_))
+  prove @a.latest?.board.players == @b.latest?.board.players
+  prove @a.latest?.board.turn == @b.latest?.board.turn
   prove identical(@a.latest?.board, @b.latest?.board)
-  prove @a.names == @b.names
+  prove @a.names == @b.names by {
+    if before.a.latest is some(was) {
+      slow = was.board.players[was.board.turn].name
+      same_names_stay(before, self, before.a.names.filter(other => other != slow))
+    }
+  }
+
   prove @have_same_own_secrets()
   prove @look_alike()
-  prove if not puts_out { sound_alike(in_a, in_b, @viewer) }
-  prove if puts_out { sound_alike(in_a, in_b, @viewer) }
+  prove sound_alike(in_a, in_b, @viewer) by {
+    if in_a is :told(_) and before.a.latest is some(was) {
+      announcements_sound_alike(self, in_a, in_b, news_of_skip(name, was.board))
+    }
+  }
+
   proof_only(@look_alike() and sound_alike(in_a, in_b, @viewer))
 }
 
@@ -139,6 +193,7 @@ pub fn Twins.start_reveals_nothing(
   in_a = reply(() => @a.start(piles.0, codes.0, now))
   in_b = reply(() => @b.start(piles.1, codes.1, now))
   prove @agree_in_public()
+  prove @a.connected() == @b.connected()
   proof_only(
     @agree_in_public() and if @have_same_own_secrets() { sound_alike(in_a, in_b, @viewer) }
   )
@@ -160,8 +215,28 @@ pub fn Twins.own_move_reveals_nothing(edit self, move: Move, now: MonotonicTime)
   proved require @look_alike()
   claim result
 
+  spec before = self
   in_a = reply(() => @a.play(@viewer, move, now))
   in_b = reply(() => @b.play(@viewer, move, now))
+  prove (in_a is :told(_)) == (in_b is :told(_))
+  prove if in_a is :refused(_) { in_a == in_b }
+  prove if in_a is :told(_) {
+    before.a.latest is some(was_a)
+      and before.b.latest is some(was_b)
+      and was_a.preview(was_a.board.turn, move) returns one
+      and was_b.preview(was_b.board.turn, move) returns other
+      and identical(one, other)
+  } by {
+    if before.a.latest is some(was_a) and before.b.latest is some(was_b) {
+      previews_agree(was_a, was_b, was_a.board.turn, move)
+    }
+  }
+
+  prove @a.latest?.board.line == @b.latest?.board.line
+  prove @a.latest?.board.turn == @b.latest?.board.turn
+  prove identical(@a.latest?.board, @b.latest?.board)
+  prove @a.names == @b.names by { same_names_stay(before, self, before.a.names) }
+  prove @agree_in_public()
   proof_only(
     @agree_in_public() and if @have_same_own_secrets() { sound_alike(in_a, in_b, @viewer) }
   )
@@ -178,8 +253,50 @@ pub fn Twins.rival_move_reveals_nothing(
   proved require @look_alike(), name != @viewer
   claim result
 
+  spec before = self
   in_a = Reply.told(@a.play(name, move, now) catch _ { return proof_only(true) })
   in_b = Reply.told(@b.play(name, move, now) catch _ { return proof_only(true) })
+  prove before.a.latest is some(was_a)
+      and before.b.latest is some(was_b)
+      and was_a.preview(was_a.board.turn, move) returns one
+      and was_b.preview(was_b.board.turn, move) returns other
+      and identical(one, other) by {
+    if before.a.latest is some(was_a) and before.b.latest is some(was_b) {
+      previews_agree(was_a, was_b, was_a.board.turn, move)
+    }
+  }
+
+  prove @a.latest?.board.line == @b.latest?.board.line
+  prove @a.latest?.board.turn == @b.latest?.board.turn
+  prove identical(@a.latest?.board, @b.latest?.board)
+  prove @a.names == @b.names by { same_names_stay(before, self, before.a.names) }
+  prove @have_same_own_secrets()
   prove @look_alike()
+  prove sound_alike(in_a, in_b, @viewer)
   proof_only(@look_alike() and sound_alike(in_a, in_b, @viewer))
+}
+
+// Whoever takes the hint, the viewer or a rival, it shows the viewer no card but their own.
+pub fn Twins.hint_reveals_nothing(edit self, name: Name) -> ProofOnly<Bool> fails nothing {
+  proved require @look_alike()
+  claim result
+
+  in_a = reply(() => @a.hint(name))
+  in_b = reply(() => @b.hint(name))
+  prove @look_alike()
+  prove @a.connected() == @b.connected()
+  prove if name != @viewer { sound_alike(in_a, in_b, @viewer) }
+  prove if name == @viewer { sound_alike(in_a, in_b, @viewer) }
+  proof_only(@look_alike() and sound_alike(in_a, in_b, @viewer))
+}
+
+// Here the viewer is the computer whose turn it is. Its move is then made by `Room.play`, so it
+// shows the others no more than any rival's move.
+pub fn Twins.computer_sees_nothing(self) -> ProofOnly<Bool> fails nothing {
+  proved require @look_alike(), @a.latest is some(latest) and has_turn(latest.board, @viewer)
+  claim result
+
+  in_a = @a.computer_move()
+  in_b = @b.computer_move()
+  proof_only(in_a == in_b)
 }

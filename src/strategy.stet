@@ -66,7 +66,7 @@ pub spec fn is_best(move: Move, board: Board, hand: Hand, level: Level) -> Bool 
 }
 
 pub fn best_move(board: Board, hand: Hand, level: Level) -> Move {
-  require not hand.notes.is_empty()
+  proved require not hand.notes.is_empty()
 
   claim is_best(result, board, hand, level)
 
