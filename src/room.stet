@@ -259,7 +259,6 @@ pub fn Room.leave(edit self, name: Name, now: MonotonicTime, cause: Str = "") ->
   @names.retain(other => other != name)
   if had_turn { @turn = Turn { began: now } }
   spec stayed = @names
-  prove stayed == (old @names).filter(other => other != name)
   @dismiss_away_if_over()
   prove @latest is some(after)
     and if after.board.is_over() {

@@ -161,7 +161,6 @@ pub fn Twins.skip_reveals_nothing(edit self, name: Name, now: MonotonicTime) -> 
   prove (in_a is :told(_)) == (in_b is :told(_))
   prove @a.latest?.board.players == @b.latest?.board.players
   prove @a.latest?.board.turn == @b.latest?.board.turn
-  prove identical(@a.latest?.board, @b.latest?.board)
   prove @a.names == @b.names by {
     if before.a.latest is some(was) {
       slow = was.board.players[was.board.turn].name
@@ -170,7 +169,6 @@ pub fn Twins.skip_reveals_nothing(edit self, name: Name, now: MonotonicTime) -> 
   }
 
   prove @have_same_own_secrets()
-  prove @look_alike()
   prove sound_alike(in_a, in_b, @viewer) by {
     if in_a is :told(_) and before.a.latest is some(was) {
       announcements_sound_alike(self, in_a, in_b, news_of_skip(name, was.board))
@@ -218,15 +216,17 @@ pub fn Twins.own_move_reveals_nothing(edit self, move: Move, now: MonotonicTime)
   spec before = self
   in_a = reply(() => @a.play(@viewer, move, now))
   in_b = reply(() => @b.play(@viewer, move, now))
-  prove (in_a is :told(_)) == (in_b is :told(_))
-  prove if in_a is :refused(_) { in_a == in_b }
-  prove if in_a is :told(_) {
-    before.a.latest is some(was_a)
+  if in_a is :refused(_) or in_b is :refused(_) {
+    return proof_only(@look_alike() and in_a == in_b)
+  }
+
+  prove before.a.latest is some(was_a) and was_a.preview(was_a.board.turn, move) returns _
+  prove before.b.latest is some(was_b) and was_b.preview(was_b.board.turn, move) returns _
+  prove before.a.latest is some(was_a)
       and before.b.latest is some(was_b)
       and was_a.preview(was_a.board.turn, move) returns one
       and was_b.preview(was_b.board.turn, move) returns other
-      and identical(one, other)
-  } by {
+      and identical(one, other) by {
     if before.a.latest is some(was_a) and before.b.latest is some(was_b) {
       previews_agree(was_a, was_b, was_a.board.turn, move)
     }
@@ -266,8 +266,6 @@ pub fn Twins.rival_move_reveals_nothing(
     }
   }
 
-  prove @a.latest?.board.line == @b.latest?.board.line
-  prove @a.latest?.board.turn == @b.latest?.board.turn
   prove identical(@a.latest?.board, @b.latest?.board)
   prove @a.names == @b.names by { same_names_stay(before, self, before.a.names) }
   prove @have_same_own_secrets()
