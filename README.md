@@ -1,8 +1,8 @@
 # Walk the Bass
 
-A capture card game for two to four music students. Everyone adds notes to one bass line, and
-claims stretches of it by laying chords that explain them. The server labels every note's job,
-scores the captures and prints the finished tune.
+A capture card game for up to four music students, who can also play against computers. Everyone
+adds notes to one bass line, and claims stretches of it by laying chords that explain them. The
+server labels every note's job, scores the captures and prints the finished tune.
 
 ## Running it
 
@@ -17,8 +17,11 @@ Each player connects with a plain line client, such as `nc 127.0.0.1 9000`. They
 | `play F#` | Adds a note from your hand to the line |
 | `play F# D7` | Adds a note, and then lays a chord |
 | `try F# D7` | Tells you in private what that move would capture |
+| `hint` | Tells you in private your best move, on your turn |
 | `show` | Shows the line, the score, your cards and your seat's code |
 | `skip` | Passes over a rival who has had the turn for two minutes |
+| `invite max`, `invite max easy` | Adds a computer player, between games |
+| `dismiss max` | Sends a computer away, between games |
 | `rejoin blue bob K7QM2XPD` | Gives you your seat back, on a new connection |
 | `rules`, `help`, `quit` | What they say |
 
@@ -34,6 +37,24 @@ A game in progress looks like this:
     Changes: Dm7 -1- Bm7b5
     Score: ann 4, bob 4
 
+## Practicing alone
+
+Join a room, and type `invite max` and then `start`. A computer takes one of the four seats, plays
+by your rules, moves at once, and stays until it's dismissed. **If you're the only person connected
+and you're cut off, the game is lost,** since a computer doesn't keep a room open.
+
+A computer plays the *best move*, and `hint` shows you yours. A hint costs nothing, but the others
+are told that you took one. The best move is the one that gains most: its capture's points, plus the
+stolen stretch's in a steal. Ties go, in this order, to:
+
+1. The note nearest the line's last note, up before down, with a repeated note last. On beat 1, it's
+   the key note, or else the fewest semitones above it.
+2. The chord whose root is fewest semitones above the key note.
+3. maj7, then 7, m7 and m7b5.
+
+An easy computer plays the best of the moves that steal nothing and whose capture, if any, begins on
+the chord's root.
+
 ## If you're cut off
 
 At each deal you're told a `rejoin` line with a secret code, which is good for your seat in that
@@ -45,8 +66,10 @@ There are two limits:
 
 - Your turn waits for you, but after its usual two minutes a rival may `skip` it. If you're away
   then, you're out of the game.
-- A room goes, with its game, once nobody is connected to it. So if all of its players are cut off
-  at once, the game is lost.
+- A room goes, with its game and its computers, once no person is connected to it. So if all of its
+  people are cut off at once, the game is lost.
+
+Guesses at a code are unlimited. The server never slows or shuts out someone who keeps guessing.
 
 ## The rules
 
@@ -66,7 +89,7 @@ There are two limits:
 
 ## What's proved, and what's only tested
 
-The proofs cover every line, hand and move. All but one begin at a room, once it's given a name and
+The proofs cover every line, hand and move. All but two begin at a room, once it's given a name and
 a command, and they say nothing of a call that panics.
 
 **Captures**
@@ -117,29 +140,48 @@ a command, and they say nothing of a call that panics.
   was put out.
 - A connection that no longer holds its seat changes no room, by a command or by closing. That
   `rejoin` takes the seat from the old connection, so that it answers to one at most, is only
-  tested. So is that a room goes when nobody is connected.
+  tested. So is that a room goes when no person is connected.
+
+**Computers and hints**
+
+- The move that a hint gives or a computer makes is the best move, as given above, and an easy
+  computer's is the best of the easy ones. It's never refused.
+- A computer's move goes through the same code as anyone's, so all that's proved of a move holds for
+  it. The computers' moves come to an end, and no command ever finds a room waiting for a computer.
+  That their moves are told after the news that led to them is only tested.
+- A computer has no code, is never away, and its seat can't be rejoined.
+- `invite` is accepted exactly when `join` would be. `dismiss` is accepted exactly when no game is
+  on and the name is a computer's, and takes out only that computer.
+- A hint is given exactly on its player's own turn, and changes no card, score, turn or timer. The
+  others are told only that there was one, and only of a turn's first.
+- Shifting the key, the line and the hand shifts the best move by as much, at either level.
+- The words of a hint, and the mark on a computer's score, are only tested.
 
 **Secret cards and codes**
 
 - Nothing that a room tells a player, not even a refusal, depends on a rival's code or unplayed
   cards, or on the undrawn ones, except that `rejoin` shows whether a guess at a code was right.
-  That's proved for joining, leaving, being cut off, `rejoin`, `start`, `show`, `skip`, `try` and
-  `play`, and a new command needs its own proof in src/secrecy.stet. It says nothing of timing.
+  That's proved for joining, leaving, being cut off, `rejoin`, `invite`, `dismiss`, `start`, `show`,
+  `skip`, `hint`, `try` and `play`, and a new command needs its own proof in src/secrecy.stet. It
+  says nothing of timing, or of what you can guess from the move that a rival or a computer chooses.
+- A computer's choice of move depends on no cards but its own and those that have been played.
 - A deal gives each seat the next five notes and three chords of its deck, so none is dealt twice.
 - That the deck is well shuffled, and that codes are random and new at each deal, is only tested. So
   is that each notice and refusal reaches only its own player's connection. Another test replays
-  whole games with every unseen card and code changed.
+  whole games between people with every unseen card and code changed.
 
 Reading commands, refusing long lines, spelling, the cards in the deck, keeping rooms apart, and
 connections are only tested too. test/run.stet plays fifty four-player games at once against the
-built server, and every player in them pastes a huge line and rejoins.
+built server, and every player in them pastes a huge line and rejoins. Then fifty lone students
+each follow the hints against three computers.
 
 ## The code
 
 | In src/ | Job |
 |-|-|
 | music, stretch, line | Notes and chords; explaining and scoring; capturing and stealing |
-| transposition, secrecy | The proofs about keys, and about hidden cards and codes |
+| strategy | The best move, for hints and computers |
+| transposition, strategy_keys, secrecy | The proofs about keys, and about hidden cards and codes |
 | deck, seat_code, game, room | The cards; the codes; turns; who is told what |
 | spelling, sheet, screen, command, refusal | Text in and out |
 | club, talk, main | Shared state; one connection; the listener |
