@@ -148,7 +148,7 @@ a command, and they say nothing of a call that panics.
   computer's is the best of the easy ones. It's never refused.
 - A computer's move goes through the same code as anyone's, so all that's proved of a move holds for
   it. The computers' moves come to an end, and no command ever finds a room waiting for a computer.
-  That their moves are told after the news that led to them is only tested.
+  That each of their turns gets a move, told after the news that led to it, is only tested.
 - A computer has no code, is never away, and its seat can't be rejoined.
 - `invite` is accepted exactly when `join` would be. `dismiss` is accepted exactly when no game is
   on and the name is a computer's, and takes out only that computer.

@@ -22,7 +22,11 @@ pub type Level = full | easy
 // A player who is away has no connection, but is still in the game. Only a computer has a level.
 pub data Player { name: Name, level: Level? = none, has_left: Bool = false, is_away: Bool = false }
 
-pub fn Player.is_connected(self) -> Bool { @level is none and not @has_left and not @is_away }
+pub fn Player.is_connected(self) -> Bool {
+  claim result == not (@level is not none or @has_left or @is_away)
+
+  @level is none and not @has_left and not @is_away
+}
 
 // All that every player may see.
 pub data Board { key: Pitch, line: Line, players: List<Player>, turn: Seat }
