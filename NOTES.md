@@ -2,13 +2,15 @@
 
 ## Open questions about the spec
 
-None.
+- May a later chord capture a beat that's already a lead-in? The ticket doesn't say. It may not,
+  since a lead-in scores for its capture and each beat belongs to at most one (rule 2). So once
+  C E G leads into a capture of A C E, the G is taken, and Cmaj7 can no longer capture C E G.
 
 ## Rules that must always hold
 
 1. A captured stretch begins on a chord note, and every outside note in it moves by step to a chord
    note.
-2. Each beat belongs to at most one capture.
+2. Each beat belongs to at most one capture, in its stretch or as its lead-in.
 3. Shifting all notes and chords into another key changes no verdict.
 4. My chord captures the latest stretch that it can, and is refused only if there is none.
 5. I lose a stretch only to a rival whose chord explains all of it and makes the chords smoother.
@@ -24,19 +26,24 @@ None.
 13. No hint or computer's move depends on cards that its player can't see, and my hint tells my
     rivals nothing of my cards.
 14. In another key, the hint and the computer's move are the same, shifted.
+15. A lead-in always moves by step to the first note of its capture's stretch.
+16. My score is the sum of the points that the finished tune lists for me.
+17. In another key, the same beats are lead-ins.
 
 ## Other rules that a player would notice
 
 - An outside note resolves on the very next beat, inside the same stretch, so a stretch also ends on
-  a chord note. An approach to the *next* chord's root doesn't count.
+  a chord note. A step into the *next* chord can only be that capture's lead-in.
+- A lead-in is settled as its chord is laid, and is no longer free. Only a thief of that capture can
+  have the beat, as its own lead-in or inside a longer stretch. It needn't explain the lead-in.
 - The "latest" stretch needn't reach the newest note. If the latest is someone's and can't be
   stolen, the chord takes an earlier one.
 - "Smoother" is strict, so a tie stays with its owner. Repeating the chord next door counts as the
   smoothest change of all.
-- A note that nobody captured has no chord to serve, so it's labeled free.
+- A note that's in no stretch and isn't a lead-in has no chord to serve, so it's labeled free.
 - A tune's key is drawn at random. The note deck has eight of each note in that major scale and
   three of each other note. The chord deck has three of each of the scale's chords, and ten others.
-- A stolen chord goes to the bottom of the deck, and its owner loses the stretch's points.
+- A stolen chord goes to the bottom of the deck, and its owner loses the capture's points.
 - A capture can't be stolen while it's the only one, since a lone chord has no motion.
 - If a move's chord would capture nothing, the whole move is refused, and the player moves again.
 - `try` works out of turn too, on the line as it stands, but only with one's own cards.
