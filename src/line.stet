@@ -9,7 +9,19 @@ pub const min_beats = 3  // in a capture
 // A player's place in the order of turns.
 pub type Seat = Size
 
-pub data Capture { span: Stretch, chord: Chord, owner: Seat }
+// A lead-in is the beat just before the stretch. It belongs to the capture, so it isn't free.
+pub data Capture { span: Stretch, chord: Chord, owner: Seat, has_lead_in: Bool }
+
+// The stretch, and the lead-in if there is one.
+pub fn Capture.beats(self) -> Stretch {
+  claim result.start == @first_beat() and result.end == @span.end
+
+  Stretch { start: if @has_lead_in { @span.start - 1 } else { @span.start }, end: @span.end }
+}
+
+pub spec fn Capture.first_beat(self) -> Int {
+  @span.start - if @has_lead_in { 1 } else { 0 }
+}
 
 // What came of laying a chord.
 pub data Laid { capture: Capture, stolen: Capture? }
@@ -17,12 +29,20 @@ pub data Laid { capture: Capture, stolen: Capture? }
 pub type Line { pub readonly notes: List<Pitch> = [], pub readonly captures: List<Capture> = [] }
   // A captured stretch begins on a chord note, and its outside notes move by step to chord notes.
   claim every capture in @captures { stretch.is_explained(@notes, capture.span, capture.chord) }
-  // Each capture ends before the later ones begin, so a beat belongs to one at most.
+  // A lead-in moves by step to the first note of its capture's stretch.
+  claim every capture in @captures {
+    if capture.has_lead_in { is_stepped_into(@notes, capture.span.start) }
+  }
+  // Each capture ends before the later ones or their lead-ins, so a beat belongs to one at most.
   claim is_in_order(@captures)
+
+spec fn is_stepped_into(notes: [Pitch], beat: Int) -> Bool {
+  0 < beat < notes.size and music.is_step(notes[beat - 1], notes[beat])
+}
 
 spec fn is_in_order(captures: [Capture]) -> Bool {
   every later in 0..captures.size {
-    every earlier in 0..later { captures[earlier].span.end <= captures[later].span.start }
+    every earlier in 0..later { captures[earlier].span.end <= captures[later].first_beat() }
   }
 }
 
@@ -65,7 +85,7 @@ fn Line.is_smoother(self, place: Size, chord: Chord) -> Bool {
 
 // The place of the first capture that shares a beat with the stretch.
 fn Line.place_under(self, span: Stretch) -> Size? {
-  @captures.find_where(held => overlaps(held.span, span))
+  @captures.find_where(held => overlaps(held.beats(), span))
 }
 
 // The total motion over all the changes goes down, with this chord in the place of one capture's.
@@ -77,19 +97,19 @@ spec fn Line.moves_less_with(self, place: Int, chord: Chord) -> Bool {
 }
 
 // The rule as README.md gives it: an explained stretch of three beats or more is either all free,
-// or takes in the whole of just one capture, which is a rival's, with a smoother chord.
+// or takes in the whole stretch of just one capture, which is a rival's, with a smoother chord.
 pub spec fn Line.is_open_to(self, span: Stretch, chord: Chord, seat: Seat) -> Bool {
   span.end - span.start >= 3
     and stretch.is_explained(@notes, span, chord)
     and every place, held in @captures {
       held.span.end <= span.start
-        or span.end <= held.span.start
+        or span.end <= held.first_beat()
         or (held.owner != seat
           and span.start <= held.span.start
           and held.span.end <= span.end
           and @moves_less_with(place, chord)
           and every elsewhere, other in @captures {
-            elsewhere == place or other.span.end <= span.start or span.end <= other.span.start
+            elsewhere == place or other.span.end <= span.start or span.end <= other.first_beat()
           })
     }
 }
@@ -113,7 +133,7 @@ fn Line.can_capture(self, span: Stretch, chord: Chord, seat: Seat) -> Bool {
 
   if span.end - span.start < min_beats or not stretch.explains(@notes, span, chord) { return false }
   place = @place_under(span) else return true
-  if @captures.get(place + 1) is some(next) and overlaps(next.span, span) { return false }
+  if @captures.get(place + 1) is some(next) and overlaps(next.beats(), span) { return false }
   held = @captures[place]
   held.owner != seat and covers(span, held.span) and @is_smoother(place, chord)
 }
@@ -135,11 +155,33 @@ pub fn Line.target(self, chord: Chord, seat: Seat) -> Stretch? {
   none
 }
 
-// The seat's chord has taken the latest stretch that was open to it. The only other change is that
-// a capture that had a beat there is gone, and is the one that's reported as stolen.
+// The beat before the stretch steps into it, and no capture has that beat, unless it's the stolen
+// one.
+spec fn Line.has_lead_in_for(self, span: Stretch, stolen: Capture?) -> Bool {
+  is_stepped_into(@notes, span.start) and every held in @captures {
+    held == stolen or not (held.first_beat() <= span.start - 1 < held.span.end)
+  }
+}
+
+// The capture that a chord makes of its target. Only a stretch can hold the beat before that, since
+// a lead-in there would belong to the capture that's being stolen.
+fn Line.capture_of(self, span: Stretch, chord: Chord, owner: Seat) -> Capture {
+  has_lead_in = span.start > 0
+    and music.is_step(@notes[span.start - 1], @notes[span.start])
+    and not @captures.any(held => held.span.end == span.start)
+  Capture { span, chord, owner, has_lead_in }
+}
+
+// The seat's chord has taken the latest stretch that was open to it, with any lead-in. The only
+// other change is that a capture that had a beat there is gone, and is reported as stolen.
 pub spec fn is_outcome(laid: Laid, before: Line, after: Line, chord: Chord, seat: Seat) -> Bool {
   span = laid.capture.span
-  laid.capture == Capture { span, chord, owner: seat }
+  laid.capture == Capture {
+    span,
+    chord,
+    owner: seat,
+    has_lead_in: before.has_lead_in_for(span, laid.stolen),
+  }
     and before.is_latest_open(span, chord, seat)
     and after.notes == before.notes
     and after.captures.has(laid.capture)
@@ -154,7 +196,7 @@ pub fn Line.foresee(self, chord: Chord, owner: Seat) -> Laid? {
   claim (result is none) == @is_closed_to(chord, owner)
 
   span = try @target(chord, owner)
-  capture = Capture { span, chord, owner }
+  capture = @capture_of(span, chord, owner)
   place = @place_under(span) else return Laid { capture, stolen: none }
   Laid { capture, stolen: @captures[place] }
 }
@@ -182,7 +224,7 @@ pub fn Line.lay(edit self, chord: Chord, owner: Seat) -> Laid? {
   }
 
   span = try @target(chord, owner)
-  capture = Capture { span, chord, owner }
+  capture = @capture_of(span, chord, owner)
   if @place_under(span) is some(place) {
     return Laid { capture, stolen: replace(edit @captures[place], capture) }
   }

@@ -96,3 +96,62 @@ test "the chord that follows a stretch counts toward smoothness too" {
   // Bm7b5 is a semitone nearer to Dm7 than G7 is, but two further from Em7.
   expect line.put("Bm7b5", bob) is none
 }
+
+// The beats that are lead-ins.
+fn Line.lead_ins(self) -> List<Int> {
+  @captures.filter(held => held.has_lead_in).map(held => held.beats().start)
+}
+
+test "a free note is a lead-in if it's one or two semitones from the stretch, up or down" {
+  before = each(0..12)
+  var line = Line()
+  line.add_note(before)
+  line.add("B D F")
+  expect line.put("G7", ann) is some((_, 4))
+  expect line.lead_ins() == if cards.notes("A Bb C Db").has(before) { [0] } else { [] }
+}
+
+test "a capture has one lead-in at most, and none on beat 1 or from another's stretch" {
+  var line = line_of("D F A")
+  expect line.put("Dm7", ann) == (0, 3)
+  line.add("G B D")
+  expect line.put("G7", bob) == (3, 6)
+  line.add("Db D C E G")
+  expect line.put("Cmaj7", ann) == (8, 11)
+  expect line.lead_ins() == [7]
+}
+
+test "a lead-in isn't one of a capture's three beats" {
+  var line = line_of("Eb D F")
+  expect line.put("Dm7", ann) is none
+}
+
+test "a later chord can't take a lead-in, even for the same player" {
+  seat = each(ann, bob)
+  var short = line_of("C E G F Ab C"), long = line_of("C C E G F Ab C")
+  expect short.put("Fm7", ann) == (3, 6) and long.put("Fm7", ann) == (4, 7)
+  expect short.put("Cmaj7", seat) is none
+  expect long.put("Cmaj7", seat) == (0, 3)
+  expect short.lead_ins() == [2] and long.lead_ins() == [3]
+}
+
+test "a thief's lead-in is the beat before its own stretch" {
+  (notes, start, lead_ins) = each<(Str, Int, List<Int>)>(
+    ("Bb B D F", 4, [3]),    // the same one
+    ("Eb A B D F", 4, []),   // The old one is now in the stretch.
+    ("Ab A B D F", 4, [3]),  // So it is here, and the beat before it leads in.
+  )
+  var line = two_five("D C D", notes)
+  line.add("E")
+  expect line.lead_ins() == [line.captures[1].span.start - 1]
+  expect line.put("Bm7b5", bob) == (start, line.notes.size - 1)
+  expect line.lead_ins() == lead_ins
+}
+
+test "a steal stops short of the next capture's lead-in" {
+  var line = two_five("D C A", "B D F")
+  line.add("B C E A")
+  expect line.put("Am7", ann) == (7, 10)
+  expect line.put("Bm7b5", bob) == (3, 6)
+  expect line.lead_ins() == [6]
+}
