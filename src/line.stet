@@ -4,7 +4,8 @@ part transposition
 import ./music { Chord, Interval, Pitch }
 import ./stretch { Stretch }
 
-pub const min_beats = 3  // in a capture
+pub const min_beats = 3  // in a capture's stretch
+const lead_in_points = 2
 
 // A player's place in the order of turns.
 pub type Seat = Size
@@ -234,19 +235,21 @@ pub fn Line.lay(edit self, chord: Chord, owner: Seat) -> Laid? {
   Laid { capture, stolen: none }
 }
 
-pub fn Line.points(self, capture: Capture) -> Int {
-  claim result == stretch.worth(@notes, capture.span, capture.chord)
+// A lead-in adds two points to those of the stretch.
+pub spec fn Line.worth(self, capture: Capture) -> Int {
+  stretch.worth(@notes, capture.span, capture.chord) + if capture.has_lead_in { 2 } else { 0 }
+}
 
-  stretch.points(@notes, capture.span, capture.chord)
+pub fn Line.points(self, capture: Capture) -> Int {
+  claim result == @worth(capture)
+
+  points = stretch.points(@notes, capture.span, capture.chord)
+  if capture.has_lead_in { points + lead_in_points } else { points }
 }
 
 // The worth of each capture that the seat holds now. One that was stolen counts for nothing.
 pub spec fn Line.total(self, seat: Int) -> Int {
-  @captures.sum(held => if held.owner == seat {
-    stretch.worth(@notes, held.span, held.chord)
-  } else {
-    0
-  })
+  @captures.sum(held => if held.owner == seat { @worth(held) } else { 0 })
 }
 
 pub fn Line.score(self, seat: Seat) -> Int {

@@ -350,3 +350,87 @@ test "a computer's last note ends the game, which it can win, and lets go of who
   expect heard.ends_with(" (computer)\nmax wins! Type start for another tune.\n")
   expect room.names == ["max", "ann"]
 }
+
+// The player makes the move, after skipping the rival if the turn is theirs.
+fn Room.say_next(edit self, name: Name, words: Str) -> List<Notice> {
+  if @current() is some(current) and current.board.players[current.board.turn].name != name {
+    _ = @skip(name, now() + thinking_time)
+  }
+
+  @say(name, words)
+}
+
+// bob has played this line of up to five notes, and it's ann's turn, with these cards.
+fn anns_turn_after(line: Str, notes: Str, chords: Str) -> Room {
+  var room = room_of(["ann", "bob"])
+  _ = room.deal(cards.stacked("{notes} {line}", chords))
+  for note in line.words() { _ = room.say_next("bob", note) }
+  room
+}
+
+test "a lead-in is listed first and scores 2, in a try, the news and the finished tune" {
+  (line, words, points, jobs) = each(
+    ("Eb D F", "A Dm7", 6, "Eb lead-in, D root, F third, A fifth"),
+    ("E D F", "A Dm7", 6, "E lead-in, D root, F third, A fifth"),
+    ("B D F", "A Dm7", 4, "D root, F third, A fifth"),
+    ("F E D F", "A Dm7", 6, "F third, E passing, D root, F third, A fifth"),
+    ("E F A", "C Dm7", 5, "E lead-in, F third, A fifth, C seventh"),
+  )
+  beats = if line == "F E D F" { "1-5" } else { "2-4" }
+  analysis = "Dm7 on beats {beats} for {points} points: {jobs}.\n"
+  var room = anns_turn_after(line, "A C C C C", "Dm7")
+  expect told(room.preview("ann", cards.move(words)), "ann") == "That would capture with {analysis}"
+
+  news = told(room.say("ann", words), "bob")
+  expect news.contains("\nann captures with {analysis}")
+  expect news.contains("\nScore: ann {points}, bob 0\n")
+  expect told(room.leave("bob", now()), "ann").contains("\nann: {analysis}Score: ann {points}, ")
+}
+
+test "a lead-in and two beats aren't enough to capture" {
+  var room = anns_turn_after("Eb D", "F C C C C", "Dm7")
+  expect room.say("ann", "F Dm7") fails :captures_nothing
+}
+
+test "whoever is stolen from loses the lead-in's points, and the thief gets a lead-in" {
+  var room = room_of(["ann", "bob"])
+  _ = room.deal(cards.stacked("D A B F G  C Bb D C G", "Dm7 G7 A7  Bm7b5"))
+  for beat, words in ["D", "C", "A Dm7", "Bb", "B", "D", "F G7"] {
+    _ = room.say(robot.everyone[beat % 2], words)
+  }
+
+  expect told(room.show("ann"), "ann").contains("\nScore: ann 9, bob 0\n")
+  notices = room.say("bob", "C Bm7b5")
+  for name in ["ann", "bob"] {
+    expect told(notices, name).lines()[1]
+      == "bob steals ann's G7 with a smoother Bm7b5"
+        + " on beats 5-7 for 6 points: Bb lead-in, B root, D third, F fifth."
+  }
+
+  expect told(notices, "ann").contains("\nScore: ann 4, bob 6\n")
+}
+
+test "a hint counts a lead-in" {
+  var room = anns_turn_after("D E G", "B B Bb F# Ab", "Em7 G7 Cmaj7")
+  expect told(room.hint("ann"), "ann") == """
+    Hint: play B Cmaj7
+    That would capture with Cmaj7 on beats 2-4 for 5 points: D lead-in, E third, G fifth, B seventh.
+
+    """
+  expect told(room.preview("ann", cards.move("B Em7")), "ann").contains(" 1-4 for 4 points: ")
+}
+
+test "an easy computer's stretch begins on the root, whatever leads into it" {
+  var room = room_of(["ann"])
+  _ = room.invite("max", :easy)
+  _ = room.deal(cards.stacked("Eb G A A A  E C C F# Ab  A B", "A7 A7 A7  Em7 Cmaj7 G7"))
+  for beat, note in ["Eb", "E", "G"] {
+    _ = room.say(if beat == 1 { "max" } else { "ann" }, note)
+  }
+
+  expect room.current()?.hand(1).notes == cards.notes("B C C F# Ab")
+  expect told(room.play_computers(now()), "ann").lines()[..2] == [
+    "max plays B on beat 4.",
+    "max captures with Em7 on beats 2-4 for 6 points: Eb lead-in, E root, G third, B fifth.",
+  ]
+}

@@ -12,6 +12,11 @@ fn row(tune: Str, title: Str) -> List<Text> {
     .flat_map(cells => cells.words().filter(word => word != "|").map(word => copy word))
 }
 
+fn job_name(played: Line, capture: Capture, beat: Size) -> Text {
+  if beat < capture.span.start { return "lead-in" }
+  stretch.job(played.notes, beat, capture.chord).name
+}
+
 // The legend's short name for the job of the note on this beat.
 fn label(played: Line, beat: Size) -> Text {
   held =
@@ -23,7 +28,7 @@ fn label(played: Line, beat: Size) -> Text {
   words[words.size - 2]
 }
 
-// Reads "Dm7 on beats 1-3 for 5 points: D root, E passing, F third."
+// Reads "Dm7 on beats 2-4 for 7 points: Eb lead-in, D root, E passing, F third."
 fn expect_analysis(text: Str, played: Line, capture: Capture) {
   Capture { span, chord, .. } = capture
   (name, rest) = text.cut(' ')
@@ -31,10 +36,13 @@ fn expect_analysis(text: Str, played: Line, capture: Capture) {
   heading = "on beats {span.start + 1}-{span.end} for {played.points(capture)} points: "
   labels = (rest else "").strip_prefix(heading)?.strip_suffix(".") else panic("it reads: {text}")
   entries = labels.split(',').map(entry => entry.words().list())
-  expect entries.map(entry => cards.note(entry[0])) == played.notes[span.start..span.end]
-  for at, entry in entries {
-    expect entry[1] == stretch.job(played.notes, span.start + at, chord).name
-  }
+  first = capture.beats().start
+  expect entries.map(entry => cards.note(entry[0])) == played.notes[first..span.end]
+  for at, entry in entries { expect entry[1] == job_name(played, capture, first + at) }
+}
+
+fn points_in(text: Str) -> Int {
+  text.cut_text(" points: ").0.words().last()?.to_int() else panic("it reads: {text}")
 }
 
 fn expect_tune(board: Board) {
@@ -56,6 +64,11 @@ fn expect_tune(board: Board) {
   }
 
   totals = List.filled_by(board.players.size, seat => played.score(seat))
+  for seat, total in totals {
+    own = listed.filter(each => each.starts_with("{everyone[seat]}: "))
+    expect own.sum(each => points_in(each)) == total
+  }
+
   scores = List.filled_by(totals.size, seat => "{everyone[seat]} {totals[seat]}")
   best = List.filled_by(totals.size, seat => seat).filter(seat => totals[seat] == totals.max())
   verdict = best.map(seat => everyone[seat]).join(" and ")

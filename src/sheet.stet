@@ -76,10 +76,14 @@ fn column(beat: Size) -> Int {
 
 fn write_at(edit row: Text, at: Int, text: Str) { row = row.pad_end(at) + text }
 
-// As in "Dm7 on beats 1-3 for 5 points: D root, E passing, F third."
+// As in "Dm7 on beats 2-4 for 7 points: Eb lead-in, D root, E passing, F third."
 pub fn analysis(board: Board, capture: Capture) -> Text {
   Capture { span, chord, .. } = capture
   var labels = List<Text>()
+  if capture.has_lead_in {
+    labels.push("{spelling.note_name(board.key, board.line.notes[span.start - 1])} lead-in")
+  }
+
   for beat in span.start..span.end {
     name = spelling.note_name_under(board.key, chord, board.line.notes[beat])
     labels.push("{name} {stretch.job(board.line.notes, beat, chord).name}")

@@ -39,7 +39,7 @@ test "the sheet labels every note, and carries a chord over to the next row" {
   expect analysis(board, board.line.captures[0])
     == "Dm7 on beats 1-3 for 5 points: D root, E passing, F third."
   expect changes(board) == "Changes: Dm7 -1- Bm7b5 -2- E7 -5- Am7\n"
-  expect scores(board) == "Score: ann 11, Bartolomeo 10 (left)\n"
+  expect scores(board) == "Score: ann 13, Bartolomeo 10 (left)\n"
 }
 
 expect draw(board_of([])) == "" and changes(board_of([("D E F", "Dm7")])) == ""

@@ -5,7 +5,6 @@ part strategy_keys
 import ./game { Board, Hand, Level, Move }
 import ./line { Laid, Line }
 import ./music { Chord, Interval, Pitch, Quality }
-import ./stretch
 
 pub spec fn is_held(move: Move, hand: Hand) -> Bool {
   hand.notes.has(move.note) and if move.chord is some(chord) { hand.chords.has(chord) }
@@ -22,13 +21,12 @@ pub spec fn is_playable(move: Move, board: Board, level: Level) -> Bool {
     }
 }
 
-// The capture's points, and those of the stretch that it steals. A note alone gains nothing.
+// The capture's points, and those of the one that it steals. A note alone gains nothing.
 pub spec fn worth(move: Move, board: Board) -> Int {
   chord = move.chord else return 0
   next = board.line.with_note(move.note)
   laid = next.foresee(chord, board.turn) else return 0
-  stretch.worth(next.notes, laid.capture.span, chord)
-    + if laid.stolen is some(lost) { stretch.worth(next.notes, lost.span, lost.chord) } else { 0 }
+  next.worth(laid.capture) + if laid.stolen is some(lost) { next.worth(lost) } else { 0 }
 }
 
 // The nearer note comes first, up before down, and a repeated note last. On beat 1, it's the one

@@ -33,6 +33,11 @@ test "a steal also gains what the rival loses, and an easy computer passes it up
   expect gain(board, cards.move("G Cmaj7"), :easy) == 4
 }
 
+test "a steal gains the thief's lead-in and the rival's" {
+  board = board_of([("D C A", "Dm7"), ("Bb B D F", "G7")])
+  expect gain(board, cards.move("C Bm7b5"), :full) == 6 + 5
+}
+
 test "a tie goes by the note and then the chord, and an easy capture begins on its root" {
   board = board_of([("E C", "")])
   hand = hand_of("E G G Eb F#", "Am7 Cmaj7 C7")
