@@ -20,8 +20,8 @@ fn job_name(played: Line, capture: Capture, beat: Size) -> Text {
 // The legend's short name for the job of the note on this beat.
 fn label(played: Line, beat: Size) -> Text {
   held =
-    played.captures.first_where(each => each.span.start <= beat < each.span.end) else return "-"
-  name = stretch.job(played.notes, beat, held.chord).name
+    played.captures.first_where(each => each.beats().start <= beat < each.span.end) else return "-"
+  name = job_name(played, held, beat)
   entry = sheet.legend.split(',').first_where(each => each.ends_with(" {name}"))
     else panic("no such job in the legend")
   words = entry.words().list()

@@ -12,7 +12,7 @@ const beat_width = 4  // So a chord's name, or a player's, fits within the short
 
 pub const legend = """
   Jobs: R root, 3 third, 5 fifth, 7 seventh, pas passing, nbr neighbor,
-        app approach, - free (in no capture).
+        app approach, led lead-in, - free (in no capture).
 
   """
 
@@ -47,8 +47,9 @@ fn draw_row(board: Board, start: Size, end: Size) -> Text {
 
     pitch = board.line.notes[beat]
     held = board.line.captures.first_where(each => each.span.start <= beat < each.span.end) else {
+      is_lead_in = board.line.captures.any(each => each.has_lead_in and each.beats().start == beat)
       write_at(edit notes, at, spelling.note_name(board.key, pitch))
-      write_at(edit jobs, at, "-")
+      write_at(edit jobs, at, if is_lead_in { "led" } else { "-" })
       continue
     }
 

@@ -26,7 +26,7 @@ test "the sheet labels every note, and carries a chord over to the next row" {
     beat    1                 5                 9                 13
     chord   Dm7________ Bm7b5________           E7_____________           Am7____
     note  | D   E   F   B   | D   F   Eb  Eb  | E   G#  A   G#  | F   F   A   Eb  |
-    job     R   pas 3   R     3   5   -   -     R   3   nbr 3     -   -   R   app
+    job     R   pas 3   R     3   5   -   led   R   3   nbr 3     -   -   R   app
     by      ann         Bartolomeo              ann                       Bartolomeo
 
     beat    17
@@ -40,6 +40,38 @@ test "the sheet labels every note, and carries a chord over to the next row" {
     == "Dm7 on beats 1-3 for 5 points: D root, E passing, F third."
   expect changes(board) == "Changes: Dm7 -1- Bm7b5 -2- E7 -5- Am7\n"
   expect scores(board) == "Score: ann 13, Bartolomeo 10 (left)\n"
+}
+
+test "a chord and its owner's name begin after the lead-in" {
+  expect draw(board_of([("Eb D F A", "Dm7")])) == """
+    beat    1
+    chord       Dm7________
+    note  | Eb  D   F   A   |
+    job     led R   3   5
+    by          ann
+
+    """
+  expect draw(board_of([("B D F A", "Dm7")])).contains("\njob     -   R   3   5\n")
+  expect legend.contains(" app approach, led lead-in, ")
+}
+
+test "a lead-in can end a row, and its chord begin the next" {
+  board = board_of([("{"Bb ".repeat(15)} Eb D F A", "Dm7")])
+  expect draw(board) == """
+    beat    1                 5                 9                 13
+    chord
+    note  | Bb  Bb  Bb  Bb  | Bb  Bb  Bb  Bb  | Bb  Bb  Bb  Bb  | Bb  Bb  Bb  Eb  |
+    job     -   -   -   -     -   -   -   -     -   -   -   -     -   -   -   led
+    by
+
+    beat    17
+    chord   Dm7________
+    note  | D   F   A
+    job     R   3   5
+    by      ann
+
+    """
+  expect analysis(board, board.line.captures[0]).starts_with("Dm7 on beats 17-19 for 6 points: ")
 }
 
 expect draw(board_of([])) == "" and changes(board_of([("D E F", "Dm7")])) == ""
