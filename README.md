@@ -45,15 +45,15 @@ and you're cut off, the game is lost,** since a computer doesn't keep a room ope
 
 A computer plays the *best move*, and `hint` shows you yours. A hint costs nothing, but the others
 are told that you took one. The best move is the one that gains most: its capture's points, plus the
-stolen stretch's in a steal. Ties go, in this order, to:
+stolen one's in a steal, lead-ins included. Ties go, in this order, to:
 
 1. The note nearest the line's last note, up before down, with a repeated note last. On beat 1, it's
    the key note, or else the fewest semitones above it.
 2. The chord whose root is fewest semitones above the key note.
 3. maj7, then 7, m7 and m7b5.
 
-An easy computer plays the best of the moves that steal nothing and whose capture, if any, begins on
-the chord's root.
+An easy computer plays the best of the moves that steal nothing and whose stretch, if any, begins on
+the chord's root. It may have a lead-in.
 
 ## If you're cut off
 
@@ -80,12 +80,18 @@ Guesses at a code are unlimited. The server never slows or shuts out someone who
   moves by one or two semitones to a chord note on the stretch's next beat.
 - **Capturing.** A chord captures an explained stretch of three beats or more, which is either all
   free or a steal. Of those it takes the one that ends latest, as far back as it goes.
-- **Stealing.** A steal takes in the whole of just one capture, which is a rival's, and may add free
-  beats. The chord has to make the sequence smoother. A change's motion is the fewest semitones that
-  four voices move in all, so Dm7 to G7 is 3, and the total over all changes has to go down.
+- **Stealing.** A steal takes in the whole stretch of just one capture, which is a rival's, and may
+  add that capture's lead-in and free beats. The chord has to make the sequence smoother. A change's
+  motion is the fewest semitones that four voices move in all, so Dm7 to G7 is 3, and the total over
+  all changes has to go down.
+- **Lead-ins.** If the beat just before a captured stretch is free, and its note is one or two
+  semitones from the stretch's first, it's that capture's *lead-in*, as Eb is in Eb D F A under Dm7.
+  The sheet marks it `led`. It isn't one of the three beats, but it belongs to the capture, so it's
+  no longer free. It's lost with a stolen stretch, and the thief gets a lead-in by the same rule.
 - **Scoring.** A root, third, fifth or seventh scores 1. An outside note scores 2, whether it's
   *passing* (steps in and out in one direction), a *neighbor* (steps away and back) or an *approach*
-  (any other). A stretch that begins on its root scores 1 more. The best score at the end wins.
+  (any other), and so does a lead-in. A stretch that begins on its root scores 1 more, with or
+  without a lead-in. The best score at the end wins.
 
 ## What's proved, and what's only tested
 

@@ -42,7 +42,9 @@ test "a mistake is explained, and quit closes the connection" with scenarios {
     expect send("bob", "join blue ANN\n").ends_with("Sorry, someone in that room has that name.\n")
     help = send("ann", "help\n")
     expect help.starts_with("join ROOM NAME") and help.contains("\nrejoin ROOM NAME CODE")
-    expect send("ann", "rules\n").contains("To steal, explain all of one rival's stretch")
+    rules = send("ann", "rules\n")
+    expect rules.contains("To steal, explain all of one rival's stretch")
+    expect rules.contains("it's your lead-in")
 
     reply = write_bytes("ann", "quit\n", 1s)
     expect reply.bytes() == "Goodbye.\n"

@@ -22,8 +22,12 @@ pub const rules = """
   changes smoother. "Dm7 -3- G7" means that four voices move 3 semitones in all
   from Dm7 to G7. Your chord has to lower the total of those numbers.
 
-  A chord note scores 1 and an outside note 2, and a stretch that begins on its
-  root scores 1 more. The best score at the end wins.
+  If the beat just before your stretch is free, and its note is a step from the
+  stretch's first, it's your lead-in, as Eb is in Eb D F A under Dm7. It isn't
+  one of the three beats, but it's no longer free, and you lose it in a steal.
+
+  A chord note scores 1, and an outside note or a lead-in 2. A stretch that
+  begins on its root scores 1 more. The best score at the end wins.
 
 
   """
