@@ -81,8 +81,8 @@ test "a whole game loses no card, and goes the same way in another key" {
   while not game.board.is_over() {
     game.play_greedily()
     shifted.play_greedily()
-    expect game.board.line.captures.map(held => (held.span, held.owner))
-      == shifted.board.line.captures.map(held => (held.span, held.owner))
+    expect game.board.line.captures.map(held => (held.span, held.owner, held.has_lead_in))
+      == shifted.board.line.captures.map(held => (held.span, held.owner, held.has_lead_in))
   }
 
   expect game.board.line.captures.size > 0
@@ -96,4 +96,52 @@ test "a whole game loses no card, and goes the same way in another key" {
   for chord in chords {
     expect chords.count(c => c == chord) == full.chords.count(c => c == chord)
   }
+}
+
+// A slow model's record of one beat: which move's chord has it, for whom, and for how many points.
+data Mark { laid_on: Int, owner: Seat, points: Int, is_lead_in: Bool = false }
+
+// Marks the beats of a capture. It's told only the stretch, and finds the lead-in by itself.
+fn mark(edit marks: List<Mark?>, notes: [Pitch], capture: line.Capture) {
+  line.Capture { span, chord, owner, .. } = capture
+  stolen =
+    marks[span.start..span.end].filter_map(each => each).first_where(each => not each.is_lead_in)
+  for edit each in marks {
+    if each?.laid_on == stolen?.laid_on { each = none }
+  }
+
+  for beat in span.start..span.end {
+    expect marks[beat] is none
+    bonus = if beat == span.start and notes[beat] == chord.root { 1 } else { 0 }
+    points = bonus + if chord.has(notes[beat]) { 1 } else { 2 }
+    marks[beat] = Mark { laid_on: notes.size, owner, points }
+  }
+
+  if span.start == 0 or marks[span.start - 1] is not none { return }
+  if (notes[span.start] - notes[span.start - 1]).floor_mod(12) is 1 | 2 | 10 | 11 {
+    marks[span.start - 1] = Mark { laid_on: notes.size, owner, points: 2, is_lead_in: true }
+  }
+}
+
+test "through whole games, no beat is taken twice, and the lead-ins and scores are the model's" {
+  players = each(2..5)
+  var lead_ins_stolen = 0
+  for seed in 0..40 {
+    var game = seeded(seed, seed % 12, players), marks = List<Mark?>.filled(tune_beats, none)
+    while not game.board.is_over() {
+      laid = game.play(game.board.turn, robot.greedy_move(game)) else continue
+      played = game.board.line
+      mark(edit marks, played.notes, laid.capture)
+      if laid.stolen?.has_lead_in == true { lead_ins_stolen += 1 }
+
+      expect played.captures.filter(held => held.has_lead_in).map(held => held.span.start - 1)
+        == List.filled_by(tune_beats, beat => beat).filter(beat => marks[beat]?.is_lead_in == true)
+      for seat in 0..players {
+        own = marks.filter_map(each => each).filter(each => each.owner == seat)
+        expect played.score(seat) == own.sum(each => each.points)
+      }
+    }
+  }
+
+  expect lead_ins_stolen > 0
 }
