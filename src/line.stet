@@ -235,6 +235,18 @@ pub fn Line.lay(edit self, chord: Chord, owner: Seat) -> Laid? {
   Laid { capture, stolen: none }
 }
 
+// A note of the chord is never passed off as its lead-in, for an outside note's points.
+pub proof fn lead_in_is_outside(before: Line, span: Stretch, chord: Chord, seat: Seat) {
+  require before.is_latest_open(span, chord, seat)
+  require before.capture_of(span, chord, seat).has_lead_in
+
+  claim not chord.has(before.notes[span.start - 1])
+
+  // Otherwise the stretch would have gone a beat further back.
+  longer = Stretch { start: span.start - 1, end: span.end }
+  prove if chord.has(before.notes[longer.start]) { before.is_open_to(longer, chord, seat) }
+}
+
 // A lead-in adds two points to those of the stretch.
 pub spec fn Line.worth(self, capture: Capture) -> Int {
   stretch.worth(@notes, capture.span, capture.chord) + if capture.has_lead_in { 2 } else { 0 }

@@ -16,6 +16,7 @@ pub spec fn is_shifted(from: Line, to: Line, amount: Interval) -> Bool {
     and from.captures.size == to.captures.size
     and every at in 0..from.captures.size {
       to.captures[at].span == from.captures[at].span
+        and to.captures[at].has_lead_in == from.captures[at].has_lead_in
         and to.captures[at].owner == from.captures[at].owner
         and to.captures[at].chord == from.captures[at].chord.shifted(amount)
     }
@@ -44,10 +45,11 @@ pub spec fn is_same_capture(
 ) -> Bool {
   b.span == a.span
     and b.chord == a.chord.shifted(amount)
-    and stretch.worth(to.notes, b.span, b.chord) == stretch.worth(from.notes, a.span, a.chord)
+    and b.has_lead_in == a.has_lead_in
+    and to.worth(b) == from.worth(a)
 }
 
-// What a chord would capture and steal is the same, and is worth as much.
+// What a chord would capture and steal is the same, lead-ins included, and is worth as much.
 pub proof fn foresight_ignores_key(
   from: Line,
   to: Line,
