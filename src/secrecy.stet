@@ -256,6 +256,10 @@ pub fn Twins.rival_move_reveals_nothing(
   spec before = self
   in_a = Reply.told(@a.play(name, move, now) catch _ { return proof_only(true) })
   in_b = Reply.told(@b.play(name, move, now) catch _ { return proof_only(true) })
+
+  // Each room made the move as a try foresees it, and the two tries agree.
+  prove before.a.latest is some(was_a) and was_a.preview(was_a.board.turn, move) returns _
+  prove before.b.latest is some(was_b) and was_b.preview(was_b.board.turn, move) returns _
   prove before.a.latest is some(was_a)
       and before.b.latest is some(was_b)
       and was_a.preview(was_a.board.turn, move) returns one

@@ -32,7 +32,7 @@ pub proof fn best_move_ignores_key(
   // Each key's best move is also a move in the other, and they can't each beat the other.
   best = best_move(from, hands.0, level)
   other = shifted(best_move(to, hands.1, level), (12 - amount) % 12)
-  holding_ignores_key(hands.0, hands.1, amount, best)
+  holding_ignores_key(hands.0, hands.1, amount, best)   // The other key's hand holds this one.
   holding_ignores_key(hands.0, hands.1, amount, other)  // The same goes for the way back.
   worth_ignores_key(from, to, amount, best, level)
   worth_ignores_key(from, to, amount, other, level)
