@@ -102,21 +102,24 @@ a command, and they say nothing of a call that panics.
 
 - A captured stretch begins on a chord note, and each outside note moves by step to a chord note.
   Each kind of chord has its usual four notes.
-- Each beat belongs to at most one capture.
+- A capture gets a lead-in exactly when the beat before its stretch is free, or is freed by the
+  steal, and moves by step to the stretch's first note. A lead-in is never one of the chord's notes.
+- Each beat belongs to at most one capture, in its stretch or as its lead-in.
 - A move's chord takes the latest stretch that the rules allow it, for the player who laid it. That
   adds one capture, removes just the one that's reported as stolen, and changes no other.
 - A player loses a stretch only to a rival whose chord explains all of it and lowers the total
   motion. That one change's motion is the fewest semitones is tested, for every two chords.
 - Shifting the line and the chord into another key doesn't change whether the chord captures, which
-  beats it takes, whom it steals from, the notes' jobs or the stretch's points. That a whole game
-  goes the same way in another key is only tested.
+  beats it takes, whether it has a lead-in, whom it steals from, the notes' jobs or the capture's
+  points. That a whole game goes the same way in another key is only tested.
 
 **Scores**
 
-- Each captured note's job and each stretch's points are as given above.
+- Each job in a stretch, and each capture's points, lead-in included, are as given above.
 - A player's total is the points of the captures that they hold. The winners are exactly those with
   the best total, of the players who stayed.
 - Putting these into words is only tested, by reading back the text of whole games in every key.
+  That includes the sheet's `led`, and that the points listed for a player add up to their score.
 
 **Turns and rooms**
 
@@ -185,7 +188,7 @@ each follow the hints against three computers.
 
 | In src/ | Job |
 |-|-|
-| music, stretch, line | Notes and chords; explaining and scoring; capturing and stealing |
+| music, stretch, line | Notes and chords; explaining and scoring; captures, steals and lead-ins |
 | strategy | The best move, for hints and computers |
 | transposition, strategy_keys, secrecy | The proofs about keys, and about hidden cards and codes |
 | deck, seat_code, game, room | The cards; the codes; turns; who is told what |
