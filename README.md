@@ -95,8 +95,14 @@ Guesses at a code are unlimited. The server never slows or shuts out someone who
 
 ## What's proved, and what's only tested
 
-The proofs cover every line, hand and move. All but two begin at a room, once it's given a name and
-a command, and they say nothing of a call that panics.
+What follows is proved for every bass line, hand and move, except where it says "tested" or
+"checked". Three gaps apply throughout:
+
+- The proofs are about what a room does with a player's command. Reading what was typed, taking it
+  to the right room under the right name, and sending each reply to the right connection are only
+  tested.
+- The words that players read, including the sheet and the finished tune, are only tested.
+- It isn't proved that a command never stops with an internal error.
 
 **Captures**
 
@@ -108,7 +114,7 @@ a command, and they say nothing of a call that panics.
 - A move's chord takes the latest stretch that the rules allow it, for the player who laid it. That
   adds one capture, removes just the one that's reported as stolen, and changes no other.
 - A player loses a stretch only to a rival whose chord explains all of it and lowers the total
-  motion. That one change's motion is the fewest semitones is tested, for every two chords.
+  motion. Measuring the motion between two chords is only tested, though for every pair.
 - Shifting the line and the chord into another key doesn't change whether the chord captures, which
   beats it takes, whether it has a lead-in, whom it steals from, the notes' jobs or the capture's
   points. That a whole game goes the same way in another key is only tested.
@@ -118,8 +124,8 @@ a command, and they say nothing of a call that panics.
 - Each job in a stretch, and each capture's points, lead-in included, are as given above.
 - A player's total is the points of the captures that they hold. The winners are exactly those with
   the best total, of the players who stayed.
-- Putting these into words is only tested, by reading back the text of whole games in every key.
-  That includes the sheet's `led`, and that the points listed for a player add up to their score.
+- That the points listed for a player in the finished tune add up to their score is only tested, by
+  reading back the text of whole games in every key.
 
 **Turns and rooms**
 
@@ -128,61 +134,60 @@ a command, and they say nothing of a call that panics.
   accepts the same moves, at any turn. That it reports what the move would do is only tested.
 - A move replaces the cards that it played from the top of the deck, and leaves the other hands
   alone. That the deck never runs out is only tested.
-- A move or a skip gives the turn to the next player who hasn't left, and restarts the room's timer.
-  So does the leaving of the player whose turn it is, and the timer also restarts at each deal. A
-  skip is accepted exactly when it has run for two minutes of a rival's turn.
+- After a move or a skip, or when the player whose turn it is leaves, the turn goes to the next
+  player who hasn't left.
+- Each turn has its own timer. A skip is accepted exactly when a rival's turn has lasted two minutes
+  or more.
 - Leaving takes just that player out of the game, and leaves the line alone. So does skipping a
   player who is away, and any other skip takes nobody out. Once a game is over, leaving doesn't
   change who won it.
-- During a game, a room's names are exactly the players who haven't left, so a member always has a
-  seat. That whoever leaves, is cut off, shows, skips, tries or plays is a member is checked on
-  every call.
+- During a game, those in the room are exactly the players who haven't left. That whoever moves,
+  skips, leaves or asks to see cards is in the room is checked on every call.
 
 **Being away**
 
 - During a game, being cut off or coming back changes only whether that player is away. The cards,
-  captures, line, turn, timer and codes stay as they were.
+  captures, line, turn, timer and codes stay as they were. **This holds only while another person is
+  connected.** Otherwise the room goes, with its game. When a room goes is only tested.
 - A room accepts `rejoin` exactly when the name is that of a player who is still in its game, and
   the code is that seat's. Otherwise it always gives the same refusal, and stays as it was. The
   others are told only that the player is back.
 - When a game ends, those who are away leave the room, and nobody else does but a player who quit or
   was put out.
-- A connection that no longer holds its seat changes no room, by a command or by closing. That
-  `rejoin` takes the seat from the old connection, so that it answers to one at most, is only
-  tested. So is that a room goes when no person is connected.
+- Once a connection has lost its seat, neither its commands nor its closing changes any room. That
+  `rejoin` takes the seat from the old connection is only tested.
 
 **Computers and hints**
 
 - The move that a hint gives or a computer makes is the best move, as given above, and an easy
   computer's is the best of the easy ones. It's never refused.
-- A computer's move goes through the same code as anyone's, so all that's proved of a move holds for
-  it. The computers' moves come to an end, and no command ever finds a room waiting for a computer.
-  That each of their turns gets a move, told after the news that led to it, is only tested.
+- A computer's move keeps the same rules as anyone's, and a game never waits for a computer. It's
+  only tested that each of its turns gets a move, and that players are told of those moves in order
+  and see nothing of its hand.
 - A computer has no code, is never away, and its seat can't be rejoined.
 - `invite` is accepted exactly when `join` would be. `dismiss` is accepted exactly when no game is
   on and the name is a computer's, and takes out only that computer.
 - A hint is given exactly on its player's own turn, and changes no card, score, turn or timer. The
   others are told only that there was one, and only of a turn's first.
 - Shifting the key, the line and the hand shifts the best move by as much, at either level.
-- The words of a hint, and the mark on a computer's score, are only tested.
 
 **Secret cards and codes**
 
-- Nothing that a room tells a player, not even a refusal, depends on a rival's code or unplayed
-  cards, or on the undrawn ones, except that `rejoin` shows whether a guess at a code was right.
-  That's proved for joining, leaving, being cut off, `rejoin`, `invite`, `dismiss`, `start`, `show`,
-  `skip`, `hint`, `try` and `play`, and a new command needs its own proof in src/secrecy.stet. It
-  says nothing of timing, or of what you can guess from the move that a rival or a computer chooses.
+- Nothing that a room tells you, not even a refusal, gives away a rival's code, a rival's unplayed
+  cards or the undrawn ones, except that `rejoin` shows whether a guess at a code was right. The
+  proof leaves out what you could guess from timing, or from the moves that others choose.
+- That's proved separately for joining, leaving, being cut off, `rejoin`, `invite`, `dismiss`,
+  `start`, `show`, `skip`, `hint`, `try` and `play`. A new command needs its own proof in
+  src/secrecy.stet.
 - A computer's choice of move depends on no cards but its own and those that have been played.
 - A deal gives each seat the next five notes and three chords of its deck, so none is dealt twice.
-- That the deck is well shuffled, and that codes are random and new at each deal, is only tested. So
-  is that each notice and refusal reaches only its own player's connection. Another test replays
-  whole games between people with every unseen card and code changed.
+- It's only tested that the deck has the right cards and is well shuffled, and that codes are random
+  and new at each deal.
 
-Reading commands, refusing long lines, spelling, the cards in the deck, keeping rooms apart, and
-connections are only tested too. test/run.stet plays fifty four-player games at once against the
-built server, and every player in them pastes a huge line and rejoins. Then fifty lone students
-each follow the hints against three computers.
+One test replays whole games between people with every unseen card and code changed. Another,
+test/run.stet, plays fifty four-player games at once against the built server, and every player in
+them pastes a huge line and rejoins. Then fifty lone students each follow the hints against three
+computers.
 
 ## The code
 
