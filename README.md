@@ -87,7 +87,9 @@ Guesses at a code are unlimited. The server never slows or shuts out someone who
 - **Lead-ins.** If the beat just before a captured stretch is free, and its note is one or two
   semitones from the stretch's first, it's that capture's *lead-in*, as Eb is in Eb D F A under Dm7.
   The sheet marks it `led`. It isn't one of the three beats, but it belongs to the capture, so it's
-  no longer free. It's lost with a stolen stretch, and the thief gets a lead-in by the same rule.
+  no longer free. A later chord can't take it, except by stealing that capture. So on C E G F Ab C,
+  once Fm7 has F Ab C with the G as its lead-in, Cmaj7 can't capture C E G. A lead-in is lost with a
+  stolen stretch, and the thief gets one by the same rule.
 - **Scoring.** A root, third, fifth or seventh scores 1. An outside note scores 2, whether it's
   *passing* (steps in and out in one direction), a *neighbor* (steps away and back) or an *approach*
   (any other), and so does a lead-in. A stretch that begins on its root scores 1 more, with or
