@@ -803,3 +803,35 @@ test "no command gets in between a move and the computer's answer" with scenario
     }
   })
 }
+
+test "quit, skip and start do nothing if a word follows them" with scenarios {
+  with_server(() => {
+    _ = receive("cy")
+    for verb in ["quit", "skip", "start"] {
+      expect send("cy", "{verb} now\n") == "Sorry, write that as: {verb}.\n"
+    }
+
+    gather("blue", pair)
+    expect send("ann", "start over\n") == "Sorry, write that as: start.\n"
+    expect send("ann", "start\n").starts_with("A new tune")
+    _ = receive("bob")
+    shown = send("bob", "show\n")
+    expect send("bob", "quit stalling, ann\n") == "Sorry, write that as: quit.\n"
+    wait(2m)
+    expect send("bob", "skip cy\n") == "Sorry, write that as: skip.\n"
+    expect send("bob", "show\n") == shown and receive("ann") == ""
+
+    expect send("bob", "help me\n").starts_with("join ROOM NAME")
+    expect send("bob", "QUIT  \n") == "Goodbye.\n"
+    expect receive("ann").starts_with("bob leaves.\n")
+  })
+}
+
+test "a connection that ends partway through a line hasn't quit" with scenarios {
+  with_server(() => {
+    deal(pair)
+    expect send("bob", "quit") == ""
+    close("bob")
+    expect receive("ann") == "bob is away.\n"
+  })
+}
