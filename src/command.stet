@@ -43,7 +43,24 @@ pub const help_text = """
 
   """
 
+// How many words it takes to say a command. It's none for those that only ask to see something,
+// after which any words may follow.
+spec fn word_count(command: Command) -> Int? {
+  match command {
+    :help | :rules | :act(:show) | :act(:hint) => none
+    :nothing => 0
+    :quit | :act(:start) | :act(:skip) => 1
+    :act(:dismiss(_)) | :act(:invite(_, :full)) => 2
+    :act(:play(move)) | :act(:preview(move)) => if move.chord is none { 2 } else { 3 }
+    :join(_, _) | :act(:invite(_, :easy)) => 3
+    :rejoin(_, _, _) => 4
+  }
+}
+
 pub fn parse(line: Str) -> Command fails Refusal {
+  // Nothing is done for a line that has a word left over, since its typist meant something else.
+  claim if succeeds and word_count(result) is some(count) { line.words().list().size == count }
+
   words = line.words().list()
   verb = words.first() else return :nothing
   arguments = words[1..]
