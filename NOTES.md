@@ -74,6 +74,8 @@ None.
   one, and one that its player rejoins isn't.
 - Room and player names are 1 to 10 ASCII letters or digits, and case doesn't tell them apart.
   There are no passwords or hosts, so anyone who knows a room's name can join it.
+- `quit`, `skip` and `start` are refused if any word follows them, in a room or not. Words after
+  `help`, `rules`, `show` and `hint` are ignored.
 - A chord's suffix is case-sensitive, since CM7 is Cmaj7 and not Cm7.
 - A line of over 256 bytes is refused once, without waiting for its end, and none of it is carried
   out.

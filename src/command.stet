@@ -67,7 +67,10 @@ pub fn parse(line: Str) -> Command fails Refusal {
   match verb.lower_ascii() {
     "help" => :help
     "rules" => :rules
-    "quit" => :quit
+    "quit" => {
+      if not arguments.is_empty() { fail Refusal.usage("quit") }
+      :quit
+    }
     "join" => {
       [room, name] = arguments else fail Refusal.usage("join ROOM NAME")
       :join(parse_name(room.lower_ascii()), parse_name(name))
@@ -81,9 +84,15 @@ pub fn parse(line: Str) -> Command fails Refusal {
       [name] = arguments else fail Refusal.usage("dismiss NAME")
       :act(:dismiss(name))
     }
-    "start" => :act(:start)
+    "start" => {
+      if not arguments.is_empty() { fail Refusal.usage("start") }
+      :act(:start)
+    }
     "show" => :act(:show)
-    "skip" => :act(:skip)
+    "skip" => {
+      if not arguments.is_empty() { fail Refusal.usage("skip") }
+      :act(:skip)
+    }
     "hint" => :act(:hint)
     "play" => :act(:play(parse_move(arguments)))
     "try" => {
