@@ -835,3 +835,18 @@ test "a connection that ends partway through a line hasn't quit" with scenarios 
     expect receive("ann") == "bob is away.\n"
   })
 }
+
+test "easy alone is no name for a computer, and an easy one is marked as such" with scenarios {
+  with_server(() => {
+    gather("blue", ["ann"])
+    for word in ["easy", "EASY"] {
+      expect send("ann", "invite {word}\n")
+        == "Sorry, write that as: invite NAME, or invite NAME easy.\n"
+    }
+
+    expect send("ann", "invite max easy\n") == "max (easy computer) joins. In the room: ann, max.\n"
+    expect send("ann", "invite zed\n") == "zed (computer) joins. In the room: ann, max, zed.\n"
+    expect send("ann", "start\n")
+      .contains("\nScore: ann 0, max 0 (easy computer), zed 0 (computer)\n")
+  })
+}
