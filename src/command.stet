@@ -61,6 +61,11 @@ pub fn parse(line: Str) -> Command fails Refusal {
   // Nothing is done for a line that has a word left over, since its typist meant something else.
   claim if succeeds and word_count(result) is some(count) { line.words().list().size == count }
 
+  // Whoever says easy gets an easy computer or none, and nobody else gets one.
+  claim if succeeds and result is :act(:invite(_, level)) {
+    (level is :easy) == line.words().list()[1..].any(word => word.equals_no_case_ascii("easy"))
+  }
+
   words = line.words().list()
   verb = words.first() else return :nothing
   arguments = words[1..]

@@ -326,6 +326,29 @@ test "a computer's steal is told like anyone's, and an easy one captures instead
   ]
 }
 
+test "wherever a computer is marked, from its invitation to the tune, the mark gives its level" {
+  levels = [each(Level.all), each(Level.all), each(Level.all)]
+  var room = room_of(["ann"]), notices = List<Notice>()
+  for at, level in levels { notices += room.invite("m{at}", level) }
+  notices += room.deal(robot.seeded_deck(1, 0))
+  while room.current() is some(current) {
+    notices += room.play("ann", robot.greedy_move(current), now())
+    notices += room.play_computers(now())
+  }
+
+  // The finished tune keeps a level, even once another computer has the name.
+  _ = room.dismiss("m0")
+  _ = room.invite("m0", each(Level.all))
+  notices += room.show("ann")
+
+  marked = told(notices, "ann").split_in(ascii_set(",\n")).filter(part => part.contains("computer"))
+  expect marked.size == 3 + 3 * 14  // The invitations, and then twelve turns and two tunes.
+  for part in marked {
+    at = part.cut('m').1?.first_bytes(1).to_int() else panic("it reads: {part}")
+    expect part.contains(if levels[at] is :easy { " (easy computer)" } else { " (computer)" })
+  }
+}
+
 test "a computer has no code, and the one that was drawn for its seat is refused" {
   var room = room_of(["ann"])
   _ = room.invite("max", :full)
