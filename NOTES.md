@@ -64,8 +64,9 @@ None.
   all get the same refusal. So does a computer's name, since it has no code.
 - Between games, anyone in a room may invite or dismiss a computer. It takes a seat and a name as if
   it had joined, and stays from game to game. The score marks it, even after it's dismissed.
-- `invite` checks its form before the name, and `easy` may be in either case. `dismiss` treats a
-  misspelled name like any that isn't a computer's.
+- `invite` checks its form before the name, and `easy` may be in either case. `invite easy` is
+  refused, but `invite easy easy` gives an easy computer of that name. `dismiss` treats a misspelled
+  name like any that isn't a computer's.
 - A computer moves as soon as the turn reaches it, so it's never skipped. The news before its move
   ends with "Waiting for max.", as it would for anyone.
 - A hint is refused out of turn, or with no game on, as `play` is. It doesn't restart the two

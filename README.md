@@ -53,7 +53,8 @@ stolen one's in a steal, lead-ins included. Ties go, in this order, to:
 3. maj7, then 7, m7 and m7b5.
 
 An easy computer plays the best of the moves that steal nothing and whose stretch, if any, begins on
-the chord's root. It may have a lead-in.
+the chord's root. It may have a lead-in. It's marked "(easy computer)" as it joins and in the score,
+where a full-strength one is marked "(computer)".
 
 ## If you're cut off
 

@@ -110,7 +110,7 @@ pub fn parse(line: Str) -> Command fails Refusal {
 
 fn parse_invitation(words: [Str]) -> Action fails Refusal {
   match words {
-    [name] => :invite(parse_name(name), :full)
+    [name] if not name.equals_no_case_ascii("easy") => :invite(parse_name(name), :full)
     [name, level] if level.equals_no_case_ascii("easy") => :invite(parse_name(name), :easy)
     else => fail Refusal.usage("invite NAME, or invite NAME easy")
   }
@@ -133,7 +133,8 @@ expect parse("join blue a\u{1b}c") fails :bad_name
 expect parse("join blue abcdefghijk") fails :bad_name
 expect parse("REJOIN Blue Bob k7qm2xpd") == :rejoin("blue", "Bob", "k7qm2xpd")
 expect parse(each("rejoin blue bob", "rejoin blue bob K7QM 2XPD")) fails :usage(_)
-expect parse("invite easy") == :act(:invite("easy", :full))
+expect parse(each("invite easy", "invite Easy")) fails :usage(_)
+expect parse("invite easy easy") == :act(:invite("easy", :easy))
 expect parse("INVITE Max Easy") == :act(:invite("Max", :easy))
 expect parse(each("invite m*x", "invite m*x easy")) fails :bad_name
 

@@ -17,7 +17,10 @@ pub type Name = Text
   where 1 <= it.size <= 10 and it.bytes.all(byte => byte.is_letter() or byte.is_digit())
 
 // How well a computer plays. An easy one never steals, and captures only from a chord's root.
-pub type Level = full | easy
+pub table Level | mark: Str {
+  full          | "(computer)"
+  easy          | "(easy computer)"
+}
 
 // A player who is away has no connection, but is still in the game. Only a computer has a level.
 pub data Player { name: Name, level: Level? = none, has_left: Bool = false, is_away: Bool = false }

@@ -673,7 +673,7 @@ test "a computer takes a seat and a name until it's dismissed" with scenarios {
     expect receive("ann").ends_with("Kit, bob.\nKit leaves.\n")
     gather("blue", ["Kit"])
     expect send("Kit", "dismiss Kit\n") == "Sorry, no computer here has that name.\n"
-    expect send("Kit", "start\n").contains("\nScore: ann 0, zed 0 (computer), bob 0, Kit 0\n")
+    expect send("Kit", "start\n").contains("\nScore: ann 0, zed 0 (easy computer), bob 0, Kit 0\n")
   })
 }
 

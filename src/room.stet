@@ -181,7 +181,7 @@ pub fn Room.invite(edit self, name: Name, level: Level) -> List<Notice> fails Re
 
   @add_name(name)
   @computers[name] = level
-  @tell_all("{name} (computer) joins. In the room: {@names.join(", ")}.\n")
+  @tell_all("{name} {level.mark} joins. In the room: {@names.join(", ")}.\n")
 }
 
 pub fn Room.dismiss(edit self, typed_name: Str) -> List<Notice> fails Refusal {

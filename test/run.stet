@@ -91,7 +91,9 @@ fn practice(port: net.Port, room: Int) {
 
   _ = read_to(edit client, ["The finished tune"])
   score = last_field(read_to(edit client, ["Score: "]), "Score: ")
-  if score.count("(computer)") != 3 { panic("the score doesn't mark the computers") }
+  if score.count("(computer)") != 2 or score.count("(easy computer)") != 1 {
+    panic("the score doesn't mark the computers")
+  }
 }
 
 // Plays the first move that captures, or else the first note.
