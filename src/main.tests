@@ -850,3 +850,48 @@ test "easy alone is no name for a computer, and an easy one is marked as such" w
       .contains("\nScore: ann 0, max 0 (easy computer), zed 0 (computer)\n")
   })
 }
+
+fn wait_until(time: MonotonicTime) { wait(time - Clock.monotonic()) }
+
+test "a skip just after a cut costs only the turn, and the next one puts the player out"
+    with scenarios {
+  does_ann_rejoin = each(true, false)
+  with_server(() => {
+    gather("blue", ["ann", "bob", "cy"])
+    code = code_in(send("ann", "start\n"), "ann")
+    began = Clock.monotonic()
+    wait_until(began + 119s)
+    close("ann")
+    wait_until(began + 120s)
+    reply = send("bob", "skip\n")
+    expect reply.contains("\nScore: ann 0 (away), bob 0, cy 0\n")
+    expect receive("cy").ends_with("ann is away.\nbob skips ann's turn.\nWaiting for bob.\n")
+
+    if not does_ann_rejoin {
+      for name in ["bob", "cy"] { _ = send(name, "play {first_note(name)}\n") }
+      wait(2m)
+      expect send("cy", "skip\n") == "cy skips ann's turn.\nann leaves.\nWaiting for bob.\n"
+    }
+
+    expect rejoin("ann", "blue ann {code}")
+      .starts_with(if does_ann_rejoin { "ann is back.\n" } else { no_seat })
+  })
+}
+
+test "the two minutes away are counted from the latest cut" with scenarios {
+  (time, news) = each((219s, ""), (220s, "ann leaves.\n"))
+  with_server(() => {
+    gather("blue", ["ann", "bob", "cy"])
+    code = code_in(send("ann", "start\n"), "ann")
+    began = Clock.monotonic()
+    wait_until(began + 10s)
+    close("ann")
+    wait_until(began + 90s)
+    expect rejoin("ann", "blue ann {code}").starts_with("ann is back.\n")
+    wait_until(began + 100s)
+    close("ann")
+    _ = receive("cy")
+    wait_until(began + time)
+    expect send("cy", "skip\n") == "cy skips ann's turn.\n{news}Waiting for bob.\n"
+  })
+}
