@@ -217,3 +217,58 @@ fn Club.expect_no_wait(edit self) {
     }
   }
 }
+
+// How long nothing happens before a step. These add up to each limit, and to just short of it.
+table Pause     | length: Duration {
+  instant       | 0s
+  moment        | 1ms
+  nearly_a_turn | 2m - 1ms
+  turn          | 2m
+}
+
+// A step, drawn so that room blue's first three people often lose their connections and turns.
+type Event = cut_off(Regular) | rejoin(Regular) | skip(Regular) | other(Step)
+type Regular = Int where 0 <= it < 3
+
+fn Event.step(self) -> Step {
+  match self {
+    :cut_off(who) => :leave(who, :cut_off)
+    :rejoin(who) => :rejoin(who)
+    :skip(who) => :skip(who)
+    :other(step) => step
+  }
+}
+
+// Who is in room blue's game, if one is on.
+fn Club.players(self) -> List<Name>? {
+  place = try @rooms.get("blue")
+  if place.is_playing() { place.names } else { none }
+}
+
+test "only a quit, or a skip after two minutes away, puts a player out of a game that goes on" (
+  events: List<(Pause, Event)>,
+) {
+  var state = Club {}, cut_at = Map<Name, MonotonicTime>()
+  for step in [Step.join(0), :join(1), :join(2), :invite(0, 3, :easy), :start(0)] {
+    state.take_step(step)
+  }
+
+  for (pause, event) in events {
+    _ = tasks.sleep(pause.length)
+    step = event.step()
+    actor = member(step.who())
+    was_connected = state.sessions.has(actor)
+    before = state.players()
+    state.take_step(step) catch _ {}
+    if actor.room != "blue" { continue }
+    if was_connected and step is :leave(_, :cut_off) { cut_at[actor.name] = Clock.monotonic() }
+    if state.sessions.has(actor) { cut_at.swap_remove(actor.name) }
+
+    after = state.players() else continue
+    for name in (before else continue).filter(name => not after.has(name)) {
+      has_quit = step is :leave(_, :quit) and name == actor.name
+      was_long_away = cut_at.get(name) is some(cut) and Clock.monotonic() - cut >= 2m
+      expect has_quit or (step is :skip(_) and was_long_away)
+    }
+  }
+}

@@ -124,7 +124,7 @@ spec fn Room.has_code(self, name: Name, code: Str) -> Bool {
 
 pub fn Room.new(title: Name) -> Room { Room { title } }
 
-fn Room.is_playing(self) -> Bool { @latest is some(latest) and not latest.board.is_over() }
+pub fn Room.is_playing(self) -> Bool { @latest is some(latest) and not latest.board.is_over() }
 
 // The people in the room who aren't away.
 pub fn Room.connected(self) -> List<Name> {
