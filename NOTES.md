@@ -27,6 +27,7 @@ None.
 15. A lead-in always moves by step to the first note of its capture's stretch.
 16. My score is the sum of the points that the finished tune lists for me.
 17. In another key, the same beats are lead-ins.
+18. Only a plain `quit`, or a skip after two minutes away, puts me out of a game that goes on.
 
 ## Other rules that a player would notice
 
@@ -51,8 +52,9 @@ None.
   is left, the game ends. A computer counts as a player.
 - A player whose connection ends in any other way during a game is away. They keep their seat, their
   turn waits for them, and they can win. Between games, they just leave the room.
-- Going away and coming back don't restart the two minutes. Skipping a player who is away puts them
-  out, as `quit` would, and the others read of the skip and then that the player leaves.
+- Going away and coming back don't restart a turn's two minutes. Time away is counted from the
+  latest cut, whoever's turn it was. A skip that puts a player out does so as `quit` would, and the
+  others read of the skip and then that the player leaves.
 - When a game ends, whoever is away is no longer in the room. Nobody is told, and the finished tune
   doesn't mark them.
 - A lost connection counts as connected until the server sees it end, which can take the hour. Till

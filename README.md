@@ -65,8 +65,9 @@ while your old connection still looks open, and closes that one.
 
 There are two limits:
 
-- Your turn waits for you, but after its usual two minutes a rival may `skip` it. If you're away
-  then, you're out of the game.
+- Your turn waits for you, but after its usual two minutes a rival may `skip` it. If by then
+  you've been away for two minutes or more, without a break, you're out of the game. Otherwise you
+  lose just the turn.
 - A room goes, with its game and its computers, once no person is connected to it. So if all of its
   people are cut off at once, the game is lost.
 

@@ -23,12 +23,19 @@ pub table Level | mark: Str {
 }
 
 // A player who is away has no connection, but is still in the game. Only a computer has a level.
-pub data Player { name: Name, level: Level? = none, has_left: Bool = false, is_away: Bool = false }
+pub data Player {
+  name: Name,
+  level: Level? = none,
+  has_left: Bool = false,
+  away_since: MonotonicTime? = none,
+}
+
+pub fn Player.is_away(self) -> Bool { @away_since is not none }
 
 pub fn Player.is_connected(self) -> Bool {
-  claim result == not (@level is not none or @has_left or @is_away)
+  claim result == not (@level is not none or @has_left or @away_since is not none)
 
-  @level is none and not @has_left and not @is_away
+  @level is none and not @has_left and not @is_away()
 }
 
 // All that every player may see.
@@ -95,9 +102,9 @@ pub fn Board.is_over(self) -> Bool {
 }
 
 pub fn Board.is_away(self, name: Name) -> Bool {
-  claim result == any player in @players { player.name == name and player.is_away }
+  claim result == any player in @players { player.name == name and player.away_since is not none }
 
-  @players.any(player => player.name == name and player.is_away)
+  @players.any(player => player.name == name and player.is_away())
 }
 
 // The player stayed, and nobody who stayed has more points.
@@ -245,9 +252,9 @@ pub fn Game.pass_turn(edit self) {
 }
 
 // The game is as it was, cards and all, except that this seat's player is now away, or is back.
-pub spec fn Game.is_only_marked(self, before: Game, seat: Int, is_away: Bool) -> Bool {
+pub spec fn Game.is_only_marked(self, before: Game, seat: Int, away_since: MonotonicTime?) -> Bool {
   before.board.players.get(seat) is some(player)
-    and @board.players == before.board.players.with_item_at(seat, Player { ..player, is_away })
+    and @board.players == before.board.players.with_item_at(seat, Player { ..player, away_since })
     and @board.line == before.board.line
     and @board.turn == before.board.turn
     and @board.key == before.board.key
@@ -255,10 +262,10 @@ pub spec fn Game.is_only_marked(self, before: Game, seat: Int, is_away: Bool) ->
     and @pile == before.pile
 }
 
-pub fn Game.set_away(edit self, seat: Seat, is_away: Bool) {
-  claim @is_only_marked(old self, seat, is_away)
+pub fn Game.set_away_since(edit self, seat: Seat, away_since: MonotonicTime?) {
+  claim @is_only_marked(old self, seat, away_since)
 
-  @board.players[seat].is_away = is_away
+  @board.players[seat].away_since = away_since
 }
 
 // The player's captures stay on the line, and can still be stolen.
@@ -266,7 +273,7 @@ pub fn Game.leave(edit self, seat: Seat) {
   claim @board.players == (old @board.players).with_item_at(seat, Player {
     ..(old @board.players)[seat],
     has_left: true,
-    is_away: false,
+    away_since: none,
   })
 
   claim if seat == old @board.turn {
@@ -278,7 +285,7 @@ pub fn Game.leave(edit self, seat: Seat) {
   claim @board.line == old @board.line and @board.key == old @board.key and @hands == old @hands
 
   @board.players[seat].has_left = true
-  @board.players[seat].is_away = false
+  @board.players[seat].away_since = none
   if seat == @board.turn { @board.turn = @board.next_seat() }
 }
 

@@ -518,7 +518,8 @@ test "a seat moves from a connection that's still open, as often as it's asked" 
   })
 }
 
-test "coming and going doesn't put off a skip, which puts an absent player out" with scenarios {
+test "coming and going doesn't put off a skip, and a long absence puts a player out"
+    with scenarios {
   with_server(() => {
     deal(["ann", "bob", "cy"])
     code = code_of("bob")
@@ -534,13 +535,18 @@ test "coming and going doesn't put off a skip, which puts an absent player out" 
     wait(began + 119s - Clock.monotonic())
     expect send("cy", "skip\n") == "Sorry, a player gets two minutes before they can be skipped.\n"
     wait(began + 120s - Clock.monotonic())
+    expect send("cy", "skip\n").starts_with("cy skips bob's turn.\n\n")
+
+    for name in ["cy", "ann"] { _ = send(name, "play {first_note(name)}\n") }
+    wait(2m)
+    _ = receive("cy")
     reply = send("cy", "skip\n")
     expect reply.starts_with("cy skips bob's turn.\nbob leaves.\n")
     expect reply.contains("\nScore: ann 0, bob 0 (left), cy 0\n")
 
     for at, name in ["cy", "ann", "cy", "ann"] {
       note = first_note(name)
-      expect send(name, "play {note}\n").starts_with("{name} plays {note} on beat {at + 2}.\n")
+      expect send(name, "play {note}\n").starts_with("{name} plays {note} on beat {at + 4}.\n")
     }
 
     expect rejoin("bob", "blue bob {code}") == no_seat

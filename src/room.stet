@@ -10,7 +10,8 @@ import ./screen
 import ./seat_code { SeatCode }
 import ./strategy
 
-const thinking_time = 2m  // After this, a rival may skip the player's turn.
+const thinking_time = 2m   // After this, a rival may skip the player's turn.
+const time_to_return = 2m  // A skip puts out a player who has been away for this long.
 
 pub data Notice { to: Name, text: Text }
 
@@ -36,7 +37,7 @@ pub type Room {
   claim if @latest is some(latest) and not latest.board.is_over() {
     every seat, player in latest.board.players {
       player.level == @computers.get(player.name)
-        and if player.level is not none { @codes[seat] is none and not player.is_away }
+        and if player.level is not none { @codes[seat] is none and not player.is_away() }
     }
   }
 
@@ -86,7 +87,7 @@ spec fn has_dropped_out(name: Name, before: [Player], after: [Player]) -> Bool {
     after[seat].name == player.name
       and after[seat].level == player.level
       and after[seat].has_left == (player.has_left or player.name == name)
-      and after[seat].is_away == (player.is_away and player.name != name)
+      and after[seat].away_since == if player.name == name { none } else { player.away_since }
   }
 }
 
@@ -98,15 +99,18 @@ spec fn was_away_at_end(before: Room, after: Room, name: Name) -> Bool {
     and latest.board.is_away(name)
 }
 
-spec fn waits_for_away(board: Board) -> Bool { board.players.get(board.turn)?.is_away == true }
+// The player whose turn it is has been away for two minutes or more.
+spec fn waits_for_long_away(board: Board, now: MonotonicTime) -> Bool {
+  board.players.get(board.turn)?.away_since is some(since) and now - since >= 2m
+}
 
-// Nothing has changed but whether this player is away.
-spec fn is_only_marked(before: Room, after: Room, name: Name, is_away: Bool) -> Bool {
+// Nothing has changed but whether this player is away, and since when.
+spec fn is_only_marked(before: Room, after: Room, name: Name, away_since: MonotonicTime?) -> Bool {
   after == Room { ..before, latest: after.latest }
     and before.latest is some(was)
     and after.latest is some(latest)
     and any seat, player in was.board.players {
-      player.name == name and latest.is_only_marked(was, seat, is_away)
+      player.name == name and latest.is_only_marked(was, seat, away_since)
     }
 }
 
@@ -276,13 +280,13 @@ pub fn Room.cut_off(edit self, name: Name, now: MonotonicTime) -> List<Notice> {
   require @names.has(name), not @computers.has(name)
 
   claim if (old self).is_playing() {
-    is_only_marked(old self, self, name, true)
+    is_only_marked(old self, self, name, now)
   } else {
     @names == (old @names).filter(other => other != name) and @latest == old @latest
   }
 
   edit current = @current() else return @leave(name, now)
-  current.set_away(seat_of(current.board, name), true)
+  current.set_away_since(seat_of(current.board, name), now)
   @tell_all("{name} is away.\n")
 }
 
@@ -300,7 +304,7 @@ pub fn Room.rejoin(edit self, typed_name: Str, code: Str) -> (Name, List<Notice>
     name.equals_no_case_ascii(typed_name)
       and not @computers.has(name)
       and (old self).has_code(name, code)
-      and is_only_marked(old self, self, name, false)
+      and is_only_marked(old self, self, name, none)
       and every notice in notices { notice.to == name or notice.text == "{name} is back.\n" }
   }
 
@@ -309,7 +313,7 @@ pub fn Room.rejoin(edit self, typed_name: Str, code: Str) -> (Name, List<Notice>
   seat = seat_of(current.board, name)
   own_code = @codes[seat] else fail Refusal.no_seat
   if not sha256.constant_time_eq(own_code, code.upper_ascii()) { fail Refusal.no_seat }
-  current.set_away(seat, false)
+  current.set_away_since(seat, none)
   (name, @tell_all("{name} is back.\n") + @show(name))
 }
 
@@ -462,14 +466,14 @@ fn Room.computer_move(self) -> (Name, Move)? {
   (player.name, strategy.best_move(current.board, current.hand(current.board.turn), level))
 }
 
-spec fn news_of_skip(name: Name, board: Board) -> Str {
+spec fn news_of_skip(name: Name, board: Board, now: MonotonicTime) -> Str {
   slow = board.players.get(board.turn)?.name else return ""
   skipped = "{name} skips {slow}'s turn.\n"
-  if waits_for_away(board) { "{skipped}{slow} leaves.\n" } else { skipped }
+  if waits_for_long_away(board, now) { "{skipped}{slow} leaves.\n" } else { skipped }
 }
 
 // No clock runs by itself, so a class can stop to talk, but one absent player can't block a game.
-// Skipping a player who is away puts them out, so that nobody waits for them twice.
+// Skipping a player who has long been away puts them out, so that nobody keeps waiting for them.
 pub fn Room.skip(edit self, name: Name, now: MonotonicTime) -> List<Notice> fails Refusal {
   require @names.has(name)
 
@@ -490,11 +494,11 @@ pub fn Room.skip(edit self, name: Name, now: MonotonicTime) -> List<Notice> fail
     fails :too_soon
   }
 
-  // A player who is away drops out. Any other loses only the turn.
+  // A player who has been away for two minutes drops out. Any other loses only the turn.
   claim if succeeds {
     old @latest is some(before)
       and @latest is some(after)
-      and if waits_for_away(before.board) {
+      and if waits_for_long_away(before.board, now) {
         slow = before.board.players[before.board.turn].name
         has_dropped_out(slow, before.board.players, after.board.players)
           and after.board.is_next_after(before.board.turn, after.board.turn)
@@ -508,16 +512,19 @@ pub fn Room.skip(edit self, name: Name, now: MonotonicTime) -> List<Notice> fail
   }
 
   claim if succeeds and old @latest is some(before) {
-    @latest is some(after) and is_announced(result, after, news_of_skip(name, before.board))
+    @latest is some(after) and is_announced(result, after, news_of_skip(name, before.board, now))
   }
 
   has_had_time = @turn is some(turn) and now - turn.began >= thinking_time
   edit current = @current() else fail Refusal.no_game
-  slow = current.board.players[current.board.turn].name
-  if slow == name { fail Refusal.own_turn }
+  slow = current.board.players[current.board.turn]
+  if slow.name == name { fail Refusal.own_turn }
   if not has_had_time { fail Refusal.too_soon }
-  news = "{name} skips {slow}'s turn.\n"
-  if current.board.is_away(slow) { return @leave(slow, now, cause: news) }
+  news = "{name} skips {slow.name}'s turn.\n"
+  if slow.away_since is some(since) and now - since >= time_to_return {
+    return @leave(slow.name, now, cause: news)
+  }
+
   current.pass_turn()
   notices = announce(current, news)
   @turn = Turn { began: now }

@@ -215,6 +215,16 @@ test "a skip puts out a player who is away, and costs a connected one only the t
   expect room.names == ["ann"]
 }
 
+test "a player who is skipped before two minutes away keeps their seat, and is still away" {
+  (time_away, news, mark) = each((2m - 1ms, "", "away"), (2m, "ann leaves.\n", "left"))
+  var room = room_of(["ann", "bob", "cy"])
+  _ = room.deal(rigged_deck())
+  _ = room.cut_off("ann", now() + 1m)
+  notices = room.skip("cy", now() + 1m + time_away)
+  expect told(notices, "cy") == "cy skips ann's turn.\n{news}Waiting for bob.\n"
+  expect told(notices, "bob").contains("\nScore: ann 0 ({mark}), bob 0, cy 0\n")
+}
+
 test "a hint gives the best move, and the others hear only of a turn's first" {
   var room = room_of(["ann", "bob"])
   _ = room.deal(cards.stacked("D C F G A  E E E E E  B", "Dm7 G7 Fmaj7"))

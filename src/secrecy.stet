@@ -171,7 +171,7 @@ pub fn Twins.skip_reveals_nothing(edit self, name: Name, now: MonotonicTime) -> 
   prove @have_same_own_secrets()
   prove sound_alike(in_a, in_b, @viewer) by {
     if in_a is :told(_) and before.a.latest is some(was) {
-      announcements_sound_alike(self, in_a, in_b, news_of_skip(name, was.board))
+      announcements_sound_alike(self, in_a, in_b, news_of_skip(name, was.board, now))
     }
   }
 

@@ -111,7 +111,7 @@ pub fn changes(board: Board) -> Text {
 pub fn scores(board: Board) -> Text {
   var entries = List<Text>()
   for seat, player in board.players {
-    is_away = player.is_away and not board.is_over()
+    is_away = player.is_away() and not board.is_over()
     kind = if player.level is some(level) { " {level.mark}" } else { "" }
     mark = if player.has_left { " (left)" } else if is_away { " (away)" } else { "" }
     entries.push("{player.name} {board.line.score(seat)}{kind}{mark}")
