@@ -901,3 +901,75 @@ test "the two minutes away are counted from the latest cut" with scenarios {
     expect send("cy", "skip\n") == "cy skips ann's turn.\n{news}Waiting for bob.\n"
   })
 }
+
+// Plays a game's first beats, with a note alone on each, and reads all that the players are told.
+fn play_notes(names: [Str], beats: Int) {
+  for beat in 0..beats {
+    name = names[beat % names.size]
+    _ = send(name, "play {first_note(name)}\n")
+  }
+
+  for name in names { _ = receive(name) }
+}
+
+test "a code lasts from game to game, and takes the seat from a dead connection" with scenarios {
+  rejoins_first = each(true, false)
+  with_server(() => {
+    names = ["ann", "bob", "cy", "di"]
+    deal(names)
+    code = code_of("bob")
+    play_notes(names, 48)
+    if not rejoins_first { _ = send("ann", "start\n") }
+    for name in names { _ = receive(name) }
+    shown = send("bob", "show\n")
+    expect shown.starts_with("\nThe finished tune") == rejoins_first
+
+    expect rejoin("new", "blue bob {code}") == "bob is back.\n{shown}"
+    for name in ["ann", "cy", "di"] { expect receive(name) == "bob is back.\n" }
+    farewell = write_bytes("bob", "", 1s)
+    expect farewell.bytes() == moved and farewell.is_closed()
+    close("bob")
+
+    if rejoins_first {
+      expect send("ann", "start\n").contains("Turns go: bob, cy, di, ann.")
+      expect code_in(receive("new"), "bob") == code
+    }
+
+    expect send("new", "play {first_note("new")}\n").starts_with("bob plays ")
+  })
+}
+
+test "a code ends when its player leaves the room, and a namesake gets another" with scenarios {
+  exit = each("quit", "away at the end", "cut off between games")
+  with_server(() => {
+    names = ["bob", "ann"]
+    deal(names)
+    code = code_of("bob")
+    play_notes(names, 47)
+    if exit == "away at the end" { close("bob") }
+    expect send("ann", "play {first_note("ann")}\n").contains("The finished tune")
+    if exit == "quit" { _ = send("bob", "quit\n") }
+    if exit == "cut off between games" { close("bob") }
+    expect rejoin("old", "blue bob {code}") == no_seat
+
+    expect send("new", "join blue bob\n").ends_with("bob joins. In the room: ann, bob.\n")
+    expect rejoin("old", "blue bob {code}") == no_seat
+    expect code_in(send("new", "start\n"), "bob") != code
+    expect rejoin("old", "blue bob {code}") == no_seat
+  })
+}
+
+test "a rejoin that races with the next deal gets the seat and the cards" with scenarios {
+  with_server(() => {
+    deal(pair)
+    code = code_of("ann")
+    _ = send("bob", "quit\n")
+    gather("blue", ["cy"])
+    _ = receive("new")
+    lines = ["rejoin blue ann {code}\n", "start\n"]
+    replies = simulate(only: [], () => tasks.map_index(2, i => send(["new", "cy"][i], lines[i])))
+    expect replies[0].starts_with("ann is back.\n") and code_in(replies[0], "ann") == code
+    expect replies[0].ends_with("Your turn, on beat 1 of 48.\n")
+    expect replies[1].count("ann is back.\n") == 1 and receive("ann").ends_with(moved)
+  })
+}
