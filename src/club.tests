@@ -48,7 +48,7 @@ fn Club.take_step(edit self, step: Step) fails Refusal {
       _ = @join(edit tx, member(who))
       return
     }
-    :rejoin(who) => return @rejoin_with_own_code(who)
+    :rejoin(who) => return @rejoin_with(who, @code_of(who) else return)
     :leave(who, exit) => return @leave(edit tx, @sessions.get(member(who)) else return, exit)
     :invite(who, guest, level) => (who, Action.invite(member(guest).name, level))
     :dismiss(who, guest) => (who, Action.dismiss(member(guest).name))
@@ -67,15 +67,15 @@ fn Club.code_of(self, who: Who) -> Text? {
   if not place.names.has(member(who).name) or place.computers.has(member(who).name) { return none }
   shown = @own_view(who) catch _ { return none }
   lines = code_lines(shown)
-  line = try lines.first()
-  line.cut_last(' ').1.map(code => copy code)
+  code_in(try lines.first())
 }
 
+fn code_in(line: Str) -> Text { line.cut_last(' ').1 else panic("it reads: {line}") }
+
 // Any connection that had the seat then tries everything, and closes.
-fn Club.rejoin_with_own_code(edit self, who: Who) {
+fn Club.rejoin_with(edit self, who: Who, code: Str) {
   var tx = Tx.for_test()
   earlier = copy @sessions.get(member(who))
-  code = @code_of(who) else return
   _ = @rejoin(edit tx, member(who).room, member(who).name, code) catch _ { panic("it was refused") }
   stale = earlier else return
   before = copy @rooms.at(member(who).room)
@@ -269,6 +269,50 @@ test "only a quit, or a skip after two minutes away, puts a player out of a game
       has_quit = step is :leave(_, :quit) and name == actor.name
       was_long_away = cut_at.get(name) is some(cut) and Clock.monotonic() - cut >= 2m
       expect has_quit or (step is :skip(_) and was_long_away)
+    }
+  }
+}
+
+// These are drawn so that games often end, and room blue's people come and go between them.
+type Turnover = join(Regular) | rejoin(Regular) | leave(Regular, Exit) | start(Regular) | finish
+
+// Whether a new connection could rejoin as this member.
+fn Club.would_open(self, who: Who, code: Str) -> Bool {
+  var trial = copy self, tx = Tx.for_test()
+  _ = trial.rejoin(edit tx, member(who).room, member(who).name, code) catch _ { return false }
+  true
+}
+
+// Room red has a p0 and a p1 too.
+test "a code opens its own seat alone, from its first deal until its player leaves the room" (
+  changes: List<Turnover>,
+) {
+  var state = Club {}, held = Map<Who, Text>(), ever_told = Set<Text>()
+  for step in [Step.join(5), :join(6), :start(5), :join(0), :join(1)] { state.take_step(step) }
+  for change in [Turnover.start(0)] + changes {
+    match change {
+      :join(who) => state.take_step(:join(who))
+      :rejoin(who) => if held.get(who) is some(code) { state.rejoin_with(who, code) }
+      :leave(who, exit) => state.take_step(:leave(who, exit))
+      :start(who) => state.take_step(:start(who))
+      :finish => for _ in 0..24 {
+        if state.players() is not none { state.play_round() }
+      }
+    } catch _ {}
+
+    held.retain((who, _) => state.rooms.get(member(who).room)?.names.has(member(who).name) == true)
+    for who in 0..7 {
+      session = state.sessions.get(member(who)) else continue
+      for line in code_lines(state.take_outbox(session).text) {
+        expect held.get_or_insert(who, code_in(line)) == code_in(line)
+        ever_told.add(code_in(line))
+      }
+    }
+
+    for who in 0..7 {
+      for code in ever_told {
+        expect state.would_open(who, code) == (held.get(who) == code)
+      }
     }
   }
 }
