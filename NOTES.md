@@ -17,8 +17,8 @@ None.
 8. I hear of things in the order in which they happened, and no reply overtakes my room's news.
 9. Being cut off and coming back changes nobody's cards or captures, nor the line, nor whose turn it
    is.
-10. Without my code, nobody can take my seat or see my cards, and the server tells my code only to
-    me.
+10. Without my code, nobody can take my seat or see my cards. My code opens only my own seat, and
+    only until I leave the room. It's told to nobody else.
 11. A seat answers to one connection at most.
 12. A computer keeps every rule that I keep, and never holds up the game.
 13. No hint or computer's move depends on cards that its player can't see, and my hint tells my
@@ -58,12 +58,12 @@ None.
 - When a game ends, whoever is away is no longer in the room. Nobody is told, and the finished tune
   doesn't mark them.
 - A lost connection counts as connected until the server sees it end, which can take the hour. Till
-  then its player isn't away, and their name stays taken after the game.
-- A seat's code is eight random letters and digits, in either case, and is good for one game. Its
-  player is told it at the deal and by `show`.
-- `rejoin` gives a seat back, and closes any connection that still has it. Missed news isn't
-  replayed. A wrong room, name or code, however it's spelled, a finished game and a player who's out
-  all get the same refusal. So does a computer's name, since it has no code.
+  then its player isn't away, and stays in the room from game to game.
+- A code is eight random letters and digits, in either case. Its player is told it at each deal, and
+  by `show` during a game. Whoever joins under a leaver's name has none until their own first deal.
+- `rejoin` tells the room that its player is back, and gives them what `show` gives. Missed news
+  isn't replayed. A wrong room, name or code, however it's spelled, and a player who has left the
+  room all get the same refusal. So does a computer's name, since it has no code.
 - Between games, anyone in a room may invite or dismiss a computer. It takes a seat and a name as if
   it had joined, and stays from game to game. The score marks it, even after it's dismissed.
 - `invite` checks its form before the name, and `easy` may be in either case. `invite easy` is

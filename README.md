@@ -58,10 +58,13 @@ where a full-strength one is marked "(computer)".
 
 ## If you're cut off
 
-At each deal you're told a `rejoin` line with a secret code, which is good for your seat in that
-game. If your connection ends by anything but `quit`, you're *away*. You keep your cards, captures
-and place in the turns, and can still win. Reconnect and type that line to go on. It also works
-while your old connection still looks open, and closes that one.
+At each deal you're told a `rejoin` line with your secret code. If your connection ends during a
+game by anything but `quit`, you're *away*. You keep your cards, captures and place in the turns,
+and can still win. Reconnect and type that line to go on. It also works while your old connection
+still looks open, even between games, and closes that one.
+
+You get your code at your first deal, and keep it from game to game. It ends when you leave the
+room: by `quit`, by being put out, by being away as a game ends, or by being cut off between games.
 
 There are two limits:
 

@@ -24,20 +24,23 @@ pub type Room {
   pub readonly names: List<Name> = [],
   pub readonly computers: Map<Name, Level> = Map(),
   latest: Game? = none,
-  codes: List<SeatCode?> = [],  // one for each seat of the latest game, and none for a computer's
+  codes: Map<Name, SeatCode> = Map(),  // for each person who has been dealt in since they joined
   turn: Turn? = none,
 }
   claim @names.size <= 4 and are_distinct(@names)
-  claim if @latest is some(latest) { @codes.size == latest.board.players.size }
   claim if @latest is some(latest) and not latest.board.is_over() {
     are_seated(@names, latest.board.players)
   }
   claim every name, _ in @computers { @names.has(name) }
-  // A computer plays at the level that it was invited at, has no code, and is never away.
+  // A code ends as its person leaves the room, and a computer has none.
+  claim every name, _ in @codes {
+    @names.has(name) and not @computers.has(name) and @latest is not none
+  }
+  // A computer plays at the level that it was invited at, and is never away.
   claim if @latest is some(latest) and not latest.board.is_over() {
-    every seat, player in latest.board.players {
+    every player in latest.board.players {
       player.level == @computers.get(player.name)
-        and if player.level is not none { @codes[seat] is none and not player.is_away() }
+        and if player.level is not none { not player.is_away() }
     }
   }
 
@@ -67,10 +70,17 @@ spec fn has_passed_turn(before: Room, after: Room, now: MonotonicTime) -> Bool {
     and after.turn == Turn { began: now }
 }
 
+// Whoever is still in the room has the code that they had, if any.
+spec fn keeps_codes(before: Room, after: Room) -> Bool {
+  every name: Name {
+    after.codes.get(name) == if after.names.has(name) { before.codes.get(name) } else { none }
+  }
+}
+
 // What no turn changes.
 spec fn has_same_setup(before: Room, after: Room) -> Bool {
   after.title == before.title
-    and after.codes == before.codes
+    and keeps_codes(before, after)
     and identical(after.computers, before.computers)
     and after.latest?.board.key == before.latest?.board.key
 }
@@ -114,16 +124,9 @@ spec fn is_only_marked(before: Room, after: Room, name: Name, away_since: Monoto
     }
 }
 
-// The player is in a game that's on, and the code is their seat's, in either case.
+// The code is this person's own, in either case.
 spec fn Room.has_code(self, name: Name, code: Str) -> Bool {
-  @latest is some(latest)
-    and not latest.board.is_over()
-    and any seat, player in latest.board.players {
-      player.name == name
-        and not player.has_left
-        and @codes.get(seat) is some(some(own))
-        and own == code.upper_ascii()
-    }
+  @codes.get(name) is some(own) and own == code.upper_ascii()
 }
 
 pub fn Room.new(title: Name) -> Room { Room { title } }
@@ -251,6 +254,7 @@ pub fn Room.leave(edit self, name: Name, now: MonotonicTime, cause: Str = "") ->
   }
 
   news = "{cause}{name} leaves.\n"
+  @codes.swap_remove(name)
   edit current = @current() else {
     @names.retain(other => other != name)
     return @tell_all(news)
@@ -291,7 +295,7 @@ pub fn Room.cut_off(edit self, name: Name, now: MonotonicTime) -> List<Notice> {
 }
 
 // Returns the player's name as the room spells it. They needn't be away, since a connection that's
-// lost can look open for a long time.
+// lost can look open for a long time, even until the game is over.
 pub fn Room.rejoin(edit self, typed_name: Str, code: Str) -> (Name, List<Notice>) fails Refusal {
   claim succeeds
     == ((old @names).first_where(each => each.equals_no_case_ascii(typed_name)) is some(name)
@@ -304,20 +308,22 @@ pub fn Room.rejoin(edit self, typed_name: Str, code: Str) -> (Name, List<Notice>
     name.equals_no_case_ascii(typed_name)
       and not @computers.has(name)
       and (old self).has_code(name, code)
-      and is_only_marked(old self, self, name, none)
+      and if (old self).is_playing() {
+        is_only_marked(old self, self, name, none)
+      } else {
+        identical(self, old self)
+      }
       and every notice in notices { notice.to == name or notice.text == "{name} is back.\n" }
   }
 
-  edit current = @current() else fail Refusal.no_seat
   name = @names.first_where(each => each.equals_no_case_ascii(typed_name)) else fail Refusal.no_seat
-  seat = seat_of(current.board, name)
-  own_code = @codes[seat] else fail Refusal.no_seat
+  own_code = @codes.get(name) else fail Refusal.no_seat
   if not sha256.constant_time_eq(own_code, code.upper_ascii()) { fail Refusal.no_seat }
-  current.set_away_since(seat, none)
+  if edit @current() is some(current) { current.set_away_since(seat_of(current.board, name), none) }
   (name, @tell_all("{name} is back.\n") + @show(name))
 }
 
-// A computer isn't given the code that's offered for its seat.
+// A code is offered for each seat, and is given only to a person who has none yet.
 pub fn Room.start(edit self, take pile: Deck, codes: [SeatCode], now: MonotonicTime) -> List<Notice>
     fails Refusal {
   require codes.size == @names.size
@@ -333,10 +339,14 @@ pub fn Room.start(edit self, take pile: Deck, codes: [SeatCode], now: MonotonicT
   claim if succeeds {
     @latest?.board.players == (old @names).map(name => Player { name, level: @computers.get(name) })
       and @latest?.board.turn == 0
-      and (every seat, name in old @names {
-        @codes[seat] == if @computers.has(name) { none } else { codes[seat] }
-      })
       and @names == (old @names)[1..] + [(old @names)[0]]
+  }
+
+  // Every person now has a code, which is the one that they had, if any.
+  claim if succeeds {
+    every seat, name in old @names {
+      @computers.has(name) or @codes.get(name) == ((old @codes).get(name) else codes[seat])
+    }
   }
 
   // Each person reads the opening, and their own view.
@@ -350,11 +360,9 @@ pub fn Room.start(edit self, take pile: Deck, codes: [SeatCode], now: MonotonicT
   if @is_playing() { fail Refusal.game_in_progress }
   if @names.size < min_players { fail Refusal.too_few_players }
   dealt = Game(@names, pile, @computers)
-  @codes = List.filled_by(codes.size, seat => if @computers.has(@names[seat]) {
-    none
-  } else {
-    codes[seat]
-  })
+  for seat, name in @names {
+    if not @computers.has(name) and not @codes.has(name) { @codes[name] = codes[seat] }
+  }
 
   @names.push(@names.remove(0))
   @latest = dealt
@@ -610,6 +618,7 @@ fn Room.dismiss_away_if_over(edit self) {
 
   if @latest is some(latest) and latest.board.is_over() {
     @names.retain(name => not latest.board.is_away(name))
+    @codes.retain((name, _) => not latest.board.is_away(name))
   }
 }
 
@@ -622,7 +631,7 @@ fn Room.view(self, latest: Game, name: Name) -> Text {
 
   if latest.board.is_over() { return screen.finished_tune(latest.board) }
   seat = seat_of(latest.board, name)
-  code = @codes[seat] else panic("a computer is shown nothing")
+  code = @codes.get(name) else panic("a computer is shown nothing")
   screen.way_back(@title, name, code) + screen.position(latest.board, seat, latest.hand(seat))
 }
 

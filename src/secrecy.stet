@@ -18,12 +18,12 @@ spec fn Twins.agree_in_public(self) -> Bool {
 }
 
 spec fn Twins.have_same_own_secrets(self) -> Bool {
-  if @a.latest is some(in_a) and @b.latest is some(in_b) {
-    every seat, player in in_a.board.players {
-      player.name != @viewer
-        or (in_a.held_by(seat) == in_b.held_by(seat) and @a.codes.get(seat) == @b.codes.get(seat))
+  @a.codes.get(@viewer) == @b.codes.get(@viewer)
+    and if @a.latest is some(in_a) and @b.latest is some(in_b) {
+      every seat, player in in_a.board.players {
+        player.name != @viewer or in_a.held_by(seat) == in_b.held_by(seat)
+      }
     }
-  }
 }
 
 // A refusal could give a card away too, so it's compared like any other reply.
