@@ -693,7 +693,6 @@ fn moves_in(text: Str) -> List<Text> {
 
 test "a computer answers each move at once, and leads the next game" with scenarios {
   with_server(() => {
-    in_game = "Sorry, that room is in the middle of a game.\n"
     gather("blue", ["ann"])
     _ = send("ann", "invite max\n")
     expect send("ann", "start\n").contains("\nScore: ann 0, max 0 (computer)\n")
@@ -971,5 +970,121 @@ test "a rejoin that races with the next deal gets the seat and the cards" with s
     expect replies[0].starts_with("ann is back.\n") and code_in(replies[0], "ann") == code
     expect replies[0].ends_with("Your turn, on beat 1 of 48.\n")
     expect replies[1].count("ann is back.\n") == 1 and receive("ann").ends_with(moved)
+  })
+}
+
+const in_game = "Sorry, that room is in the middle of a game.\n"
+
+// Seats ann against max in this room, on a connection of the room's name. Returns her `rejoin`
+// line.
+fn practice(room: Str) -> Text {
+  dealt = send(room, "join {room} ann\ninvite max\nstart\n")
+  (dealt.cut_text("reconnect and type: ").1 else panic("no code was told")).cut('\n').0 + "\n"
+}
+
+test "a lone student's room waits 30 minutes for her, each time that she's cut off" with scenarios {
+  with_server(() => {
+    way_back = practice("solo")
+    expect moves_in(send("solo", "play {first_note("solo")}\n")) == ["ann 1", "max 2"]
+    shown = send("solo", "show\n")
+    _ = receive("eve")
+    for absence in [30m - 1s, 29m] {
+      cut_at = Clock.monotonic()
+      close("solo")
+      expect send("eve", "join solo eve\n") == in_game
+      expect send("eve", "rejoin solo ann 00000000\n") == no_seat
+      _ = receive("solo")
+      wait_until(cut_at + absence)
+      expect send("solo", way_back) == "ann is back.\n{shown}"
+    }
+
+    last_cut_at = Clock.monotonic()
+    close("solo")
+    wait(20m)
+    expect rejoin("solo", "solo ann 00000000") == no_seat
+    expect send("solo", "join solo eve\n") == in_game
+    wait_until(last_cut_at + 30m)
+    expect send("solo", way_back) == no_seat
+    expect send("solo", "join solo eve\n") == "eve joins. In the room: eve.\n"
+  })
+}
+
+test "a room waits after a quit too, and its computer moves, unless the quit ends the game"
+    with scenarios {
+  has_max = each(true, false)
+  with_server(() => {
+    gather("blue", pair)
+    if has_max { _ = send("ann", "invite max\n") }
+    code = code_in(send("ann", "start\n"), "ann")
+    _ = send("ann", "play {first_note("ann")}\n")
+    close("ann")
+    _ = receive("bob")
+    expect send("bob", "quit\n") == "Goodbye.\n"
+    reply = rejoin("ann", "blue ann {code}")
+    if has_max {
+      expect reply.contains("\nScore: ann 0, bob 0 (left), max 0 (computer)\n")
+      expect reply.ends_with("Your turn, on beat 3 of 48.\n")
+    } else {
+      expect reply == no_seat
+      expect send("ann", "join blue eve\n") == "eve joins. In the room: eve.\n"
+    }
+  })
+}
+
+test "a room doesn't wait if a computer ends the game after the last quit" with scenarios {
+  with_server(() => {
+    // cy only gives max the first seat, so that the turn goes from bob to max.
+    _ = send("cy", "join blue cy\ninvite max\n")
+    gather("blue", pair)
+    _ = send("cy", "quit\n")
+    code = code_in(send("ann", "start\n"), "ann")
+    play_notes(pair, 31)
+    close("ann")
+    expect send("bob", "show\n").ends_with("Your turn, on beat 48 of 48.\n")
+    _ = send("bob", "quit\n")
+    expect rejoin("ann", "blue ann {code}") == no_seat
+    expect send("ann", "join blue eve\n") == "eve joins. In the room: eve.\n"
+  })
+}
+
+test "a table that's silent for an hour can come back, all at once" with scenarios {
+  with_server(() => {
+    deal(pair)
+    codes = pair.map(name => code_of(name))
+    wait(89m)
+    for name in pair {
+      expect receive(name).ends_with("You've been silent for an hour. Goodbye.\n")
+      close(name)
+      _ = receive(name)
+    }
+
+    replies = simulate(only: [], () => {
+      tasks.map_index(2, i => send(pair[i], "rejoin blue {pair[i]} {codes[i]}\n"))
+    })
+
+    for at, name in pair { expect replies[at].starts_with("{name} is back.\n") }
+
+    // The wait is over, so the room outlasts its 30 minutes.
+    wait(40m)
+    expect send("ann", "play {first_note("ann")}\n").starts_with("ann plays ")
+    expect receive("bob").contains("\nScore: ann 0, bob 0\n")
+  })
+}
+
+test "of 1,001 rooms that would wait, the first goes" with scenarios {
+  with_server(() => {
+    deal(pair)
+    shown = send("ann", "show\n")
+    var ways_back = List<Text>()
+    for student in 0..1001 {
+      ways_back.push(practice("r{student}"))
+      close("r{student}")
+    }
+
+    _ = receive("first")
+    expect send("first", ways_back[0]) == no_seat
+    expect send("second", ways_back[1]).contains("\nann is back.\n")
+    expect send("last", ways_back[1000]).contains("\nann is back.\n")
+    expect send("ann", "show\n") == shown
   })
 }
