@@ -218,12 +218,16 @@ fn Club.expect_no_wait(edit self) {
   }
 }
 
-// How long nothing happens before a step. These add up to each limit, and to just short of it.
-table Pause     | length: Duration {
-  instant       | 0s
-  moment        | 1ms
-  nearly_a_turn | 2m - 1ms
-  turn          | 2m
+// How long nothing happens before a step. These add up to a limit, and to just short of it.
+type Pause = instant | moment | nearly_all | all_of_it
+
+fn Pause.sleep(self, limit: Duration) {
+  _ = tasks.sleep(match self {
+    :instant => 0s
+    :moment => 1ms
+    :nearly_all => limit - 1ms
+    :all_of_it => limit
+  })
 }
 
 // A step, drawn so that room blue's first three people often lose their connections and turns.
@@ -254,7 +258,7 @@ test "only a quit, or a skip after two minutes away, puts a player out of a game
   }
 
   for (pause, event) in events {
-    _ = tasks.sleep(pause.length)
+    pause.sleep(2m)
     step = event.step()
     actor = member(step.who())
     was_connected = state.sessions.has(actor)
@@ -276,6 +280,18 @@ test "only a quit, or a skip after two minutes away, puts a player out of a game
 // These are drawn so that games often end, and room blue's people come and go between them.
 type Turnover = join(Regular) | rejoin(Regular) | leave(Regular, Exit) | start(Regular) | finish
 
+fn Club.turn_over(edit self, change: Turnover, codes: Map<Who, Text>) fails Refusal {
+  match change {
+    :join(who) => @take_step(:join(who))
+    :rejoin(who) => @rejoin_with(who, codes.get(who) else return)
+    :leave(who, exit) => @take_step(:leave(who, exit))
+    :start(who) => @take_step(:start(who))
+    :finish => for _ in 0..24 {
+      if @players() is not none { @play_round() }
+    }
+  }
+}
+
 // Whether a new connection could rejoin as this member.
 fn Club.would_open(self, who: Who, code: Str) -> Bool {
   var trial = copy self, tx = Tx.for_test()
@@ -290,16 +306,7 @@ test "a code opens its own seat alone, from its first deal until its player leav
   var state = Club {}, held = Map<Who, Text>(), ever_told = Set<Text>()
   for step in [Step.join(5), :join(6), :start(5), :join(0), :join(1)] { state.take_step(step) }
   for change in [Turnover.start(0)] + changes {
-    match change {
-      :join(who) => state.take_step(:join(who))
-      :rejoin(who) => if held.get(who) is some(code) { state.rejoin_with(who, code) }
-      :leave(who, exit) => state.take_step(:leave(who, exit))
-      :start(who) => state.take_step(:start(who))
-      :finish => for _ in 0..24 {
-        if state.players() is not none { state.play_round() }
-      }
-    } catch _ {}
-
+    state.turn_over(change, held) catch _ {}
     held.retain((who, _) => state.rooms.get(member(who).room)?.names.has(member(who).name) == true)
     for who in 0..7 {
       session = state.sessions.get(member(who)) else continue
@@ -314,5 +321,57 @@ test "a code opens its own seat alone, from its first deal until its player leav
         expect state.would_open(who, code) == (held.get(who) == code)
       }
     }
+  }
+}
+
+// Whether the game would be over once the player had quit, and the computers had moved.
+fn Club.would_end_game(self, who: Who) -> Bool {
+  var place = copy @rooms.at(member(who).room)
+  _ = place.leave(member(who).name, Clock.monotonic())
+  _ = place.play_computers(Clock.monotonic())
+  not place.is_playing()
+}
+
+// Whether a stranger who joined room blue would find it empty.
+fn Club.would_open_new_room(self) -> Bool {
+  var trial = copy self, tx = Tx.for_test()
+  session = trial.join(edit tx, member(4)) catch _ { return false }
+  trial.take_outbox(session).text == "p4 joins. In the room: p4.\n"
+}
+
+test "whoever is cut off in a game gets their cards back, until 30 minutes with nobody connected" (
+  last_person: Regular,
+  changes: List<(Pause, Turnover)>,
+) {
+  var state = Club {}, last_connected = Clock.monotonic()
+  var codes = Map<Who, Text>(), hands = Map<Who, List<Text>>()  // of those who are away
+  for who in 0..=last_person { state.take_step(:join(who)) }
+  for step in [Step.invite(0, 3, :easy), :start(0)] { state.take_step(step) }
+
+  for (pause, change) in changes {
+    pause.sleep(30m)
+    if not state.sessions.is_empty() { last_connected = Clock.monotonic() }
+    is_in_time = Clock.monotonic() - last_connected < 30m
+    for who, code in codes {
+      expect state.would_open(who, code) == is_in_time
+      if is_in_time { expect hand_lines(state.own_view(who)) == hands[who] }
+    }
+
+    if not is_in_time { codes.clear() }
+    expect state.would_open_new_room() == (state.sessions.is_empty() and codes.is_empty())
+
+    if change is :leave(who, exit)
+        and state.sessions.has(member(who))
+        and state.players() is not none {
+      if exit is :cut_off {
+        codes[who] = state.code_of(who) else panic("a player has a code")
+        hands[who] = hand_lines(state.own_view(who))
+      } else if state.would_end_game(who) {
+        codes.clear()
+      }
+    }
+
+    state.turn_over(change, codes) catch _ {}
+    codes.retain((who, _) => not state.sessions.has(member(who)))
   }
 }
