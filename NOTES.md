@@ -28,6 +28,8 @@ None.
 16. My score is the sum of the points that the finished tune lists for me.
 17. In another key, the same beats are lead-ins.
 18. Only a plain `quit`, or a skip after two minutes away, puts me out of a game that goes on.
+19. If I'm cut off and rejoin within README.md's limits, I have the same seat, cards and captures,
+    even if nobody else stayed connected. Rivals may still steal from me meanwhile, by rule 5.
 
 ## Other rules that a player would notice
 
@@ -83,5 +85,8 @@ None.
 - A line of over 256 bytes is refused once, without waiting for its end, and none of it is carried
   out.
 - A connection is closed after an hour of silence, or falling 64 KB behind.
-- Nothing is saved. A room goes, with its game and its computers, once no person is connected to it,
-  and a restart ends every game.
+- A room's wait begins as its last connection ends, however it ends. Meanwhile `join` is refused as
+  in any game, and computers move when the turn reaches them. If that ends the game, the room goes
+  at once. Only a successful `rejoin` ends the wait, and a later wait starts afresh.
+- A wait stops no other clock, so whoever rejoins first may be able to skip a rival out at once.
+- Nothing is saved, so a restart ends every game.

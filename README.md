@@ -40,8 +40,8 @@ A game in progress looks like this:
 ## Practicing alone
 
 Join a room, and type `invite max` and then `start`. A computer takes one of the four seats, plays
-by your rules, moves at once, and stays until it's dismissed. **If you're the only person connected
-and you're cut off, the game is lost,** since a computer doesn't keep a room open.
+by your rules, moves at once, and stays until it's dismissed. If you're cut off, the room waits 30
+minutes for you.
 
 A computer plays the *best move*, and `hint` shows you yours. A hint costs nothing, but the others
 are told that you took one. The best move is the one that gains most: its capture's points, plus the
@@ -66,13 +66,15 @@ still looks open, even between games, and closes that one.
 You get your code at your first deal, and keep it from game to game. It ends when you leave the
 room: by `quit`, by being put out, by being away as a game ends, or by being cut off between games.
 
-There are two limits:
+There are three limits:
 
 - Your turn waits for you, but after its usual two minutes a rival may `skip` it. If by then
   you've been away for two minutes or more, without a break, you're out of the game. Otherwise you
   lose just the turn.
-- A room goes, with its game and its computers, once no person is connected to it. So if all of its
-  people are cut off at once, the game is lost.
+- When no person is connected, a room waits for 30 minutes, if its game is still on and a person in
+  it is away. Then it goes, with its game and its computers. Any other room with nobody connected
+  goes at once.
+- At most 1,000 rooms wait. To make space, the one that has waited longest goes.
 
 Guesses at a code are unlimited. The server never slows or shuts out someone who keeps guessing.
 

@@ -1,6 +1,6 @@
 // The state that all connections share: the rooms, and what each player has yet to be sent. A
 // change runs on a draft, so if it fails or panics, the club stays as it was.
-import shared_state { SharedState, Table, Tx, Visitor }
+import shared_state { KeyQueue, SharedState, Table, Tx, Visitor }
 import tasks
 import ./command { Action }
 import ./deck
@@ -10,6 +10,8 @@ import ./room { Notice, Room }
 import ./seat_code
 
 const max_outbox_size = 64 << 10  // A player who falls further behind than this is disconnected.
+const max_wait = 30m              // how long a game is kept with nobody connected
+const max_waiting_rooms = 1000
 const output_added = tasks.Notify.new()
 
 pub data Member { room: Name, name: Name }
@@ -25,12 +27,14 @@ pub type Exit = quit | cut_off
 
 pub shared port Shared = SharedState<Club>
 
-// A room lasts only while a person is connected to it, so the listener's limit on connections
-// bounds both.
+// A room either has a person connected, or is waiting for one who is away. The listener's limit on
+// connections bounds the first kind, and `max_waiting_rooms` the second.
 pub type Club {
   rooms: Table<Name, Room> = Table(),
+  waiting: KeyQueue<Name> = KeyQueue(),  // the rooms with nobody connected, longest wait first
+  wait_began: Table<Name, MonotonicTime> = Table(),  // for each of those
   sessions: Table<Member, Session> = Table(),  // the one that speaks for each connected member
-  outboxes: Table<Int, Outbox> = Table(),      // by the session's number
+  outboxes: Table<Int, Outbox> = Table(),  // by the session's number
   sessions_begun: Int = 0,
 }
   // No command ever finds a room waiting for a computer, so none is skipped or holds up a game.
@@ -40,6 +44,8 @@ pub type Club {
 
 fn Club.visit_tables(edit self, edit visitor: Visitor) {
   @rooms.visit(edit visitor)
+  @waiting.visit(edit visitor)
+  @wait_began.visit(edit visitor)
   @sessions.visit(edit visitor)
   @outboxes.visit(edit visitor)
 }
@@ -50,6 +56,7 @@ pub fn new() -> SharedState<Club> { shared_state.new(Club {}, Club.visit_tables)
 pub fn Session.doorbell(self) -> tasks.Notify { output_added.derive(@number) }
 
 pub fn Club.join(edit self, edit tx: Tx, member: Member) -> Session fails Refusal {
+  @remove_if_overdue(member.room)
   notices = @rooms.get_or_insert(member.room, Room(member.room)).join(member.name)
   session = @begin_session(member)
   @deliver(edit tx, member.room, notices)
@@ -59,8 +66,10 @@ pub fn Club.join(edit self, edit tx: Tx, member: Member) -> Session fails Refusa
 pub fn Club.rejoin(edit self, edit tx: Tx, typed_room: Str, typed_name: Str, code: Str) -> Session
     fails Refusal {
   room_name = Name.of(typed_room) else fail Refusal.no_seat
+  @remove_if_overdue(room_name)
   edit place = @rooms.get_to_edit(room_name) else fail Refusal.no_seat
   (name, notices) = place.rejoin(typed_name, code)
+  @end_wait(room_name)
   member = Member { room: room_name, name }
   if @sessions.get(member) is some(earlier) {
     @dismiss(edit tx, earlier, "Your seat has moved to another connection. Goodbye.\n")
@@ -101,13 +110,38 @@ pub fn Club.leave(edit self, edit tx: Tx, session: Session, exit: Exit) {
     :cut_off => place.cut_off(member.name, now)
   }
 
-  if place.connected().is_empty() {
-    @rooms.remove(member.room)
-    return
+  // Computers don't play on by themselves. If they end the game, whoever is away leaves the room.
+  moves: List<Notice> = if place.has_people() { place.play_computers(now) } else { [] }
+  if not place.has_people() { return @remove_room(member.room) }
+  if place.connected().is_empty() { return @begin_wait(member.room, now) }
+  @deliver(edit tx, member.room, notices + moves)
+}
+
+fn Club.begin_wait(edit self, room_name: Name, now: MonotonicTime) {
+  if @waiting.size() >= max_waiting_rooms and @waiting.first() is some(longest) {
+    @remove_room(longest)
   }
 
-  moves = place.play_computers(now)
-  @deliver(edit tx, member.room, notices + moves)
+  @waiting.push_back(room_name)
+  @wait_began.put(room_name, now)
+}
+
+fn Club.end_wait(edit self, room_name: Name) {
+  @waiting.remove(room_name)
+  @wait_began.remove(room_name)
+}
+
+fn Club.remove_room(edit self, room_name: Name) {
+  @end_wait(room_name)
+  @rooms.remove(room_name)
+}
+
+// Call this before letting anyone into a room. It stands in for a timer, since nothing else can
+// reach a room with nobody connected, and overdue rooms are the first to go when space is needed.
+fn Club.remove_if_overdue(edit self, room_name: Name) {
+  if @wait_began.get(room_name) is some(began) and Clock.monotonic() - began >= max_wait {
+    @remove_room(room_name)
+  }
 }
 
 pub fn Club.act(edit self, edit tx: Tx, session: Session, action: Action) fails Refusal {

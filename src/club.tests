@@ -48,7 +48,10 @@ fn Club.take_step(edit self, step: Step) fails Refusal {
       _ = @join(edit tx, member(who))
       return
     }
-    :rejoin(who) => return @rejoin_with(who, @code_of(who) else return)
+    :rejoin(who) => {
+      @remove_if_overdue(member(who).room)
+      return @rejoin_with(who, @code_of(who) else return)
+    }
     :leave(who, exit) => return @leave(edit tx, @sessions.get(member(who)) else return, exit)
     :invite(who, guest, level) => (who, Action.invite(member(guest).name, level))
     :dismiss(who, guest) => (who, Action.dismiss(member(guest).name))
@@ -102,17 +105,29 @@ test "no order of comings and goings panics, or leaves anything behind" (
   }
 
   for who in 0..7 { state.take_step(:leave(who, exit)) }
-  expect state.rooms.is_empty() and state.sessions.is_empty() and state.outboxes.is_empty()
+  expect state.sessions.is_empty() and state.outboxes.is_empty()
+  state.expect_rooms_to_go()
 }
 
-test "a room's sessions are those of its connected names, and it has one" (steps: List<Step>) {
+// Nobody is connected, so any room that's left is waiting for a person, and goes in 30 minutes.
+fn Club.expect_rooms_to_go(edit self) {
+  expect not @rooms.any((_, place) => not place.is_playing() or not place.has_people())
+  _ = tasks.sleep(30m)
+  for name in @rooms.keys() { @remove_if_overdue(name) }
+  expect @rooms.is_empty() and @waiting.is_empty() and @wait_began.is_empty()
+}
+
+test "a room's sessions are those of its connected names, and it has one or waits" (
+  steps: List<Step>,
+) {
   var state = Club {}
   opening: List<Step> = [:join(0), :join(1), :join(2), :start(0), :rejoin(0), :leave(1, :cut_off)]
   for step in opening + steps {
     state.take_step(step) catch _ {}
     for who in 0..7 {
       connected = state.rooms.get(member(who).room)?.connected()
-      expect connected?.is_empty() != true
+      expect state.waiting.has(member(who).room) == (connected?.is_empty() == true)
+      expect state.wait_began.has(member(who).room) == state.waiting.has(member(who).room)
       expect state.sessions.has(member(who)) == (connected?.has(member(who).name) == true)
     }
 
@@ -204,7 +219,7 @@ test "whatever people do, no room waits for a computer or is kept open by one" (
   }
 
   for who in 0..7 { state.take_step(:leave(who, :cut_off)) }
-  expect state.rooms.is_empty()
+  state.expect_rooms_to_go()
 }
 
 fn Club.expect_no_wait(edit self) {
@@ -374,4 +389,24 @@ test "whoever is cut off in a game gets their cards back, until 30 minutes with 
     state.turn_over(change, codes) catch _ {}
     codes.retain((who, _) => not state.sessions.has(member(who)))
   }
+}
+
+test "the room that goes to make space is the one whose latest wait began first" {
+  var state = Club {}, tx = Tx.for_test(), codes = List<Text>()
+  for student in 0..1002 {
+    session = state.join(edit tx, Member { room: "r{student}", name: "ann" })
+    for action in [Action.invite("max", :full), :start] { state.act(edit tx, session, action) }
+    codes.push(code_in(code_lines(state.take_outbox(session).text)[0]))
+    state.leave(edit tx, session, :cut_off)
+
+    // With 1,000 rooms waiting, the first student comes and goes, and the second guesses wrong.
+    if student == 999 {
+      state.leave(edit tx, state.rejoin(edit tx, "r0", "ann", codes[0]), :cut_off)
+      expect state.rejoin(edit tx, "r1", "ann", codes[0]) fails :no_seat
+      expect state.rooms.size() == 1000
+    }
+  }
+
+  expect List.filled_by(1002, student => "r{student}").filter(name => not state.rooms.has(name))
+    == ["r1", "r2"]
 }

@@ -241,8 +241,9 @@ fn heard_in_turn(is_playing: Bool, verbs: [Str], order: [Int]) -> List<List<Text
     if verbs[i] != "quit" { heard[i].add(receive(pair[i])) }
   }
 
+  // They quit, since the room would wait for them if they were only cut off.
   for i in 0..2 {
-    if verbs[i] != "quit" { close(pair[i]) }
+    if verbs[i] != "quit" { _ = send(pair[i], "quit\n") }
   }
 
   heard.map(text => gist(text))
@@ -410,7 +411,8 @@ test "an hour's silence in a game leaves a player away" with scenarios {
   })
 }
 
-test "a room goes, with its game, once nobody is connected to it" with scenarios {
+test "a room goes, with its game, once nobody has been connected to it for 30 minutes"
+    with scenarios {
   does_ann_quit = each(false, true)
   with_server(() => {
     deal(["ann", "bob", "di"])
@@ -420,6 +422,7 @@ test "a room goes, with its game, once nobody is connected to it" with scenarios
     expect receive("ann").count(" is away.\n") == 2
     if does_ann_quit { _ = send("ann", "quit\n") } else { close("ann") }
     _ = receive("cy")
+    wait(30m)
     for at, name in pair {
       expect send("cy", "rejoin blue {name} {codes[at]}\n") == no_seat
     }
@@ -753,6 +756,11 @@ test "a computer's seat can't be taken, and it doesn't keep a room open" with sc
 
     if does_ann_quit { _ = send("ann", "quit\n") } else { close("ann") }
     _ = receive("cy")
+    if is_playing and not does_ann_quit {
+      expect send("cy", "join blue cy\n") == in_game
+      wait(30m)
+    }
+
     expect send("cy", "join blue cy\n") == "cy joins. In the room: cy.\n"
   })
 }

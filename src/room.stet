@@ -133,6 +133,9 @@ pub fn Room.new(title: Name) -> Room { Room { title } }
 
 pub fn Room.is_playing(self) -> Bool { @latest is some(latest) and not latest.board.is_over() }
 
+// Whether anyone but computers is in the room, even if they're away.
+pub fn Room.has_people(self) -> Bool { @names.any(name => not @computers.has(name)) }
+
 // The people in the room who aren't away.
 pub fn Room.connected(self) -> List<Name> {
   claim every name in result { @names.has(name) and not @computers.has(name) }
