@@ -112,7 +112,7 @@ pub fn Club.leave(edit self, edit tx: Tx, session: Session, exit: Exit) {
 
   // Computers don't play on by themselves. If they end the game, whoever is away leaves the room.
   moves: List<Notice> = if place.has_people() { place.play_computers(now) } else { [] }
-  if not place.has_people() { return @remove_room(member.room) }
+  if not place.has_people() { return @rooms.remove(member.room) }
   if place.connected().is_empty() { return @begin_wait(member.room, now) }
   @deliver(edit tx, member.room, notices + moves)
 }

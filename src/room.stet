@@ -43,6 +43,10 @@ pub type Room {
         and if player.level is not none { not player.is_away() }
     }
   }
+  // Whatever happens, nobody's code changes or ends while they stay in the room.
+  claim every method except [current] {
+    every name, code in old @codes { not @names.has(name) or @codes.get(name) == code }
+  }
 
 spec fn are_distinct(names: [Name]) -> Bool {
   every later in 0..names.size {
