@@ -98,6 +98,17 @@ pub fn Club.leave(edit self, edit tx: Tx, session: Session, exit: Exit) {
     identical(@rooms, old @rooms) and identical(@sessions, old @sessions)
   }
 
+  // A cut changes only who is away, even if it ends the last connection. That a room with a
+  // connection isn't already in line to go is only tested.
+  claim if exit is :cut_off
+      and (old self).is_current(session)
+      and (old @rooms).get(session.member.room) is some(before)
+      and before.is_playing()
+      and (old @waiting).first() != session.member.room {
+    @rooms.get(session.member.room) is some(after)
+      and any now: MonotonicTime { room.is_only_marked(before, after, session.member.name, now) }
+  }
+
   @outboxes.remove(session.number)
   if not @is_current(session) { return }
 

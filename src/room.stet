@@ -119,7 +119,12 @@ spec fn waits_for_long_away(board: Board, now: MonotonicTime) -> Bool {
 }
 
 // Nothing has changed but whether this player is away, and since when.
-spec fn is_only_marked(before: Room, after: Room, name: Name, away_since: MonotonicTime?) -> Bool {
+pub spec fn is_only_marked(
+  before: Room,
+  after: Room,
+  name: Name,
+  away_since: MonotonicTime?,
+) -> Bool {
   after == Room { ..before, latest: after.latest }
     and before.latest is some(was)
     and after.latest is some(latest)
