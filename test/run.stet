@@ -1,6 +1,7 @@
 // Plays whole games against the built server on real sockets, in many full rooms at once. Every
 // player pastes a huge line, and moves to a new connection in the middle of the game. Then, in
-// as many rooms, a lone student follows the hints against three computers.
+// as many rooms, a lone student follows the hints against three computers. Last, one more student
+// is cut off than there are places to wait, and they all try to come back.
 import exec
 import net
 import settings
@@ -10,6 +11,7 @@ import server/listener
 
 const rooms = 50
 const players = 4
+const max_waiting_rooms = 1000
 const way_back_title = "If you're cut off, reconnect and type: "
 
 fn main() {
@@ -23,6 +25,11 @@ fn main() {
   tunes = tasks.map_index(rooms, room => play_game(port, room))
   if Set.of(tunes).size != rooms { panic("two rooms played the same tune") }
   _ = tasks.map_index(rooms, room => practice(port, room))
+
+  ways_back = List.filled_by(max_waiting_rooms + 1, room => get_cut_off(port, room))
+  if can_rejoin(port, ways_back[0]) { panic("too many rooms waited") }
+  are_back = tasks.map(ways_back[1..], max_tasks: rooms, line => can_rejoin(port, line))
+  if are_back.has(false) { panic("a room didn't wait") }
 
   // On Windows, :term is a kill.
   stopped = exec.stop(server, :term, 10s)
@@ -94,6 +101,24 @@ fn practice(port: net.Port, room: Int) {
   if score.count("(computer)") != 2 or score.count("(easy computer)") != 1 {
     panic("the score doesn't mark the computers")
   }
+}
+
+// Begins a lone student's game, and returns her `rejoin` line once the server has seen her go.
+fn get_cut_off(port: net.Port, room: Int) -> Text {
+  socket = net.connect("127.0.0.1", port)
+  var client = listener.wrap_outgoing(socket.id(), 30s)
+  client.send("join cut{room} ann\ninvite max\nstart\n")
+  dealt = read_to(edit client, ["Your turn, on beat 1 "])
+  Net.shutdown(socket.id())
+  _ = client.read_line(1000) catch :closed { return last_field(dealt, way_back_title) }
+  panic("the server didn't close the connection")
+}
+
+fn can_rejoin(port: net.Port, way_back: Str) -> Bool {
+  socket = net.connect("127.0.0.1", port)
+  var client = listener.wrap_outgoing(socket.id(), 30s)
+  client.send("{way_back}\n")
+  read_to(edit client, ["ann is back.", "Sorry, no seat matches that."]).ends_with("ann is back.\n")
 }
 
 // Plays the first move that captures, or else the first note.
