@@ -2,7 +2,10 @@
 
 ## Open questions about the spec
 
-None.
+- Should the listener's own limit on one address go? The owner says that connections from one
+  address stay unlimited. That's so for this machine and private networks. But by the listener's
+  default, once the server is three-quarters full, an Internet address may hold only half of its
+  places. That has always been so, and is left as it is.
 
 ## Rules that must always hold
 

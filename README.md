@@ -76,7 +76,9 @@ There are three limits:
   goes at once.
 - At most 1,000 rooms wait. To make space, the one that has waited longest goes.
 
-Guesses at a code are unlimited. The server never slows or shuts out someone who keeps guessing.
+Nothing survives a restart. Guesses at a code are unlimited, and the server never slows or shuts out
+someone who keeps guessing. Nor does the game limit the connections from one address, though once
+the server is three-quarters full, its listener gives no Internet address more than half the places.
 
 ## The rules
 
@@ -109,9 +111,15 @@ What follows is proved for every bass line, hand and move, except where it says 
 
 - The proofs are about what a room does with a player's command. Reading what was typed, taking it
   to the right room under the right name, and sending each reply to the right connection are only
-  tested.
+  tested, apart from the two rules under "Typing".
 - The words that players read, including the sheet and the finished tune, are only tested.
 - It isn't proved that a command never stops with an internal error.
+
+**Typing**
+
+- No line is taken as a command with a word left over, unless it's `help`, `rules`, `show` or
+  `hint`. So `quit`, `skip` and `start` count only by themselves.
+- An invitation is for an easy computer exactly when it has the word `easy`.
 
 **Captures**
 
@@ -148,19 +156,23 @@ What follows is proved for every bass line, hand and move, except where it says 
 - Each turn has its own timer. A skip is accepted exactly when a rival's turn has lasted two minutes
   or more.
 - Leaving takes just that player out of the game, and leaves the line alone. So does skipping a
-  player who is away, and any other skip takes nobody out. Once a game is over, leaving doesn't
-  change who won it.
+  player who has been away for two minutes or more, counted from their latest cut. Any other skip
+  takes nobody out. Once a game is over, leaving doesn't change who won it.
 - During a game, those in the room are exactly the players who haven't left. That whoever moves,
   skips, leaves or asks to see cards is in the room is checked on every call.
 
 **Being away**
 
-- During a game, being cut off or coming back changes only whether that player is away. The cards,
-  captures, line, turn, timer and codes stay as they were. **This holds only while another person is
-  connected.** Otherwise the room goes, with its game. When a room goes is only tested.
-- A room accepts `rejoin` exactly when the name is that of a player who is still in its game, and
-  the code is that seat's. Otherwise it always gives the same refusal, and stays as it was. The
-  others are told only that the player is back.
+- During a game, being cut off or coming back changes only whether that player is away, and since
+  when. The cards, captures, line, turn, timer and codes stay as they were, even if the cut ends the
+  room's last connection. Between games, coming back changes nothing in the room.
+- Which rooms count as waiting, and when they go, are only tested. That includes the 30 minutes and
+  the 1,000 rooms.
+- A deal gives a code to each person who has none. A code never changes while its person stays in
+  the room, and ends as they leave it. Joining gives none.
+- A room accepts `rejoin` exactly when the name is that of a person in it who has a code, and the
+  code is theirs. Otherwise it always gives the same refusal, and stays as it was. The others are
+  told only that the player is back.
 - When a game ends, those who are away leave the room, and nobody else does but a player who quit or
   was put out.
 - Once a connection has lost its seat, neither its commands nor its closing changes any room. That
@@ -190,13 +202,13 @@ What follows is proved for every bass line, hand and move, except where it says 
   src/secrecy.stet.
 - A computer's choice of move depends on no cards but its own and those that have been played.
 - A deal gives each seat the next five notes and three chords of its deck, so none is dealt twice.
-- It's only tested that the deck has the right cards and is well shuffled, and that codes are random
-  and new at each deal.
+- It's only tested that the deck has the right cards and is well shuffled, and that a new code is
+  random.
 
 One test replays whole games between people with every unseen card and code changed. Another,
 test/run.stet, plays fifty four-player games at once against the built server, and every player in
 them pastes a huge line and rejoins. Then fifty lone students each follow the hints against three
-computers.
+computers, and 1,001 more are cut off and try to come back.
 
 ## The code
 
@@ -207,4 +219,4 @@ computers.
 | transposition, strategy_keys, secrecy | The proofs about keys, and about hidden cards and codes |
 | deck, seat_code, game, room | The cards; the codes; turns; who is told what |
 | spelling, sheet, screen, command, refusal | Text in and out |
-| club, talk, main | Shared state; one connection; the listener |
+| club, talk, main | Shared state and waiting rooms; one connection; the listener |
