@@ -246,7 +246,7 @@ pub fn Room.leave(edit self, name: Name, now: MonotonicTime, cause: Str = "") ->
   claim @latest?.board.line == old @latest?.board.line
 
   // Between games, leaving changes neither the last tune nor who won it.
-  claim if not (old self).is_playing() { @latest == old @latest }
+  claim if not (old self).is_playing() { identical(@latest, old @latest) and @turn == old @turn }
 
   // During one, the leaver alone drops out, and the turn and its timer move only if it was theirs.
   claim if (old self).is_playing() {
@@ -263,6 +263,10 @@ pub fn Room.leave(edit self, name: Name, now: MonotonicTime, cause: Str = "") ->
 
   claim if (old self).is_playing() {
     @latest is some(after) and is_announced(result, after, "{cause}{name} leaves.\n")
+  } else {
+    result.size == @connected().size and every at, notice in result {
+      notice.to == @connected()[at] and notice.text == "{cause}{name} leaves.\n"
+    }
   }
 
   news = "{cause}{name} leaves.\n"
@@ -628,9 +632,17 @@ fn Room.dismiss_away_if_over(edit self) {
   proved require @latest is some(latest)
     and every name, _ in @computers { not latest.board.is_away(name) }
 
+  claim identical(self, Room { ..old self, names: @names, codes: @codes })
+  claim keeps_codes(old self, self)
+  claim if @latest is some(latest) and latest.board.is_over() {
+    @names == (old @names).filter(name => not latest.board.is_away(name))
+  } else {
+    @names == old @names
+  }
+
   if @latest is some(latest) and latest.board.is_over() {
     @names.retain(name => not latest.board.is_away(name))
-    @codes.retain((name, _) => not latest.board.is_away(name))
+    @codes.retain((name, _) => @names.has(name))
   }
 }
 

@@ -109,6 +109,7 @@ pub fn Twins.leave_reveals_nothing(edit self, name: Name, now: MonotonicTime) ->
 
   prove @have_same_own_secrets()
   prove @look_alike()
+  prove @a.connected() == @b.connected()
   prove if before.a.is_playing() { sound_alike(in_a, in_b, @viewer) } by {
     announcements_sound_alike(self, in_a, in_b, "{name} leaves.\n")
   }
