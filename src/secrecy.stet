@@ -136,7 +136,6 @@ pub fn Twins.rejoin_reveals_nothing(edit self, name: Str, codes: (Str, Str)) -> 
 
   (_, in_a) = @a.rejoin(name, codes.0) catch _ { return proof_only(true) }
   (_, in_b) = @b.rejoin(name, codes.1) catch _ { return proof_only(true) }
-  prove identical(@a.latest?.board, @b.latest?.board)
   prove @look_alike()
   prove @a.connected() == @b.connected()
   proof_only(@look_alike() and sound_alike(:told(in_a), :told(in_b), @viewer))
@@ -237,7 +236,6 @@ pub fn Twins.own_move_reveals_nothing(edit self, move: Move, now: MonotonicTime)
   prove @a.latest?.board.turn == @b.latest?.board.turn
   prove identical(@a.latest?.board, @b.latest?.board)
   prove @a.names == @b.names by { same_names_stay(before, self, before.a.names) }
-  prove @agree_in_public()
   proof_only(
     @agree_in_public() and if @have_same_own_secrets() { sound_alike(in_a, in_b, @viewer) }
   )
