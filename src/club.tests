@@ -388,6 +388,8 @@ test "whoever is cut off in a game gets their cards back, until 30 minutes with 
 
     state.turn_over(change, codes) catch _ {}
     codes.retain((who, _) => not state.sessions.has(member(who)))
+    is_between_games = not state.sessions.is_empty() and state.players() is none
+    if is_between_games { codes.clear() }  // Whoever was away at the end has left the room.
   }
 }
 
