@@ -339,12 +339,30 @@ pub fn Room.rejoin(edit self, typed_name: Str, code: Str) -> (Name, List<Notice>
   (name, @tell_all("{name} is back.\n") + @show(name))
 }
 
+spec fn Room.has_told_of_deal(self, notices: [Notice]) -> Bool {
+  @latest is some(dealt) and notices.size == @connected().size and every at, notice in notices {
+    notice.to == @connected()[at]
+      and @codes.get(notice.to) is some(code)
+      and dealt.board.players.find_where(player => player.name == notice.to) is some(seat)
+      and dealt.held_by(seat) is some(hand)
+      and notice.text
+        == screen.opening(dealt.board)
+          + (screen.way_back(@title, notice.to, code) + screen.position(dealt.board, seat, hand))
+  }
+}
+
 // A code is offered for each seat, and is given only to a person who has none yet.
 pub fn Room.start(edit self, take pile: Deck, codes: [SeatCode], now: MonotonicTime) -> List<Notice>
     fails Refusal {
   require codes.size == @names.size
 
   claim succeeds == (not (old self).is_playing() and old @names.size >= 2)
+  claim if (old self).is_playing() {
+    fails :game_in_progress
+  } else if fails {
+    fails :too_few_players
+  }
+
   claim if fails {
     identical(self, old self)
   } else {
@@ -358,6 +376,13 @@ pub fn Room.start(edit self, take pile: Deck, codes: [SeatCode], now: MonotonicT
       and @names == (old @names)[1..] + [(old @names)[0]]
   }
 
+  claim @title == old @title and identical(@computers, old @computers)
+  claim if succeeds and @latest is some(dealt) {
+    dealt.board.key == old pile.key
+      and dealt.board.line.notes.is_empty()
+      and dealt.board.line.captures.is_empty()
+  }
+
   // Every person now has a code, which is the one that they had, if any.
   claim if succeeds {
     every seat, name in old @names {
@@ -365,18 +390,19 @@ pub fn Room.start(edit self, take pile: Deck, codes: [SeatCode], now: MonotonicT
     }
   }
 
-  // Each person reads the opening, and their own view.
-  claim if succeeds and @latest is some(dealt) {
-    result.size == @connected().size and every at, notice in result {
-      notice.to == @connected()[at]
-        and notice.text == screen.opening(dealt.board) + @view(dealt, notice.to)
-    }
-  }
+  // Each person reads the opening, their own code and their own cards.
+  claim if succeeds { @has_told_of_deal(result) }
 
   if @is_playing() { fail Refusal.game_in_progress }
   if @names.size < min_players { fail Refusal.too_few_players }
   dealt = Game(@names, pile, @computers)
   for seat, name in @names {
+    invariant every at, other in @names {
+      kept = (old @codes).get(other)
+      is_new = at < seat and kept is none and not @computers.has(other)
+      @codes.get(other) == if is_new { codes[at] } else { kept }
+    }
+
     if not @computers.has(name) and not @codes.has(name) { @codes[name] = codes[seat] }
   }
 

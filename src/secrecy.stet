@@ -188,8 +188,13 @@ pub fn Twins.start_reveals_nothing(
   proved require @look_alike(), piles.0.key == piles.1.key
   claim result
 
-  in_a = reply(() => @a.start(piles.0, codes.0, now))
-  in_b = reply(() => @b.start(piles.1, codes.1, now))
+  in_a = Reply.told(@a.start(piles.0, codes.0, now)) catch reason { Reply.refused(reason) }
+  in_b = Reply.told(@b.start(piles.1, codes.1, now)) catch reason { Reply.refused(reason) }
+  if in_a is :refused(_) or in_b is :refused(_) {
+    return proof_only(@look_alike() and in_a == in_b)
+  }
+
+  prove identical(@a.latest?.board, @b.latest?.board)
   prove @agree_in_public()
   prove @a.connected() == @b.connected()
   proof_only(
