@@ -195,7 +195,6 @@ pub fn Twins.start_reveals_nothing(
   }
 
   prove identical(@a.latest?.board, @b.latest?.board)
-  prove @agree_in_public()
   prove @a.connected() == @b.connected()
   proof_only(
     @agree_in_public() and if @have_same_own_secrets() { sound_alike(in_a, in_b, @viewer) }
