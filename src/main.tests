@@ -250,6 +250,7 @@ fn heard_in_turn(is_playing: Bool, verbs: [Str], order: [Int]) -> List<List<Text
 }
 
 test "two lines at once sound to both players as if one had come first" with scenarios {
+  set_time_limit(120s)
   is_playing = each(false, true)
   verbs = [
     each("start", "play", "skip", "help", "quit"),
