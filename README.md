@@ -83,8 +83,9 @@ the server is three-quarters full, its listener gives no Internet address more t
 ## The rules
 
 - **Turns.** You hold five notes and three secret chords, of the kinds Cmaj7, G7, Dm7 and Bm7b5.
-  On your turn you add a note, may lay a chord, and draw what you played. Octaves don't matter, and
-  F# is the same card as Gb. The tune ends after twelve bars of four beats.
+  On your turn you add a note, may lay a chord, and draw what you played. If the chord would capture
+  nothing, the whole move is refused, and you move again. Octaves don't matter, and F# is the same
+  card as Gb. The tune ends after twelve bars of four beats.
 - **Explaining.** A chord explains a stretch that begins on one of its notes, if every outside note
   moves by one or two semitones to a chord note on the stretch's next beat.
 - **Capturing.** A chord captures an explained stretch of three beats or more, which is either all
@@ -102,7 +103,8 @@ the server is three-quarters full, its listener gives no Internet address more t
 - **Scoring.** A root, third, fifth or seventh scores 1. An outside note scores 2, whether it's
   *passing* (steps in and out in one direction), a *neighbor* (steps away and back) or an *approach*
   (any other), and so does a lead-in. A stretch that begins on its root scores 1 more, with or
-  without a lead-in. The best score at the end wins.
+  without a lead-in. A note that's in no capture is *free*, and scores nothing. You lose a capture's
+  points if it's stolen. The best score at the end wins, and a tie is a shared win.
 
 ## What's proved, and what's only tested
 
