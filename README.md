@@ -66,7 +66,7 @@ still looks open, even between games, and closes that one.
 You get your code at your first deal, and keep it from game to game. It ends when you leave the
 room: by `quit`, by being put out, by being away as a game ends, or by being cut off between games.
 
-There are three limits:
+There are four limits:
 
 - Your turn waits for you, but after its usual two minutes a rival may `skip` it. If by then
   you've been away for two minutes or more, without a break, you're out of the game. Otherwise you
@@ -75,6 +75,8 @@ There are three limits:
   it is away. Then it goes, with its game and its computers. Any other room with nobody connected
   goes at once.
 - At most 1,000 rooms wait. To make space, the one that has waited longest goes.
+- A full server keeps no place for a rejoin. Your new connection is turned away like any other, even
+  while your old one still holds your seat.
 
 Nothing survives a restart. Guesses at a code are unlimited, and the server never slows or shuts out
 someone who keeps guessing. Nor does the game limit the connections from one address, though once
