@@ -1,3 +1,5 @@
+import ./printed { code_in }
+
 const ann = Member { room: "blue", name: "ann" }
 const bob = Member { room: "blue", name: "bob" }
 
@@ -69,11 +71,8 @@ fn Club.code_of(self, who: Who) -> Text? {
   place = try @rooms.get(member(who).room)
   if not place.names.has(member(who).name) or place.computers.has(member(who).name) { return none }
   shown = @own_view(who) catch _ { return none }
-  lines = code_lines(shown)
-  code_in(try lines.first())
+  code_in(try code_lines(shown).first(), member(who).room, member(who).name)
 }
-
-fn code_in(line: Str) -> Text { line.cut_last(' ').1 else panic("it reads: {line}") }
 
 // Any connection that had the seat then tries everything, and closes.
 fn Club.rejoin_with(edit self, who: Who, code: Str) {
@@ -326,8 +325,9 @@ test "a code opens its own seat alone, from its first deal until its player leav
     for who in 0..7 {
       session = state.sessions.get(member(who)) else continue
       for line in code_lines(state.take_outbox(session).text) {
-        expect held.get_or_insert(who, code_in(line)) == code_in(line)
-        ever_told.add(code_in(line))
+        code = code_in(line, member(who).room, member(who).name)
+        expect held.get_or_insert(who, code) == code
+        ever_told.add(code)
       }
     }
 
@@ -398,7 +398,7 @@ test "the room that goes to make space is the one whose latest wait began first"
   for student in 0..1002 {
     session = state.join(edit tx, Member { room: "r{student}", name: "ann" })
     for action in [Action.invite("max", :full), :start] { state.act(edit tx, session, action) }
-    codes.push(code_in(code_lines(state.take_outbox(session).text)[0]))
+    codes.push(code_in(state.take_outbox(session).text, "r{student}", "ann"))
     state.leave(edit tx, session, :cut_off)
 
     // With 1,000 rooms waiting, the first student comes and goes, and the second guesses wrong.

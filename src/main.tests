@@ -1,22 +1,12 @@
 // These tests run the real main on a simulated network and clock.
 import tasks
 import server/scenarios { checkpoint, close, send_sigterm, wait, write_bytes }
-
-fn with_server(scenario: fn()) {
-  scenarios.run(main, settings: ["--listen", "127.0.0.1:8090"], scenario)
-}
-
-// Sends text on the named connection, which stays open, and returns what arrives within a second.
-fn send(connection: Str, text: Str) -> Text {
-  write_bytes(connection, text, 1s).bytes().utf8_lossy()
-}
-
-fn receive(connection: Str) -> Text { send(connection, "") }
-
-// Connects each player under their own name, and reads all that they're told.
-fn gather(room: Str, names: [Str]) {
-  for name in names { _ = send(name, "join {room} {name}\n") }
-  for name in names { _ = receive(name) }
+import ./printed { code_in, moves_in }
+import ./scenes/client {
+  catch_up, code_of, deal, expect_seat_moved, first_note, game_in_progress, gather, name_taken,
+  no_game, no_seat, not_joined, pair, play_note, play_notes, race, receive, rejoin, room_full,
+  seat_moved, send, silent_too_long, too_long, too_soon, try_chords, unknown_command, wait_until,
+  with_server,
 }
 
 test "players hear who comes and goes in their own room" with scenarios {
@@ -37,9 +27,9 @@ test "players hear who comes and goes in their own room" with scenarios {
 test "a mistake is explained, and quit closes the connection" with scenarios {
   with_server(() => {
     gather("blue", ["ann"])
-    expect send("ann", "\ndance\n") == "Sorry, that isn't a command. Type help for the list.\n"
+    expect send("ann", "\ndance\n") == unknown_command
     expect send("ann", "join red ann\n") == "Sorry, you're already in a room.\n"
-    expect send("bob", "join blue ANN\n").ends_with("Sorry, someone in that room has that name.\n")
+    expect send("bob", "join blue ANN\n").ends_with(name_taken)
     help = send("ann", "help\n")
     expect help.starts_with("join ROOM NAME") and help.contains("\nrejoin ROOM NAME CODE")
     rules = send("ann", "rules\n")
@@ -55,29 +45,22 @@ test "a mistake is explained, and quit closes the connection" with scenarios {
 test "of six who join at once, four get in" with scenarios {
   with_server(() => {
     replies = simulate(only: [], () => tasks.map_index(6, i => send("p{i}", "join blue p{i}\n")))
-    expect replies.count(reply => reply.ends_with("Sorry, that room is full.\n")) == 2
+    expect replies.count(reply => reply.ends_with(room_full)) == 2
     expect replies.count(reply => reply.contains(" joins. ")) == 4
   })
 }
 
-// The first of the notes in a player's hand.
-fn first_note(name: Str) -> Text {
-  hand = send(name, "show\n").cut_text("Your notes: ").1 else panic("no hand was shown")
-  hand.cut(' ').0
-}
-
 test "a whole game ends with the tune, and the other player leads the next" with scenarios {
   with_server(() => {
-    expect send("ann", "start\n").ends_with("Sorry, you aren't in a room. Type join ROOM NAME.\n")
-    names = ["ann", "bob"]
-    gather("blue", names)
+    expect send("ann", "start\n").ends_with(not_joined)
+    gather("blue", pair)
     expect send("bob", "start\n").ends_with("Waiting for ann.\n")
 
     var reply = ""
     for beat in 0..48 {
-      name = names[beat % 2]
+      name = pair[beat % 2]
       expect receive(name).ends_with("Your turn, on beat {beat + 1} of 48.\n")
-      reply = send(name, "play {first_note(name)}\n")
+      reply = play_note(name)
     }
 
     expect reply.contains("The finished tune") and reply.contains("ann and bob share the win!")
@@ -86,38 +69,19 @@ test "a whole game ends with the tune, and the other player leads the next" with
   })
 }
 
-// The names of the chords in a player's hand.
-fn held_chords(name: Str) -> List<Text> {
-  rest = send(name, "show\n").cut_text("Your chords: ").1 else panic("no hand was shown")
-  rest.cut('\n').0.split(',').map(card => copy card.trim().cut(' ').0)
-}
-
-// Tries each of the player's chords with their first note, and returns one that would capture.
-fn try_chords(name: Str) -> Text? {
-  note = first_note(name)
-  for chord in held_chords(name) {
-    reply = send(name, "try {note} {chord}\n")
-    if reply.starts_with("That would ") { return "{note} {chord}" }
-    expect reply == "Sorry, that chord has no stretch to capture or steal.\n"
-  }
-
-  none
-}
-
 test "nobody else hears a show, a try or a refusal, and a try costs no turn" with scenarios {
   with_server(() => {
     names = ["ann", "bob", "cy"]
-    gather("blue", names)
-    _ = send("ann", "start\n")
+    deal(names)
 
     var captures = 0
     for beat in 0..48 {
-      for each in names { _ = receive(each) }
+      catch_up(names)
       name = names[beat % 3]
       rival = names[(beat + 1) % 3]
       move = try_chords(name)
       _ = try_chords(rival)
-      expect send(rival, "play {first_note(rival)}\n") == "Sorry, it isn't your turn.\n"
+      expect play_note(rival) == "Sorry, it isn't your turn.\n"
       expect names.all(each => receive(each) == "")
 
       reply = send(name, "play {move else first_note(name)}\n")
@@ -133,7 +97,6 @@ test "nobody else hears a show, a try or a refusal, and a try costs no turn" wit
 
 test "each turn has its own two minutes before it can be skipped" with scenarios {
   with_server(() => {
-    too_soon = "Sorry, a player gets two minutes before they can be skipped.\n"
     gather("blue", ["ann", "bob", "cy", "di"])
     wait(5m)
     _ = send("ann", "start\n")
@@ -148,7 +111,7 @@ test "each turn has its own two minutes before it can be skipped" with scenarios
     expect send("cy", "skip\n") == too_soon
 
     wait(2m)
-    _ = send("bob", "play {first_note("bob")}\n")
+    _ = play_note("bob")
     expect send("ann", "skip\n").ends_with(too_soon)
 
     wait(2m)
@@ -160,8 +123,8 @@ test "each turn has its own two minutes before it can be skipped" with scenarios
 
 test "two starts at once deal one game" with scenarios {
   with_server(() => {
-    gather("blue", ["ann", "bob"])
-    replies = simulate(only: [], () => tasks.map(["ann", "bob"], name => send(name, "start\n")))
+    gather("blue", pair)
+    replies = race(pair, ["start\n", "start\n"])
     expect replies.all(reply => reply.count("A new tune") == 1)
     expect replies.count(reply => reply.contains("in the middle of a game")) == 1
   })
@@ -169,12 +132,9 @@ test "two starts at once deal one game" with scenarios {
 
 test "a move that races with a leaver's exit is played once" with scenarios {
   with_server(() => {
-    gather("blue", ["ann", "bob", "cy"])
-    _ = send("cy", "start\n")
+    deal(["ann", "bob", "cy"])
     move = "play {first_note("ann")}\n"
-    _ = simulate(only: [], () => tasks.map_index(2, i => {
-      if i == 0 { send("ann", move + move) } else { send("bob", "quit\n") }
-    }))
+    _ = race(pair, [move + move, "quit\n"])
 
     heard = receive("cy")
     expect heard.count("ann plays") == 1 and heard.count("bob leaves") == 1
@@ -184,31 +144,21 @@ test "a move that races with a leaver's exit is played once" with scenarios {
 
 test "a player hears that the game has begun before they're refused for it" with scenarios {
   with_server(() => {
-    gather("blue", ["ann", "bob"])
-    replies = simulate(only: [], () => tasks.map(["ann", "bob"], name => send(name, "start\n")))
+    gather("blue", pair)
+    replies = race(pair, ["start\n", "start\n"])
     expect replies.all(reply => reply.starts_with("A new tune"))
   })
 }
 
 test "a player who stays to the last note gets the tune, even as they quit" with scenarios {
   with_server(() => {
-    names = ["ann", "bob"]
-    gather("blue", names)
-    _ = send("ann", "start\n")
-    for beat in 0..47 {
-      _ = send(names[beat % 2], "play {first_note(names[beat % 2])}\n")
-    }
-
-    lines = ["quit\n", "play {first_note("bob")}\n"]
-    _ = receive("ann")
-
-    replies = simulate(only: [], () => tasks.map_index(2, i => send(names[i], lines[i])))
+    deal(pair)
+    play_notes(pair, 47)
+    replies = race(pair, ["quit\n", "play {first_note("bob")}\n"])
     has_stayed = replies[1].contains("ann and bob share the win!")
     expect replies[0].contains("The finished tune") == has_stayed
   })
 }
-
-const pair: [Str; 2] = ["ann", "bob"]
 
 // What a text tells of, without the cards, which differ from deal to deal.
 fn gist(text: Str) -> List<Text> {
@@ -260,19 +210,10 @@ test "two lines at once sound to both players as if one had come first" with sce
     ann_first = heard_in_turn(is_playing, verbs, [0, 1])
     bob_first = heard_in_turn(is_playing, verbs, [1, 0])
     lines = set_table(is_playing, verbs)
-    heard = simulate(only: [], () => tasks.map_index(2, i => gist(send(pair[i], lines[i]))))
+    heard = race(pair, lines).map(text => gist(text))
     expect heard == ann_first or heard == bob_first
   })
 }
-
-// Deals a game in room blue, with the players in this order, and reads all that they're told.
-fn deal(names: [Str]) {
-  gather("blue", names)
-  _ = send(names[0], "start\n")
-  for name in names[1..] { _ = receive(name) }
-}
-
-const too_long = "Sorry, that line is too long.\n"
 
 test "a long line is refused once, and no part of it is carried out" with scenarios {
   with_server(() => {
@@ -293,10 +234,10 @@ test "a line may have 256 bytes and no more, in a room or out of one" with scena
   ending = each("\n", "\r\n")
   with_server(() => {
     if is_in_room { gather("blue", ["ann"]) } else { _ = receive("ann") }
-    unknown = "Sorry, that isn't a command. Type help for the list.\n"
     lines = [256, 257, 257, 1].map(size => "x".repeat(size) + ending)
     reply = write_bytes("ann", lines.join("") + "quit\n", 1s)
-    expect reply.bytes().utf8_lossy() == "{unknown}{too_long}{too_long}{unknown}Goodbye.\n"
+    expect reply.bytes().utf8_lossy()
+      == "{unknown_command}{too_long}{too_long}{unknown_command}Goodbye.\n"
     expect reply.is_closed()
   })
 }
@@ -319,7 +260,7 @@ test "an hour's silence ends a connection" with scenarios {
     wait(59m)
     expect receive("ann") == ""
     wait(1m)
-    expect receive("ann") == "You've been silent for an hour. Goodbye.\n"
+    expect receive("ann") == silent_too_long
   })
 }
 
@@ -332,7 +273,7 @@ test "hearing from others doesn't put off the end of an hour's silence" with sce
     wait(19m)
     expect receive("ann") == ""
     wait(1m)
-    expect receive("ann") == "You've been silent for an hour. Goodbye.\n"
+    expect receive("ann") == silent_too_long
   })
 }
 
@@ -346,20 +287,12 @@ test "a shutdown says goodbye, and doesn't wait for an idle player" with scenari
   })
 }
 
-fn code_in(text: Str, name: Str) -> Text {
-  rest = text.cut_text("If you're cut off, reconnect and type: rejoin blue {name} ").1
-    else panic("no code was told")
-  rest.cut('\n').0
-}
-
-fn code_of(name: Str) -> Text { code_in(send(name, "show\n"), name) }
-
 test "each player alone is told a code at the deal, and show repeats it" with scenarios {
   with_server(() => {
     gather("BLUE", pair)
     dealt = [send("ann", "start\n"), receive("bob")]
     for at, name in pair {
-      code = code_in(dealt[at], name)
+      code = code_in(dealt[at], "blue", name)
       expect code.size == 8 and code_of(name) == code
       expect not dealt[1 - at].contains(code)
     }
@@ -369,20 +302,11 @@ test "each player alone is told a code at the deal, and show repeats it" with sc
   })
 }
 
-const no_seat = "Sorry, no seat matches that.\n"
-const moved = "Your seat has moved to another connection. Goodbye.\n"
-
-// Opens a new connection, and returns its reply to a `rejoin` with these words.
-fn rejoin(connection: Str, words: Str) -> Text {
-  _ = receive(connection)
-  send(connection, "rejoin {words}\n")
-}
-
 test "a player who is cut off is away, and comes back to their cards and their turn"
     with scenarios {
   with_server(() => {
     deal(pair)
-    _ = send("ann", "play {first_note("ann")}\n")
+    _ = play_note("ann")
     _ = receive("bob")
     before = send("bob", "show\n")
     close("bob")
@@ -391,7 +315,7 @@ test "a player who is cut off is away, and comes back to their cards and their t
     expect shown.contains("\nScore: ann 0, bob 0 (away)\n")
       and shown.ends_with("Waiting for bob.\n")
 
-    code = code_in(before, "bob")
+    code = code_in(before, "blue", "bob")
     expect rejoin("bob", "BLUE Bob {code.lower_ascii()}") == "bob is back.\n{before}"
     expect receive("ann") == "bob is back.\n"
     note = first_note("bob")
@@ -406,7 +330,7 @@ test "an hour's silence in a game leaves a player away" with scenarios {
     wait(40m)
     _ = send("ann", "show\n")
     wait(20m)
-    expect receive("bob") == "You've been silent for an hour. Goodbye.\n"
+    expect receive("bob") == silent_too_long
     expect receive("ann") == "bob is away.\n"
     expect rejoin("new", "blue bob {code}").starts_with("bob is back.\n")
   })
@@ -429,7 +353,7 @@ test "a room goes, with its game, once nobody has been connected to it for 30 mi
     }
 
     expect send("cy", "join blue cy\n") == "cy joins. In the room: cy.\n"
-    expect send("cy", "show\n") == "Sorry, no game is being played. Type start to begin one.\n"
+    expect send("cy", "show\n") == no_game
   })
 }
 
@@ -455,7 +379,7 @@ test "a player who is away can win, and is then no longer in the room" with scen
     play_to_anns_lead()
     close("ann")
     expect receive("bob") == "ann is away.\n"
-    ending = send("bob", "play {first_note("bob")}\n")
+    ending = play_note("bob")
     expect ending.ends_with("\nann wins! Type start for another tune.\n")
     expect not ending.contains("(away)") and not ending.contains("(left)")
     expect send("bob", "start\n")
@@ -493,7 +417,7 @@ test "every wrong rejoin gets the same refusal, and nobody else hears of it" wit
       expect rejoin("new", words) == no_seat
     }
 
-    expect send("new", "join blue bob\n") == "Sorry, that room is in the middle of a game.\n"
+    expect send("new", "join blue bob\n") == game_in_progress
     for name in ["ann", "cy"] {
       for words in ["blue bob {bobs}", "blue b*b 0"] {
         expect send(name, "rejoin {words}\n") == "Sorry, you're already in a room.\n"
@@ -510,9 +434,8 @@ test "a seat moves from a connection that's still open, as often as it's asked" 
     deal(pair)
     shown = send("bob", "show\n")
     for (from, to) in [("bob", "second"), ("second", "third")] {
-      expect rejoin(to, "blue bob {code_in(shown, "bob")}") == "bob is back.\n{shown}"
-      farewell = write_bytes(from, "", 1s)
-      expect farewell.bytes() == moved and farewell.is_closed()
+      expect rejoin(to, "blue bob {code_in(shown, "blue", "bob")}") == "bob is back.\n{shown}"
+      expect_seat_moved(from)
       close(from)
       wait(10s)
       expect receive("ann") == "bob is back.\n"
@@ -527,23 +450,22 @@ test "coming and going doesn't put off a skip, and a long absence puts a player 
   with_server(() => {
     deal(["ann", "bob", "cy"])
     code = code_of("bob")
-    _ = send("ann", "play {first_note("ann")}\n")
-    began = Clock.monotonic()  // A reply is returned a tenth of a second after it's made.
-    wait(began + 60s - Clock.monotonic())
+    _ = play_note("ann")
+    began = Clock.monotonic()
+    wait_until(began + 60s)
     close("bob")
     wait(30s)
     expect rejoin("bob", "blue bob {code}").starts_with("bob is back.\n")
-    wait(began + 100s - Clock.monotonic())
+    wait_until(began + 100s)
     close("bob")
     expect receive("cy").ends_with("bob is away.\nbob is back.\nbob is away.\n")
-    wait(began + 119s - Clock.monotonic())
-    expect send("cy", "skip\n") == "Sorry, a player gets two minutes before they can be skipped.\n"
-    wait(began + 120s - Clock.monotonic())
+    wait_until(began + 119s)
+    expect send("cy", "skip\n") == too_soon
+    wait_until(began + 120s)
     expect send("cy", "skip\n").starts_with("cy skips bob's turn.\n\n")
 
-    for name in ["cy", "ann"] { _ = send(name, "play {first_note(name)}\n") }
+    play_notes(["cy", "ann"], 2)
     wait(2m)
-    _ = receive("cy")
     reply = send("cy", "skip\n")
     expect reply.starts_with("cy skips bob's turn.\nbob leaves.\n")
     expect reply.contains("\nScore: ann 0, bob 0 (left), cy 0\n")
@@ -572,10 +494,10 @@ test "of two who rejoin at once, one ends up with the seat" with scenarios {
   with_server(() => {
     deal(pair)
     line = "rejoin blue ann {code_of("ann")}\n"
-    heard = simulate(only: [], () => tasks.map(["second", "third"], each => send(each, line)))
+    heard = race(["second", "third"], [line, line])
     expect heard.all(text => text.count("ann is back.") == 1)
-    expect heard.count(text => text.ends_with(moved)) == 1
-    expect receive("ann") == moved
+    expect heard.count(text => text.ends_with(seat_moved)) == 1
+    expect receive("ann") == seat_moved
     expect receive("bob") == "ann is back.\nann is back.\n"
   })
 }
@@ -589,14 +511,14 @@ test "what the old connection sends counts only if it comes before the seat move
       "rejoin blue ann {code_of("ann")}\n",
     ]
     _ = receive("new")
-    replies = simulate(only: [], () => tasks.map_index(2, i => send(["ann", "new"][i], lines[i])))
+    replies = race(["ann", "new"], lines)
     heard = receive("cy")
-    if replies[0] == moved {
+    if replies[0] == seat_moved {
       expect heard == "ann is back.\n" and replies[1].ends_with("Your turn, on beat 1 of 48.\n")
     } else if verb == "quit" {
       expect replies == ["Goodbye.\n", no_seat] and heard == "ann leaves.\nWaiting for bob.\n"
     } else {
-      expect replies[0].ends_with(moved) and replies[1].starts_with("ann is back.\n")
+      expect replies[0].ends_with(seat_moved) and replies[1].starts_with("ann is back.\n")
       expect heard.starts_with("ann plays ") == (verb == "play")
       expect heard.ends_with("ann is back.\n")
     }
@@ -610,8 +532,8 @@ test "a skip that races with a rejoin either puts the player out or finds them b
     lines = ["rejoin blue ann {code_of("ann")}\n", "skip\n"]
     close("ann")
     wait(2m, jumps: 1)
-    for name in ["ann", "cy"] { _ = receive(name) }
-    replies = simulate(only: [], () => tasks.map_index(2, i => send(pair[i], lines[i])))
+    catch_up(["ann", "cy"])
+    replies = race(pair, lines)
     news = if replies[0] == no_seat {
       "bob skips ann's turn.\nann leaves.\n"
     } else {
@@ -628,17 +550,16 @@ test "a seat moves from a connection that's in the middle of a long line" with s
     code = code_of("bob")
     expect send("bob", "x".repeat(300)) == too_long
     expect rejoin("new", "blue bob {code}").starts_with("bob is back.\n")
-    farewell = write_bytes("bob", "", 1s)
-    expect farewell.bytes() == moved and farewell.is_closed()
+    expect_seat_moved("bob")
   })
 }
 
 test "a hint is private, and doesn't put off a skip" with scenarios {
   with_server(() => {
-    expect send("ann", "hint\n").ends_with("Sorry, you aren't in a room. Type join ROOM NAME.\n")
+    expect send("ann", "hint\n").ends_with(not_joined)
     gather("blue", pair)
     expect send("ann", "help\n").contains("\nhint ")
-    expect send("ann", "hint\n") == "Sorry, no game is being played. Type start to begin one.\n"
+    expect send("ann", "hint\n") == no_game
     expect receive("bob") == ""
     _ = send("ann", "start\n")
     began = Clock.monotonic()
@@ -652,15 +573,13 @@ test "a hint is private, and doesn't put off a skip" with scenarios {
     expect send("bob", "hint\n") == "Sorry, it isn't your turn.\n"
     expect receive("ann") == ""
 
-    wait(began + 120s - Clock.monotonic())
+    wait_until(began + 120s)
     expect send("bob", "skip\n").starts_with("bob skips ann's turn.\n")
   })
 }
 
 test "a computer takes a seat and a name until it's dismissed" with scenarios {
   with_server(() => {
-    name_taken = "Sorry, someone in that room has that name.\n"
-    room_full = "Sorry, that room is full.\n"
     gather("blue", ["ann"])
     help = send("ann", "help\n")
     expect help.contains("\ninvite NAME ") and help.contains("\ndismiss NAME ")
@@ -687,26 +606,18 @@ test "a computer takes a seat and a name until it's dismissed" with scenarios {
   })
 }
 
-// Who plays on which beat, as in "max 2".
-fn moves_in(text: Str) -> List<Text> {
-  text.lines().filter_map(line => {
-    [name, "plays", _, "on", "beat", beat] = line.words().list() else return none
-    "{name} {beat.trim_suffix(".")}"
-  })
-}
-
 test "a computer answers each move at once, and leads the next game" with scenarios {
   with_server(() => {
     gather("blue", ["ann"])
     _ = send("ann", "invite max\n")
     expect send("ann", "start\n").contains("\nScore: ann 0, max 0 (computer)\n")
     for line in ["invite zed", "dismiss max", "dismiss ann"] {
-      expect send("ann", "{line}\n") == in_game
+      expect send("ann", "{line}\n") == game_in_progress
     }
 
     var reply = ""
     for beat in 1..48 by 2 {
-      reply = send("ann", "play {first_note("ann")}\n")
+      reply = play_note("ann")
       expect moves_in(reply) == ["ann {beat}", "max {beat + 1}"]
       expect reply.contains("The finished tune") == (beat == 47)
     }
@@ -729,7 +640,7 @@ test "computers move as soon as a skip or someone's leaving gives them the turn"
   with_server(() => {
     gather("blue", pair)
     _ = send("ann", "invite max\ninvite zed\nstart\n")
-    _ = send("ann", "play {first_note("ann")}\n")
+    _ = play_note("ann")
     if exit == "close" { close("bob") }
     wait(2m)
     _ = receive("ann")
@@ -738,9 +649,7 @@ test "computers move as soon as a skip or someone's leaving gives them the turn"
     expect heard.starts_with("{news}Waiting for max.\nmax plays ")
     expect moves_in(heard) == ["max 2", "zed 3"]
     expect heard.ends_with("Your turn, on beat 4 of 48.\n")
-    if exit == "stay" {
-      expect send("bob", "skip\n").ends_with("two minutes before they can be skipped.\n")
-    }
+    if exit == "stay" { expect send("bob", "skip\n").ends_with(too_soon) }
   })
 }
 
@@ -751,14 +660,14 @@ test "a computer's seat can't be taken, and it doesn't keep a room open" with sc
     gather("blue", ["ann"])
     _ = send("ann", "invite max\ninvite zed\n")
     if is_playing {
-      code = code_in(send("ann", "start\n"), "ann")
+      code = code_in(send("ann", "start\n"), "blue", "ann")
       expect rejoin("cy", "blue max {code}") == no_seat
     }
 
     if does_ann_quit { _ = send("ann", "quit\n") } else { close("ann") }
     _ = receive("cy")
     if is_playing and not does_ann_quit {
-      expect send("cy", "join blue cy\n") == in_game
+      expect send("cy", "join blue cy\n") == game_in_progress
       wait(30m)
     }
 
@@ -768,16 +677,12 @@ test "a computer's seat can't be taken, and it doesn't keep a room open" with sc
 
 test "a join and an invitation that race for a name or the last seat don't both get it"
     with scenarios {
-  (line, refusal) = each(
-    ("invite cy\n", "Sorry, someone in that room has that name.\n"),
-    ("invite zed\n", "Sorry, that room is full.\n"),
-  )
+  (line, refusal) = each(("invite cy\n", name_taken), ("invite zed\n", room_full))
   with_server(() => {
     gather("blue", pair)
     _ = send("ann", "invite max\n")
-    for name in ["bob", "cy"] { _ = receive(name) }
-    lines = [line, "join blue cy\n"]
-    replies = simulate(only: [], () => tasks.map_index(2, i => send(["ann", "cy"][i], lines[i])))
+    catch_up(["bob", "cy"])
+    replies = race(["ann", "cy"], [line, "join blue cy\n"])
     expect replies.count(reply => reply.ends_with(refusal)) == 1
     expect receive("bob").count(" joins. ") == 1
   })
@@ -789,13 +694,12 @@ test "a dismissal that races with a start either comes before the deal or is ref
     gather("blue", pair)
     _ = send("ann", "invite max\n")
     _ = receive("bob")
-    lines = ["start\n", "dismiss max\n"]
-    replies = simulate(only: [], () => tasks.map_index(2, i => send(pair[i], lines[i])))
+    replies = race(pair, ["start\n", "dismiss max\n"])
     if replies[1].starts_with("max leaves.\n") {
       expect replies.all(reply => reply.contains("Turns go: ann, bob.\n"))
     } else {
       expect replies.all(reply => reply.contains("Turns go: ann, bob, max.\n"))
-      expect replies[1].ends_with("Sorry, that room is in the middle of a game.\n")
+      expect replies[1].ends_with(game_in_progress)
     }
   })
 }
@@ -809,7 +713,7 @@ test "no command gets in between a move and the computer's answer" with scenario
     _ = send("ann", "start\n")
     lines = ["play {first_note("ann")}\n", "{verb}\n"]
     _ = receive("bob")
-    replies = simulate(only: [], () => tasks.map_index(2, i => send(pair[i], lines[i])))
+    replies = race(pair, lines)
     for reply in replies {
       expect moves_in(reply) == ["ann 1", "max 2"]
       expect reply.contains(" on beat 1.\nWaiting for max.\nmax plays ")
@@ -865,14 +769,12 @@ test "easy alone is no name for a computer, and an easy one is marked as such" w
   })
 }
 
-fn wait_until(time: MonotonicTime) { wait(time - Clock.monotonic()) }
-
 test "a skip just after a cut costs only the turn, and the next one puts the player out"
     with scenarios {
   does_ann_rejoin = each(true, false)
   with_server(() => {
     gather("blue", ["ann", "bob", "cy"])
-    code = code_in(send("ann", "start\n"), "ann")
+    code = code_in(send("ann", "start\n"), "blue", "ann")
     began = Clock.monotonic()
     wait_until(began + 119s)
     close("ann")
@@ -882,7 +784,7 @@ test "a skip just after a cut costs only the turn, and the next one puts the pla
     expect receive("cy").ends_with("ann is away.\nbob skips ann's turn.\nWaiting for bob.\n")
 
     if not does_ann_rejoin {
-      for name in ["bob", "cy"] { _ = send(name, "play {first_note(name)}\n") }
+      play_notes(["bob", "cy"], 2)
       wait(2m)
       expect send("cy", "skip\n") == "cy skips ann's turn.\nann leaves.\nWaiting for bob.\n"
     }
@@ -896,7 +798,7 @@ test "the two minutes away are counted from the latest cut" with scenarios {
   (time, news) = each((219s, ""), (220s, "ann leaves.\n"))
   with_server(() => {
     gather("blue", ["ann", "bob", "cy"])
-    code = code_in(send("ann", "start\n"), "ann")
+    code = code_in(send("ann", "start\n"), "blue", "ann")
     began = Clock.monotonic()
     wait_until(began + 10s)
     close("ann")
@@ -910,16 +812,6 @@ test "the two minutes away are counted from the latest cut" with scenarios {
   })
 }
 
-// Plays a game's first beats, with a note alone on each, and reads all that the players are told.
-fn play_notes(names: [Str], beats: Int) {
-  for beat in 0..beats {
-    name = names[beat % names.size]
-    _ = send(name, "play {first_note(name)}\n")
-  }
-
-  for name in names { _ = receive(name) }
-}
-
 test "a code lasts from game to game, and takes the seat from a dead connection" with scenarios {
   rejoins_first = each(true, false)
   with_server(() => {
@@ -928,22 +820,21 @@ test "a code lasts from game to game, and takes the seat from a dead connection"
     code = code_of("bob")
     play_notes(names, 48)
     if not rejoins_first { _ = send("ann", "start\n") }
-    for name in names { _ = receive(name) }
+    catch_up(names)
     shown = send("bob", "show\n")
     expect shown.starts_with("\nThe finished tune") == rejoins_first
 
     expect rejoin("new", "blue bob {code}") == "bob is back.\n{shown}"
     for name in ["ann", "cy", "di"] { expect receive(name) == "bob is back.\n" }
-    farewell = write_bytes("bob", "", 1s)
-    expect farewell.bytes() == moved and farewell.is_closed()
+    expect_seat_moved("bob")
     close("bob")
 
     if rejoins_first {
       expect send("ann", "start\n").contains("Turns go: bob, cy, di, ann.")
-      expect code_in(receive("new"), "bob") == code
+      expect code_in(receive("new"), "blue", "bob") == code
     }
 
-    expect send("new", "play {first_note("new")}\n").starts_with("bob plays ")
+    expect play_note("new").starts_with("bob plays ")
   })
 }
 
@@ -955,14 +846,14 @@ test "a code ends when its player leaves the room, and a namesake gets another" 
     code = code_of("bob")
     play_notes(names, 47)
     if exit == "away at the end" { close("bob") }
-    expect send("ann", "play {first_note("ann")}\n").contains("The finished tune")
+    expect play_note("ann").contains("The finished tune")
     if exit == "quit" { _ = send("bob", "quit\n") }
     if exit == "cut off between games" { close("bob") }
     expect rejoin("old", "blue bob {code}") == no_seat
 
     expect send("new", "join blue bob\n").ends_with("bob joins. In the room: ann, bob.\n")
     expect rejoin("old", "blue bob {code}") == no_seat
-    expect code_in(send("new", "start\n"), "bob") != code
+    expect code_in(send("new", "start\n"), "blue", "bob") != code
     expect rejoin("old", "blue bob {code}") == no_seat
   })
 }
@@ -975,32 +866,30 @@ test "a rejoin that races with the next deal gets the seat and the cards" with s
     gather("blue", ["cy"])
     _ = receive("new")
     lines = ["rejoin blue ann {code}\n", "start\n"]
-    replies = simulate(only: [], () => tasks.map_index(2, i => send(["new", "cy"][i], lines[i])))
-    expect replies[0].starts_with("ann is back.\n") and code_in(replies[0], "ann") == code
+    replies = race(["new", "cy"], lines)
+    expect replies[0].starts_with("ann is back.\n") and code_in(replies[0], "blue", "ann") == code
     expect replies[0].ends_with("Your turn, on beat 1 of 48.\n")
-    expect replies[1].count("ann is back.\n") == 1 and receive("ann").ends_with(moved)
+    expect replies[1].count("ann is back.\n") == 1 and receive("ann").ends_with(seat_moved)
   })
 }
-
-const in_game = "Sorry, that room is in the middle of a game.\n"
 
 // Seats ann against max in this room, on a connection of the room's name. Returns her `rejoin`
 // line.
 fn practice(room: Str) -> Text {
   dealt = send(room, "join {room} ann\ninvite max\nstart\n")
-  (dealt.cut_text("reconnect and type: ").1 else panic("no code was told")).cut('\n').0 + "\n"
+  "rejoin {room} ann {code_in(dealt, room, "ann")}\n"
 }
 
 test "a lone student's room waits 30 minutes for her, each time that she's cut off" with scenarios {
   with_server(() => {
     way_back = practice("solo")
-    expect moves_in(send("solo", "play {first_note("solo")}\n")) == ["ann 1", "max 2"]
+    expect moves_in(play_note("solo")) == ["ann 1", "max 2"]
     shown = send("solo", "show\n")
     _ = receive("eve")
     for absence in [30m - 1s, 29m] {
       cut_at = Clock.monotonic()
       close("solo")
-      expect send("eve", "join solo eve\n") == in_game
+      expect send("eve", "join solo eve\n") == game_in_progress
       expect send("eve", "rejoin solo ann 00000000\n") == no_seat
       _ = receive("solo")
       wait_until(cut_at + absence)
@@ -1011,7 +900,7 @@ test "a lone student's room waits 30 minutes for her, each time that she's cut o
     close("solo")
     wait(20m)
     expect rejoin("solo", "solo ann 00000000") == no_seat
-    expect send("solo", "join solo eve\n") == in_game
+    expect send("solo", "join solo eve\n") == game_in_progress
     wait_until(last_cut_at + 30m)
     expect send("solo", way_back) == no_seat
     expect send("solo", "join solo eve\n") == "eve joins. In the room: eve.\n"
@@ -1024,8 +913,8 @@ test "a room waits after a quit too, and its computer moves, unless the quit end
   with_server(() => {
     gather("blue", pair)
     if has_max { _ = send("ann", "invite max\n") }
-    code = code_in(send("ann", "start\n"), "ann")
-    _ = send("ann", "play {first_note("ann")}\n")
+    code = code_in(send("ann", "start\n"), "blue", "ann")
+    _ = play_note("ann")
     close("ann")
     _ = receive("bob")
     expect send("bob", "quit\n") == "Goodbye.\n"
@@ -1046,7 +935,7 @@ test "a room doesn't wait if a computer ends the game after the last quit" with 
     _ = send("cy", "join blue cy\ninvite max\n")
     gather("blue", pair)
     _ = send("cy", "quit\n")
-    code = code_in(send("ann", "start\n"), "ann")
+    code = code_in(send("ann", "start\n"), "blue", "ann")
     play_notes(pair, 31)
     close("ann")
     expect send("bob", "show\n").ends_with("Your turn, on beat 48 of 48.\n")
@@ -1062,20 +951,17 @@ test "a table that's silent for an hour can come back, all at once" with scenari
     codes = pair.map(name => code_of(name))
     wait(89m)
     for name in pair {
-      expect receive(name).ends_with("You've been silent for an hour. Goodbye.\n")
+      expect receive(name).ends_with(silent_too_long)
       close(name)
       _ = receive(name)
     }
 
-    replies = simulate(only: [], () => {
-      tasks.map_index(2, i => send(pair[i], "rejoin blue {pair[i]} {codes[i]}\n"))
-    })
-
+    replies = race(pair, ["rejoin blue ann {codes[0]}\n", "rejoin blue bob {codes[1]}\n"])
     for at, name in pair { expect replies[at].starts_with("{name} is back.\n") }
 
     // The wait is over, so the room outlasts its 30 minutes.
     wait(40m)
-    expect send("ann", "play {first_note("ann")}\n").starts_with("ann plays ")
+    expect play_note("ann").starts_with("ann plays ")
     expect receive("bob").contains("\nScore: ann 0, bob 0\n")
   })
 }
