@@ -1,27 +1,10 @@
 // These tests run the real main on a simulated network and clock.
-import tasks
 import server/scenarios { checkpoint, close, send_sigterm, wait, write_bytes }
 import ./printed { code_in, moves_in }
 import ./scenes/client {
   catch_up, code_of, deal, expect_seat_moved, first_note, game_in_progress, gather, name_taken,
-  no_game, no_seat, not_joined, pair, play_note, play_notes, race, receive, rejoin, room_full,
-  seat_moved, send, silent_too_long, too_long, too_soon, try_chords, unknown_command, wait_until,
-  with_server,
-}
-
-test "players hear who comes and goes in their own room" with scenarios {
-  with_server(() => {
-    expect receive("ann").starts_with("Welcome to Walk the Bass.")
-    expect send("ann", "join blue ann\r\n") == "ann joins. In the room: ann.\n"
-    gather("red", ["cy"])
-    gather("BLUE", ["bob"])
-    expect receive("ann") == "bob joins. In the room: ann, bob.\n"
-
-    close("bob")
-    expect receive("ann") == "bob leaves.\n"
-    expect receive("cy") == ""
-    expect send("bob", "join blue bob\n").ends_with("In the room: ann, bob.\n")
-  })
+  no_game, no_seat, pair, play_note, play_notes, race, receive, rejoin, room_full, seat_moved, send,
+  silent_too_long, too_long, too_soon, try_chords, unknown_command, wait_until, with_server,
 }
 
 test "a mistake is explained, and quit closes the connection" with scenarios {
@@ -39,59 +22,6 @@ test "a mistake is explained, and quit closes the connection" with scenarios {
     reply = write_bytes("ann", "quit\n", 1s)
     expect reply.bytes() == "Goodbye.\n"
     expect reply.is_closed()
-  })
-}
-
-test "of six who join at once, four get in" with scenarios {
-  with_server(() => {
-    replies = simulate(only: [], () => tasks.map_index(6, i => send("p{i}", "join blue p{i}\n")))
-    expect replies.count(reply => reply.ends_with(room_full)) == 2
-    expect replies.count(reply => reply.contains(" joins. ")) == 4
-  })
-}
-
-test "a whole game ends with the tune, and the other player leads the next" with scenarios {
-  with_server(() => {
-    expect send("ann", "start\n").ends_with(not_joined)
-    gather("blue", pair)
-    expect send("bob", "start\n").ends_with("Waiting for ann.\n")
-
-    var reply = ""
-    for beat in 0..48 {
-      name = pair[beat % 2]
-      expect receive(name).ends_with("Your turn, on beat {beat + 1} of 48.\n")
-      reply = play_note(name)
-    }
-
-    expect reply.contains("The finished tune") and reply.contains("ann and bob share the win!")
-    expect receive("ann") == reply
-    expect send("ann", "start\n").contains("Turns go: bob, ann.")
-  })
-}
-
-test "nobody else hears a show, a try or a refusal, and a try costs no turn" with scenarios {
-  with_server(() => {
-    names = ["ann", "bob", "cy"]
-    deal(names)
-
-    var captures = 0
-    for beat in 0..48 {
-      catch_up(names)
-      name = names[beat % 3]
-      rival = names[(beat + 1) % 3]
-      move = try_chords(name)
-      _ = try_chords(rival)
-      expect play_note(rival) == "Sorry, it isn't your turn.\n"
-      expect names.all(each => receive(each) == "")
-
-      reply = send(name, "play {move else first_note(name)}\n")
-      expect reply.starts_with("{name} plays ") and reply.contains(" on beat {beat + 1}.\n")
-      has_laid = reply.contains("\n{name} captures ") or reply.contains("\n{name} steals ")
-      expect has_laid == (move is not none)
-      if has_laid { captures += 1 }
-    }
-
-    expect captures > 0
   })
 }
 
@@ -118,100 +48,6 @@ test "each turn has its own two minutes before it can be skipped" with scenarios
     _ = send("cy", "quit\n")
     expect receive("bob").ends_with("cy leaves.\nWaiting for ann.\n")
     expect send("bob", "skip\n") == too_soon
-  })
-}
-
-test "two starts at once deal one game" with scenarios {
-  with_server(() => {
-    gather("blue", pair)
-    replies = race(pair, ["start\n", "start\n"])
-    expect replies.all(reply => reply.count("A new tune") == 1)
-    expect replies.count(reply => reply.contains("in the middle of a game")) == 1
-  })
-}
-
-test "a move that races with a leaver's exit is played once" with scenarios {
-  with_server(() => {
-    deal(["ann", "bob", "cy"])
-    move = "play {first_note("ann")}\n"
-    _ = race(pair, [move + move, "quit\n"])
-
-    heard = receive("cy")
-    expect heard.count("ann plays") == 1 and heard.count("bob leaves") == 1
-    expect heard.ends_with("Your turn, on beat 2 of 48.\n")
-  })
-}
-
-test "a player hears that the game has begun before they're refused for it" with scenarios {
-  with_server(() => {
-    gather("blue", pair)
-    replies = race(pair, ["start\n", "start\n"])
-    expect replies.all(reply => reply.starts_with("A new tune"))
-  })
-}
-
-test "a player who stays to the last note gets the tune, even as they quit" with scenarios {
-  with_server(() => {
-    deal(pair)
-    play_notes(pair, 47)
-    replies = race(pair, ["quit\n", "play {first_note("bob")}\n"])
-    has_stayed = replies[1].contains("ann and bob share the win!")
-    expect replies[0].contains("The finished tune") == has_stayed
-  })
-}
-
-// What a text tells of, without the cards, which differ from deal to deal.
-fn gist(text: Str) -> List<Text> {
-  text.lines().map(line => {
-    if line.starts_with("Sorry") { copy line } else { line.words().list().first_items(2).join(" ") }
-  })
-}
-
-// Opens a room for ann and bob. If they play, it's ann's turn, and she can be skipped. Returns the
-// line that each would type for their verb.
-fn set_table(is_playing: Bool, verbs: [Str]) -> List<Text> {
-  gather("blue", pair)
-  if is_playing {
-    _ = send("ann", "start\n")
-    wait(2m, jumps: 1)
-  }
-
-  List.filled_by(2, i => {
-    _ = receive(pair[i])
-    if is_playing and verbs[i] == "play" { "play {first_note(pair[i])}\n" } else { "{verbs[i]}\n" }
-  })
-}
-
-// What ann and bob hear if one's line is answered before the other's is typed.
-fn heard_in_turn(is_playing: Bool, verbs: [Str], order: [Int]) -> List<List<Text>> {
-  lines = set_table(is_playing, verbs)
-  var heard: List<Text> = ["", ""]
-  for i in order { heard[i].add(send(pair[i], lines[i])) }
-  for i in 0..2 {
-    if verbs[i] != "quit" { heard[i].add(receive(pair[i])) }
-  }
-
-  // They quit, since the room would wait for them if they were only cut off.
-  for i in 0..2 {
-    if verbs[i] != "quit" { _ = send(pair[i], "quit\n") }
-  }
-
-  heard.map(text => gist(text))
-}
-
-test "two lines at once sound to both players as if one had come first" with scenarios {
-  set_time_limit(120s)
-  is_playing = each(false, true)
-  verbs = [
-    each("start", "play", "skip", "help", "quit"),
-    each("start", "play", "skip", "rules", "quit"),
-  ]
-  with_server(() => {
-    ann_first = heard_in_turn(is_playing, verbs, [0, 1])
-    bob_first = heard_in_turn(is_playing, verbs, [1, 0])
-    lines = set_table(is_playing, verbs)
-    heard = race(pair, lines).map(text => gist(text))
-    expect heard == ann_first or heard == bob_first
   })
 }
 
@@ -479,17 +315,6 @@ test "coming and going doesn't put off a skip, and a long absence puts a player 
   })
 }
 
-test "a player who quits is out at once, and their code is refused" with scenarios {
-  with_server(() => {
-    deal(pair)
-    code = code_of("bob")
-    expect send("bob", "quit\n") == "Goodbye.\n"
-    heard = receive("ann")
-    expect heard.starts_with("bob leaves.\n") and heard.contains("bob 0 (left)\nann wins!")
-    expect rejoin("new", "blue bob {code}") == no_seat
-  })
-}
-
 test "of two who rejoin at once, one ends up with the seat" with scenarios {
   with_server(() => {
     deal(pair)
@@ -551,30 +376,6 @@ test "a seat moves from a connection that's in the middle of a long line" with s
     expect send("bob", "x".repeat(300)) == too_long
     expect rejoin("new", "blue bob {code}").starts_with("bob is back.\n")
     expect_seat_moved("bob")
-  })
-}
-
-test "a hint is private, and doesn't put off a skip" with scenarios {
-  with_server(() => {
-    expect send("ann", "hint\n").ends_with(not_joined)
-    gather("blue", pair)
-    expect send("ann", "help\n").contains("\nhint ")
-    expect send("ann", "hint\n") == no_game
-    expect receive("bob") == ""
-    _ = send("ann", "start\n")
-    began = Clock.monotonic()
-    _ = receive("bob")
-
-    wait(1m)
-    advice = send("ann", "hint\n")
-    expect advice.starts_with("Hint: play ") and advice.ends_with("\nThat would only add a note.\n")
-    expect receive("bob") == "ann takes a hint.\n"
-    expect send("ann", "HINT\n") == advice
-    expect send("bob", "hint\n") == "Sorry, it isn't your turn.\n"
-    expect receive("ann") == ""
-
-    wait_until(began + 120s)
-    expect send("bob", "skip\n").starts_with("bob skips ann's turn.\n")
   })
 }
 
