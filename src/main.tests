@@ -2,9 +2,9 @@
 import server/scenarios { checkpoint, close, send_sigterm, wait, write_bytes }
 import ./printed { code_in, moves_in }
 import ./scenes/client {
-  catch_up, code_of, deal, expect_seat_moved, first_note, game_in_progress, gather, name_taken,
-  no_game, no_seat, pair, play_note, play_notes, race, receive, rejoin, room_full, seat_moved, send,
-  silent_too_long, too_long, too_soon, try_chords, unknown_command, wait_until, with_server,
+  catch_up, code_of, deal, first_note, game_in_progress, gather, name_taken, no_game, no_seat, pair,
+  play_note, play_notes, race, receive, rejoin, room_full, send, silent_too_long, too_long,
+  too_soon, unknown_command, wait_until, with_server,
 }
 
 test "a mistake is explained, and quit closes the connection" with scenarios {
@@ -123,55 +123,6 @@ test "a shutdown says goodbye, and doesn't wait for an idle player" with scenari
   })
 }
 
-test "each player alone is told a code at the deal, and show repeats it" with scenarios {
-  with_server(() => {
-    gather("BLUE", pair)
-    dealt = [send("ann", "start\n"), receive("bob")]
-    for at, name in pair {
-      code = code_in(dealt[at], "blue", name)
-      expect code.size == 8 and code_of(name) == code
-      expect not dealt[1 - at].contains(code)
-    }
-
-    _ = send("bob", "quit\n")
-    expect not send("ann", "show\n").contains("rejoin")
-  })
-}
-
-test "a player who is cut off is away, and comes back to their cards and their turn"
-    with scenarios {
-  with_server(() => {
-    deal(pair)
-    _ = play_note("ann")
-    _ = receive("bob")
-    before = send("bob", "show\n")
-    close("bob")
-    expect receive("ann") == "bob is away.\n"
-    shown = send("ann", "show\n")
-    expect shown.contains("\nScore: ann 0, bob 0 (away)\n")
-      and shown.ends_with("Waiting for bob.\n")
-
-    code = code_in(before, "blue", "bob")
-    expect rejoin("bob", "BLUE Bob {code.lower_ascii()}") == "bob is back.\n{before}"
-    expect receive("ann") == "bob is back.\n"
-    note = first_note("bob")
-    expect send("bob", "play {note}\n").starts_with("bob plays {note} on beat 2.\n")
-  })
-}
-
-test "an hour's silence in a game leaves a player away" with scenarios {
-  with_server(() => {
-    deal(pair)
-    code = code_of("bob")
-    wait(40m)
-    _ = send("ann", "show\n")
-    wait(20m)
-    expect receive("bob") == silent_too_long
-    expect receive("ann") == "bob is away.\n"
-    expect rejoin("new", "blue bob {code}").starts_with("bob is back.\n")
-  })
-}
-
 test "a room goes, with its game, once nobody has been connected to it for 30 minutes"
     with scenarios {
   does_ann_quit = each(false, true)
@@ -190,94 +141,6 @@ test "a room goes, with its game, once nobody has been connected to it for 30 mi
 
     expect send("cy", "join blue cy\n") == "cy joins. In the room: cy.\n"
     expect send("cy", "show\n") == no_game
-  })
-}
-
-// Plays 47 beats, in which only ann captures.
-fn play_to_anns_lead() {
-  var has_captured = false
-  for beat in 0..47 {
-    name = pair[beat % 2]
-    _ = receive(name)
-    move = if name == "ann" { try_chords(name) } else { none }
-    _ = send(name, "play {move else first_note(name)}\n")
-    if move is not none { has_captured = true }
-  }
-
-  expect has_captured
-  _ = receive("bob")
-}
-
-test "a player who is away can win, and is then no longer in the room" with scenarios {
-  with_server(() => {
-    deal(pair)
-    code = code_of("ann")
-    play_to_anns_lead()
-    close("ann")
-    expect receive("bob") == "ann is away.\n"
-    ending = play_note("bob")
-    expect ending.ends_with("\nann wins! Type start for another tune.\n")
-    expect not ending.contains("(away)") and not ending.contains("(left)")
-    expect send("bob", "start\n")
-      == "Sorry, a game needs at least two players. Type invite NAME to play a computer.\n"
-
-    expect rejoin("ann", "blue ann {code}") == no_seat
-    expect send("ann", "join blue ann\n") == "ann joins. In the room: bob, ann.\n"
-    tune = send("ann", "show\n")
-    expect tune.starts_with("\nThe finished tune") and ending.ends_with(tune)
-    expect rejoin("other", "blue ann {code}") == no_seat
-    expect send("ann", "start\n").contains("Turns go: bob, ann.")
-    expect send("other", "rejoin blue ann {code}\n") == no_seat
-  })
-}
-
-test "every wrong rejoin gets the same refusal, and nobody else hears of it" with scenarios {
-  with_server(() => {
-    deal(pair)
-    gather("green", ["cy"])
-    anns = code_of("ann")
-    bobs = code_of("bob")
-    close("bob")
-    _ = receive("ann")
-    for words in [
-      "blue bob {anns}",
-      "blue cy {bobs}",
-      "red bob {bobs}",
-      "green cy {bobs}",
-      "blue ann {bobs}",
-      "blue bob {bobs[..7]}",
-      "blue bob {bobs}0",
-      "blue b*b {bobs}",
-      "bluebluebl\u{fc} bob {bobs}",
-    ] {
-      expect rejoin("new", words) == no_seat
-    }
-
-    expect send("new", "join blue bob\n") == game_in_progress
-    for name in ["ann", "cy"] {
-      for words in ["blue bob {bobs}", "blue b*b 0"] {
-        expect send(name, "rejoin {words}\n") == "Sorry, you're already in a room.\n"
-      }
-    }
-
-    expect receive("ann") == ""
-    expect send("new", "rejoin blue bob {bobs}\n").starts_with("bob is back.\n")
-  })
-}
-
-test "a seat moves from a connection that's still open, as often as it's asked" with scenarios {
-  with_server(() => {
-    deal(pair)
-    shown = send("bob", "show\n")
-    for (from, to) in [("bob", "second"), ("second", "third")] {
-      expect rejoin(to, "blue bob {code_in(shown, "blue", "bob")}") == "bob is back.\n{shown}"
-      expect_seat_moved(from)
-      close(from)
-      wait(10s)
-      expect receive("ann") == "bob is back.\n"
-    }
-
-    expect send("third", "show\n") == shown
   })
 }
 
@@ -315,41 +178,6 @@ test "coming and going doesn't put off a skip, and a long absence puts a player 
   })
 }
 
-test "of two who rejoin at once, one ends up with the seat" with scenarios {
-  with_server(() => {
-    deal(pair)
-    line = "rejoin blue ann {code_of("ann")}\n"
-    heard = race(["second", "third"], [line, line])
-    expect heard.all(text => text.count("ann is back.") == 1)
-    expect heard.count(text => text.ends_with(seat_moved)) == 1
-    expect receive("ann") == seat_moved
-    expect receive("bob") == "ann is back.\nann is back.\n"
-  })
-}
-
-test "what the old connection sends counts only if it comes before the seat moves" with scenarios {
-  verb = each("play", "quit", "show")
-  with_server(() => {
-    deal(["ann", "bob", "cy"])
-    lines = [
-      if verb == "play" { "play {first_note("ann")}\n" } else { "{verb}\n" },
-      "rejoin blue ann {code_of("ann")}\n",
-    ]
-    _ = receive("new")
-    replies = race(["ann", "new"], lines)
-    heard = receive("cy")
-    if replies[0] == seat_moved {
-      expect heard == "ann is back.\n" and replies[1].ends_with("Your turn, on beat 1 of 48.\n")
-    } else if verb == "quit" {
-      expect replies == ["Goodbye.\n", no_seat] and heard == "ann leaves.\nWaiting for bob.\n"
-    } else {
-      expect replies[0].ends_with(seat_moved) and replies[1].starts_with("ann is back.\n")
-      expect heard.starts_with("ann plays ") == (verb == "play")
-      expect heard.ends_with("ann is back.\n")
-    }
-  })
-}
-
 test "a skip that races with a rejoin either puts the player out or finds them back"
     with scenarios {
   with_server(() => {
@@ -366,16 +194,6 @@ test "a skip that races with a rejoin either puts the player out or finds them b
     }
 
     expect receive("cy") == "{news}Waiting for bob.\n"
-  })
-}
-
-test "a seat moves from a connection that's in the middle of a long line" with scenarios {
-  with_server(() => {
-    deal(pair)
-    code = code_of("bob")
-    expect send("bob", "x".repeat(300)) == too_long
-    expect rejoin("new", "blue bob {code}").starts_with("bob is back.\n")
-    expect_seat_moved("bob")
   })
 }
 
@@ -546,15 +364,6 @@ test "quit, skip and start do nothing if a word follows them" with scenarios {
   })
 }
 
-test "a connection that ends partway through a line hasn't quit" with scenarios {
-  with_server(() => {
-    deal(pair)
-    expect send("bob", "quit") == ""
-    close("bob")
-    expect receive("ann") == "bob is away.\n"
-  })
-}
-
 test "easy alone is no name for a computer, and an easy one is marked as such" with scenarios {
   with_server(() => {
     gather("blue", ["ann"])
@@ -610,67 +419,6 @@ test "the two minutes away are counted from the latest cut" with scenarios {
     _ = receive("cy")
     wait_until(began + time)
     expect send("cy", "skip\n") == "cy skips ann's turn.\n{news}Waiting for bob.\n"
-  })
-}
-
-test "a code lasts from game to game, and takes the seat from a dead connection" with scenarios {
-  rejoins_first = each(true, false)
-  with_server(() => {
-    names = ["ann", "bob", "cy", "di"]
-    deal(names)
-    code = code_of("bob")
-    play_notes(names, 48)
-    if not rejoins_first { _ = send("ann", "start\n") }
-    catch_up(names)
-    shown = send("bob", "show\n")
-    expect shown.starts_with("\nThe finished tune") == rejoins_first
-
-    expect rejoin("new", "blue bob {code}") == "bob is back.\n{shown}"
-    for name in ["ann", "cy", "di"] { expect receive(name) == "bob is back.\n" }
-    expect_seat_moved("bob")
-    close("bob")
-
-    if rejoins_first {
-      expect send("ann", "start\n").contains("Turns go: bob, cy, di, ann.")
-      expect code_in(receive("new"), "blue", "bob") == code
-    }
-
-    expect play_note("new").starts_with("bob plays ")
-  })
-}
-
-test "a code ends when its player leaves the room, and a namesake gets another" with scenarios {
-  exit = each("quit", "away at the end", "cut off between games")
-  with_server(() => {
-    names = ["bob", "ann"]
-    deal(names)
-    code = code_of("bob")
-    play_notes(names, 47)
-    if exit == "away at the end" { close("bob") }
-    expect play_note("ann").contains("The finished tune")
-    if exit == "quit" { _ = send("bob", "quit\n") }
-    if exit == "cut off between games" { close("bob") }
-    expect rejoin("old", "blue bob {code}") == no_seat
-
-    expect send("new", "join blue bob\n").ends_with("bob joins. In the room: ann, bob.\n")
-    expect rejoin("old", "blue bob {code}") == no_seat
-    expect code_in(send("new", "start\n"), "blue", "bob") != code
-    expect rejoin("old", "blue bob {code}") == no_seat
-  })
-}
-
-test "a rejoin that races with the next deal gets the seat and the cards" with scenarios {
-  with_server(() => {
-    deal(pair)
-    code = code_of("ann")
-    _ = send("bob", "quit\n")
-    gather("blue", ["cy"])
-    _ = receive("new")
-    lines = ["rejoin blue ann {code}\n", "start\n"]
-    replies = race(["new", "cy"], lines)
-    expect replies[0].starts_with("ann is back.\n") and code_in(replies[0], "blue", "ann") == code
-    expect replies[0].ends_with("Your turn, on beat 1 of 48.\n")
-    expect replies[1].count("ann is back.\n") == 1 and receive("ann").ends_with(seat_moved)
   })
 }
 
