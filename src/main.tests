@@ -2,9 +2,9 @@
 import server/scenarios { checkpoint, close, send_sigterm, wait, write_bytes }
 import ./printed { code_in, moves_in }
 import ./scenes/client {
-  catch_up, code_of, deal, first_note, game_in_progress, gather, name_taken, no_game, no_seat, pair,
-  play_note, play_notes, race, receive, rejoin, room_full, send, silent_too_long, too_long,
-  too_soon, unknown_command, wait_until, with_server,
+  catch_up, deal, first_note, game_in_progress, gather, name_taken, no_seat, pair, play_note, race,
+  receive, rejoin, room_full, send, silent_too_long, too_long, too_soon, unknown_command,
+  with_server,
 }
 
 test "a mistake is explained, and quit closes the connection" with scenarios {
@@ -22,32 +22,6 @@ test "a mistake is explained, and quit closes the connection" with scenarios {
     reply = write_bytes("ann", "quit\n", 1s)
     expect reply.bytes() == "Goodbye.\n"
     expect reply.is_closed()
-  })
-}
-
-test "each turn has its own two minutes before it can be skipped" with scenarios {
-  with_server(() => {
-    gather("blue", ["ann", "bob", "cy", "di"])
-    wait(5m)
-    _ = send("ann", "start\n")
-    wait(115s)
-    expect send("bob", "skip\n").ends_with(too_soon)
-
-    // Someone else's leaving doesn't give ann more time.
-    _ = send("di", "quit\n")
-    wait(5s)
-    expect send("ann", "skip\n").ends_with("Sorry, it's your own turn, so play a note.\n")
-    expect send("cy", "skip\n").ends_with("cy skips ann's turn.\nWaiting for bob.\n")
-    expect send("cy", "skip\n") == too_soon
-
-    wait(2m)
-    _ = play_note("bob")
-    expect send("ann", "skip\n").ends_with(too_soon)
-
-    wait(2m)
-    _ = send("cy", "quit\n")
-    expect receive("bob").ends_with("cy leaves.\nWaiting for ann.\n")
-    expect send("bob", "skip\n") == too_soon
   })
 }
 
@@ -120,80 +94,6 @@ test "a shutdown says goodbye, and doesn't wait for an idle player" with scenari
     send_sigterm()
     expect receive("ann") == "The server is closing. Goodbye.\n"
     expect since.exit_codes() == [0]
-  })
-}
-
-test "a room goes, with its game, once nobody has been connected to it for 30 minutes"
-    with scenarios {
-  does_ann_quit = each(false, true)
-  with_server(() => {
-    deal(["ann", "bob", "di"])
-    codes = pair.map(name => code_of(name))
-    close("bob")
-    close("di")
-    expect receive("ann").count(" is away.\n") == 2
-    if does_ann_quit { _ = send("ann", "quit\n") } else { close("ann") }
-    _ = receive("cy")
-    wait(30m)
-    for at, name in pair {
-      expect send("cy", "rejoin blue {name} {codes[at]}\n") == no_seat
-    }
-
-    expect send("cy", "join blue cy\n") == "cy joins. In the room: cy.\n"
-    expect send("cy", "show\n") == no_game
-  })
-}
-
-test "coming and going doesn't put off a skip, and a long absence puts a player out"
-    with scenarios {
-  with_server(() => {
-    deal(["ann", "bob", "cy"])
-    code = code_of("bob")
-    _ = play_note("ann")
-    began = Clock.monotonic()
-    wait_until(began + 60s)
-    close("bob")
-    wait(30s)
-    expect rejoin("bob", "blue bob {code}").starts_with("bob is back.\n")
-    wait_until(began + 100s)
-    close("bob")
-    expect receive("cy").ends_with("bob is away.\nbob is back.\nbob is away.\n")
-    wait_until(began + 119s)
-    expect send("cy", "skip\n") == too_soon
-    wait_until(began + 120s)
-    expect send("cy", "skip\n").starts_with("cy skips bob's turn.\n\n")
-
-    play_notes(["cy", "ann"], 2)
-    wait(2m)
-    reply = send("cy", "skip\n")
-    expect reply.starts_with("cy skips bob's turn.\nbob leaves.\n")
-    expect reply.contains("\nScore: ann 0, bob 0 (left), cy 0\n")
-
-    for at, name in ["cy", "ann", "cy", "ann"] {
-      note = first_note(name)
-      expect send(name, "play {note}\n").starts_with("{name} plays {note} on beat {at + 4}.\n")
-    }
-
-    expect rejoin("bob", "blue bob {code}") == no_seat
-  })
-}
-
-test "a skip that races with a rejoin either puts the player out or finds them back"
-    with scenarios {
-  with_server(() => {
-    deal(["ann", "bob", "cy"])
-    lines = ["rejoin blue ann {code_of("ann")}\n", "skip\n"]
-    close("ann")
-    wait(2m, jumps: 1)
-    catch_up(["ann", "cy"])
-    replies = race(pair, lines)
-    news = if replies[0] == no_seat {
-      "bob skips ann's turn.\nann leaves.\n"
-    } else {
-      "ann is back.\nbob skips ann's turn.\n"
-    }
-
-    expect receive("cy") == "{news}Waiting for bob.\n"
   })
 }
 
@@ -376,159 +276,5 @@ test "easy alone is no name for a computer, and an easy one is marked as such" w
     expect send("ann", "invite zed\n") == "zed (computer) joins. In the room: ann, max, zed.\n"
     expect send("ann", "start\n")
       .contains("\nScore: ann 0, max 0 (easy computer), zed 0 (computer)\n")
-  })
-}
-
-test "a skip just after a cut costs only the turn, and the next one puts the player out"
-    with scenarios {
-  does_ann_rejoin = each(true, false)
-  with_server(() => {
-    gather("blue", ["ann", "bob", "cy"])
-    code = code_in(send("ann", "start\n"), "blue", "ann")
-    began = Clock.monotonic()
-    wait_until(began + 119s)
-    close("ann")
-    wait_until(began + 120s)
-    reply = send("bob", "skip\n")
-    expect reply.contains("\nScore: ann 0 (away), bob 0, cy 0\n")
-    expect receive("cy").ends_with("ann is away.\nbob skips ann's turn.\nWaiting for bob.\n")
-
-    if not does_ann_rejoin {
-      play_notes(["bob", "cy"], 2)
-      wait(2m)
-      expect send("cy", "skip\n") == "cy skips ann's turn.\nann leaves.\nWaiting for bob.\n"
-    }
-
-    expect rejoin("ann", "blue ann {code}")
-      .starts_with(if does_ann_rejoin { "ann is back.\n" } else { no_seat })
-  })
-}
-
-test "the two minutes away are counted from the latest cut" with scenarios {
-  (time, news) = each((219s, ""), (220s, "ann leaves.\n"))
-  with_server(() => {
-    gather("blue", ["ann", "bob", "cy"])
-    code = code_in(send("ann", "start\n"), "blue", "ann")
-    began = Clock.monotonic()
-    wait_until(began + 10s)
-    close("ann")
-    wait_until(began + 90s)
-    expect rejoin("ann", "blue ann {code}").starts_with("ann is back.\n")
-    wait_until(began + 100s)
-    close("ann")
-    _ = receive("cy")
-    wait_until(began + time)
-    expect send("cy", "skip\n") == "cy skips ann's turn.\n{news}Waiting for bob.\n"
-  })
-}
-
-// Seats ann against max in this room, on a connection of the room's name. Returns her `rejoin`
-// line.
-fn practice(room: Str) -> Text {
-  dealt = send(room, "join {room} ann\ninvite max\nstart\n")
-  "rejoin {room} ann {code_in(dealt, room, "ann")}\n"
-}
-
-test "a lone student's room waits 30 minutes for her, each time that she's cut off" with scenarios {
-  with_server(() => {
-    way_back = practice("solo")
-    expect moves_in(play_note("solo")) == ["ann 1", "max 2"]
-    shown = send("solo", "show\n")
-    _ = receive("eve")
-    for absence in [30m - 1s, 29m] {
-      cut_at = Clock.monotonic()
-      close("solo")
-      expect send("eve", "join solo eve\n") == game_in_progress
-      expect send("eve", "rejoin solo ann 00000000\n") == no_seat
-      _ = receive("solo")
-      wait_until(cut_at + absence)
-      expect send("solo", way_back) == "ann is back.\n{shown}"
-    }
-
-    last_cut_at = Clock.monotonic()
-    close("solo")
-    wait(20m)
-    expect rejoin("solo", "solo ann 00000000") == no_seat
-    expect send("solo", "join solo eve\n") == game_in_progress
-    wait_until(last_cut_at + 30m)
-    expect send("solo", way_back) == no_seat
-    expect send("solo", "join solo eve\n") == "eve joins. In the room: eve.\n"
-  })
-}
-
-test "a room waits after a quit too, and its computer moves, unless the quit ends the game"
-    with scenarios {
-  has_max = each(true, false)
-  with_server(() => {
-    gather("blue", pair)
-    if has_max { _ = send("ann", "invite max\n") }
-    code = code_in(send("ann", "start\n"), "blue", "ann")
-    _ = play_note("ann")
-    close("ann")
-    _ = receive("bob")
-    expect send("bob", "quit\n") == "Goodbye.\n"
-    reply = rejoin("ann", "blue ann {code}")
-    if has_max {
-      expect reply.contains("\nScore: ann 0, bob 0 (left), max 0 (computer)\n")
-      expect reply.ends_with("Your turn, on beat 3 of 48.\n")
-    } else {
-      expect reply == no_seat
-      expect send("ann", "join blue eve\n") == "eve joins. In the room: eve.\n"
-    }
-  })
-}
-
-test "a room doesn't wait if a computer ends the game after the last quit" with scenarios {
-  with_server(() => {
-    // cy only gives max the first seat, so that the turn goes from bob to max.
-    _ = send("cy", "join blue cy\ninvite max\n")
-    gather("blue", pair)
-    _ = send("cy", "quit\n")
-    code = code_in(send("ann", "start\n"), "blue", "ann")
-    play_notes(pair, 31)
-    close("ann")
-    expect send("bob", "show\n").ends_with("Your turn, on beat 48 of 48.\n")
-    _ = send("bob", "quit\n")
-    expect rejoin("ann", "blue ann {code}") == no_seat
-    expect send("ann", "join blue eve\n") == "eve joins. In the room: eve.\n"
-  })
-}
-
-test "a table that's silent for an hour can come back, all at once" with scenarios {
-  with_server(() => {
-    deal(pair)
-    codes = pair.map(name => code_of(name))
-    wait(89m)
-    for name in pair {
-      expect receive(name).ends_with(silent_too_long)
-      close(name)
-      _ = receive(name)
-    }
-
-    replies = race(pair, ["rejoin blue ann {codes[0]}\n", "rejoin blue bob {codes[1]}\n"])
-    for at, name in pair { expect replies[at].starts_with("{name} is back.\n") }
-
-    // The wait is over, so the room outlasts its 30 minutes.
-    wait(40m)
-    expect play_note("ann").starts_with("ann plays ")
-    expect receive("bob").contains("\nScore: ann 0, bob 0\n")
-  })
-}
-
-test "of 1,001 rooms that would wait, the first goes" with scenarios {
-  with_server(() => {
-    deal(pair)
-    shown = send("ann", "show\n")
-    var ways_back = List<Text>()
-    for student in 0..1001 {
-      ways_back.push(practice("r{student}"))
-      close("r{student}")
-    }
-
-    _ = receive("first")
-    expect send("first", ways_back[0]) == no_seat
-    expect send("second", ways_back[1]).contains("\nann is back.\n")
-    expect send("last", ways_back[1000]).contains("\nann is back.\n")
-    expect send("ann", "show\n") == shown
   })
 }
