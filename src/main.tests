@@ -1,7 +1,7 @@
 // What a connection does with lines, silence and a shutdown. The game's own scenes are in scenes/.
 import server/scenarios { checkpoint, send_sigterm, wait, write_bytes }
 import ./scenes/client {
-  deal, first_note, gather, name_taken, pair, receive, send, silent_too_long, too_long,
+  deal, first_note, gather, name_taken, not_joined, pair, receive, send, silent_too_long, too_long,
   unknown_command, with_server,
 }
 
@@ -25,6 +25,16 @@ test "a mistake is explained, and quit closes the connection" {
   })
 }
 
+test "a line's form is checked first, it needn't be UTF-8, and tabs part its words too" {
+  with_server(() => {
+    _ = receive("ann")
+    expect send("ann", "play H\n") == "Sorry, a move begins with a note, such as C, F# or Bb.\n"
+    expect send("ann", "play C\n") == not_joined
+    expect write_bytes("ann", [0xFF, 0xFE, '\n'], 1s).bytes() == unknown_command
+    expect send("ann", "join\tblue\tann\n") == "ann joins. In the room: ann.\n"
+  })
+}
+
 test "quit, skip and start do nothing if a word follows them" {
   with_server(() => {
     _ = receive("cy")
@@ -45,6 +55,18 @@ test "quit, skip and start do nothing if a word follows them" {
     expect send("bob", "help me\n").starts_with("join ROOM NAME")
     expect send("bob", "QUIT  \n") == "Goodbye.\n"
     expect receive("ann").starts_with("bob leaves.\n")
+  })
+}
+
+test "a word after show, hint or rules is ignored" {
+  with_server(() => {
+    deal(pair)
+    for (verb, words) in [("show", "Your notes: "), ("hint", "Hint: "), ("rules", "To steal")] {
+      reply = send("ann", "{verb} please\n")
+      expect reply.contains(words) and send("ann", "{verb}\n") == reply
+    }
+
+    expect receive("bob") == "ann takes a hint.\n"
   })
 }
 

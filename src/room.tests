@@ -1,4 +1,5 @@
 import ./cards
+import ./command
 import ./robot
 
 fn now() -> MonotonicTime { Clock.monotonic() }
@@ -86,6 +87,31 @@ test "a move can be tried in private, with one's own cards" {
   expect room.preview("bob", cards.move("F Dm7")) fails :chord_not_held
 }
 
+// What ann reads after typing this `try` line.
+fn Room.reply_to_try(self, typed: Str) -> Text {
+  {
+    :act(:preview(move)) = command.parse(typed) else panic("it isn't a try")
+    told(@preview("ann", move), "ann")
+  } catch Refusal(reason) {
+    reason.reply()
+  }
+}
+
+test "a chord can be spelled in several ways, and the case of its suffix matters" {
+  var room = room_of(["ann", "bob"])
+  _ = room.deal(cards.stacked("D F C C C  E G G G G", "Dm7 G7 A7"))
+  _ = room.say("ann", "D")
+  _ = room.say("bob", "E")
+  for typed in ["try F Dm7", "try F Dmin7", "try f d-7"] {
+    expect room.reply_to_try(typed)
+      == "That would capture with Dm7 on beats 1-3 for 5 points: D root, E passing, F third.\n"
+  }
+
+  expect room.reply_to_try("try F DM7") == "Sorry, you don't hold that chord.\n"
+  expect room.reply_to_try("try F DMIN7")
+    == "Sorry, a chord is written like Cmaj7, G7, Dm7 or Bm7b5.\n"
+}
+
 // All that ann is told, in a game where bob keeps back these cards.
 fn heard_by_ann(bobs_notes: Str, bobs_chords: Str) -> Text {
   var room = room_of(["ann", "bob"])
@@ -125,6 +151,21 @@ test "a game ends when one player is left, and the room goes on" {
   expect told(room.show("di"), "di").ends_with(ending)
   expect room.say("di", "D") fails :no_game
   expect told(room.deal(rigged_deck()), "di").contains("Turns go: bob, di.")
+}
+
+test "a capture can be stolen from a player who has left" {
+  var room = room_of(["ann", "bob", "cy"])
+  _ = room.deal(cards.stacked("D B C E E  C D G E E  A F E E E", "Dm7 G7 A7  Bm7b5"))
+  for beat, words in ["D", "C", "A", "B Dm7", "D", "F", "C G7"] {
+    _ = room.say(robot.everyone[beat % 3], words)
+  }
+
+  expect told(room.leave("ann", now()), "bob").contains("\nScore: ann 7 (left), bob 0, cy 0\n")
+  news = told(room.say("bob", "G Bm7b5"), "cy")
+  expect news.lines()[1]
+    == "bob steals ann's G7 with a smoother Bm7b5"
+      + " on beats 4-6 for 4 points: B root, D third, F fifth."
+  expect news.contains("\nScore: ann 4 (left), bob 4, cy 0\n")
 }
 
 test "the lead goes round the room, from game to game" {

@@ -22,6 +22,11 @@ expect parse_note("F#") == parse_note("Gb")
 expect parse_note(each("", ".", "H", "C7", "C###", "é")) is none
 expect parse_chord("bb7") == Chord { root: 10, quality: :dominant }
 expect parse_chord("CM7") == Chord { root: 0, quality: :major }
+expect parse_chord(each("Cmaj7", "CMaj7", "CMAJ7")) == Chord { root: 0, quality: :major }
+
+expect parse_chord(each("Bm7b5", "Bmin7b5", "B-7b5"))
+  == Chord { root: 11, quality: :half_diminished }
+
 expect parse_chord(each("C", "7", "Cm", "C7b9")) is none
 
 test "every name that's shown can be typed back" {

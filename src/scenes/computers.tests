@@ -51,6 +51,15 @@ test "easy alone is no name for a computer, and an easy one is marked as such" {
   })
 }
 
+test "an easy computer may be named easy" {
+  with_server(() => {
+    gather("blue", ["ann"])
+    expect send("ann", "invite easy easy\n")
+      == "easy (easy computer) joins. In the room: ann, easy.\n"
+    expect send("ann", "dismiss EASY\n") == "easy leaves.\n"
+  })
+}
+
 test "a computer answers each move at once, and leads the next game" {
   with_server(() => {
     gather("blue", ["ann"])

@@ -2,8 +2,9 @@
 import tasks
 import server/scenarios { close, wait }
 import ./client {
-  catch_up, code_of, deal, first_note, gather, no_game, no_seat, not_joined, pair, play_note,
-  receive, rejoin, room_full, send, try_chords, wait_until, with_server,
+  catch_up, code_of, deal, first_note, game_in_progress, gather, name_taken, no_game, no_seat,
+  not_joined, pair, play_note, receive, rejoin, room_full, send, try_chords, wait_until,
+  with_server,
 }
 
 with scenarios
@@ -28,6 +29,17 @@ test "of six who join at once, four get in" {
     replies = simulate(only: [], () => tasks.map_index(6, i => send("p{i}", "join blue p{i}\n")))
     expect replies.count(reply => reply.ends_with(room_full)) == 2
     expect replies.count(reply => reply.contains(" joins. ")) == 4
+  })
+}
+
+test "a stranger is refused for a game first, then for a name, and then for a full room" {
+  with_server(() => {
+    _ = send("ann", "join blue ann\ninvite max\ninvite zed\ninvite kit\n")
+    _ = receive("eve")
+    expect send("eve", "join blue ANN\n") == name_taken
+    expect send("eve", "join blue eve\n") == room_full
+    _ = send("ann", "start\n")
+    for name in ["ANN", "eve"] { expect send("eve", "join blue {name}\n") == game_in_progress }
   })
 }
 

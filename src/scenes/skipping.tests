@@ -109,6 +109,25 @@ test "the two minutes away are counted from the latest cut" {
   })
 }
 
+test "time away counts while a room waits, so the first one back can skip a rival out" {
+  with_server(() => {
+    deal(pair)
+    codes = pair.map(name => code_of(name))
+    for name in pair { close(name) }
+    wait(2m + 1s)
+    shown = rejoin("bob", "blue bob {codes[1]}")
+    expect shown.contains("\nScore: ann 0 (away), bob 0\n")
+    expect shown.ends_with("\nWaiting for ann.\n")
+
+    ending = send("bob", "skip\n")
+    expect ending.starts_with("bob skips ann's turn.\nann leaves.\n\nThe finished tune")
+    expect ending.ends_with(
+      "\nScore: ann 0 (left), bob 0\nbob wins! Type start for another tune.\n"
+    )
+    expect rejoin("ann", "blue ann {codes[0]}") == no_seat
+  })
+}
+
 test "a skip that races with a rejoin either puts the player out or finds them back" {
   with_server(() => {
     deal(["ann", "bob", "cy"])
