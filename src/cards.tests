@@ -1,6 +1,7 @@
 // Lets tests write cards by name.
 import ./deck { Deck }
 import ./game { Move }
+import ./line { Line, Seat }
 import ./music { Chord, Pitch }
 import ./spelling
 
@@ -24,4 +25,18 @@ pub fn stacked(note_names: Str, chord_names: Str) -> Deck {
   pile.notes.append(notes(note_names).reversed())
   pile.chords.append(chords(chord_names).reversed())
   pile
+}
+
+// Each phrase's notes are added, and then its chord, if it has one, is laid. The seats take the
+// phrases in turn.
+pub fn tune(phrases: [(Str, Str)], seats: [Seat]) -> Line {
+  var played = Line()
+  for at, (note_names, chord_name) in phrases {
+    for pitch in notes(note_names) { played.add_note(pitch) }
+    if chord_name != "" {
+      expect played.lay(chord(chord_name), seats[at % seats.size]) is not none
+    }
+  }
+
+  played
 }

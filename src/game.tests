@@ -5,34 +5,30 @@ fn dealt(players: Int) -> Game {
   Game(everyone[..players], cards.stacked("D A C C C  F G G G G  E", "Dm7 E7 A7  G7 Am7 C7  F7"))
 }
 
-fn move_of(note: Str, chord: Str = "") -> Move {
-  Move { note: cards.note(note), chord: if chord == "" { none } else { cards.chord(chord) } }
-}
-
 test "players take turns, and draw a card for each that they play" {
   var game = dealt(2)
-  _ = game.play(0, move_of("D"))
+  _ = game.play(0, cards.move("D"))
   expect game.hand(0).notes == cards.notes("E A C C C")
-  _ = game.play(1, move_of("F"))
-  expect game.play(0, move_of("A", "Dm7")) is not none
+  _ = game.play(1, cards.move("F"))
+  expect game.play(0, cards.move("A Dm7")) is not none
   expect game.hand(0).chords == cards.chords("F7 E7 A7")
   expect game.board.line.score(0) == 4 and game.board.turn == 1
 }
 
 test "a bad move is refused" {
   var game = dealt(2)
-  expect game.play(1, move_of("F")) fails :not_your_turn
-  expect game.play(0, move_of("F")) fails :note_not_held
-  expect game.play(0, move_of("D", "G7")) fails :chord_not_held
-  expect game.play(0, move_of("D", "Dm7")) fails :captures_nothing
+  expect game.play(1, cards.move("F")) fails :not_your_turn
+  expect game.play(0, cards.move("F")) fails :note_not_held
+  expect game.play(0, cards.move("D G7")) fails :chord_not_held
+  expect game.play(0, cards.move("D Dm7")) fails :captures_nothing
 }
 
 test "turns go past a player who has left, and the last one to stay wins" {
   var game = dealt(3)
-  _ = game.play(0, move_of("D"))
-  _ = game.play(1, move_of("F"))
+  _ = game.play(0, cards.move("D"))
+  _ = game.play(1, cards.move("F"))
   game.pass_turn()
-  _ = game.play(0, move_of("A", "Dm7"))
+  _ = game.play(0, cards.move("A Dm7"))
   game.leave(1)
   expect game.board.turn == 2 and not game.board.is_over()
   game.leave(0)
@@ -41,9 +37,9 @@ test "turns go past a player who has left, and the last one to stay wins" {
 
 test "the best score wins" {
   var game = dealt(3)
-  for seat, note in ["D", "F"] { _ = game.play(seat, move_of(note)) }
+  for seat, note in ["D", "F"] { _ = game.play(seat, cards.move(note)) }
   game.pass_turn()
-  _ = game.play(0, move_of("A", "Dm7"))
+  _ = game.play(0, cards.move("A Dm7"))
   expect game.board.winners() == ["ann"]
   game.leave(0)
   expect game.board.winners() == ["bob", "cy"]

@@ -1,17 +1,10 @@
 import ./cards
 import ./game { Player }
-import ./line { Line }
 
-// Each phrase's notes are added, and then its chord is laid by the next player.
+// A tune in C, whose phrases go to ann and Bartolomeo in turn.
 fn board_of(phrases: [(Str, Str)]) -> Board {
-  var tune = Line()
-  for at, (notes, chord) in phrases {
-    for note in cards.notes(notes) { tune.add_note(note) }
-    if chord != "" { expect tune.lay(cards.chord(chord), at % 2) is not none }
-  }
-
   players: List<Player> = [Player { name: "ann" }, Player { name: "Bartolomeo", has_left: true }]
-  Board { key: 0, line: tune, players, turn: 0 }
+  Board { key: 0, line: cards.tune(phrases, [0, 1]), players, turn: 0 }
 }
 
 test "the sheet labels every note, and carries a chord over to the next row" {

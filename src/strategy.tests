@@ -1,18 +1,12 @@
 import ./cards
 import ./game { Game, Player }
-import ./line { Line }
 import ./music { Quality }
 import ./robot { everyone }
 
-// A tune in C, in which ann has laid a chord after each phrase that has one. It's bob's turn.
-fn board_of(phrases: [(Str, Str)]) -> Board {
-  var tune = Line()
-  for (notes, chord) in phrases {
-    for note in cards.notes(notes) { tune.add_note(note) }
-    if chord != "" { expect tune.lay(cards.chord(chord), 0) is not none }
-  }
-
-  Board { key: 0, line: tune, players: everyone[..2].map(name => Player { name }), turn: 1 }
+// A tune in C, in which ann has laid every chord.
+fn bobs_turn_after(phrases: [(Str, Str)]) -> Board {
+  players = everyone[..2].map(name => Player { name })
+  Board { key: 0, line: cards.tune(phrases, [0]), players, turn: 1 }
 }
 
 fn hand_of(notes: Str, chords: Str = "") -> Hand {
@@ -21,11 +15,11 @@ fn hand_of(notes: Str, chords: Str = "") -> Hand {
 
 test "the best move is the one that gains most" {
   hand = hand_of("C F G A B", "Dm7 G7 Fmaj7")
-  expect best_move(board_of([("D E", "")]), hand, :full) == cards.move("F Dm7")
+  expect best_move(bobs_turn_after([("D E", "")]), hand, :full) == cards.move("F Dm7")
 }
 
 test "a steal also gains what the rival loses, and an easy computer passes it up" {
-  board = board_of([("D C A", "Dm7"), ("B D F", "G7"), ("C E", "")])
+  board = bobs_turn_after([("D C A", "Dm7"), ("B D F", "G7"), ("C E", "")])
   hand = hand_of("G G A Bb F#", "Bm7b5 Cmaj7 E7")
   expect best_move(board, hand, :full) == cards.move("F# Bm7b5")
   expect gain(board, cards.move("F# Bm7b5"), :full) == 4 + 3
@@ -34,12 +28,12 @@ test "a steal also gains what the rival loses, and an easy computer passes it up
 }
 
 test "a steal gains the thief's lead-in and the rival's" {
-  board = board_of([("D C A", "Dm7"), ("Bb B D F", "G7")])
+  board = bobs_turn_after([("D C A", "Dm7"), ("Bb B D F", "G7")])
   expect gain(board, cards.move("C Bm7b5"), :full) == 6 + 5
 }
 
 test "a tie goes by the note and then the chord, and an easy capture begins on its root" {
-  board = board_of([("E C", "")])
+  board = bobs_turn_after([("E C", "")])
   hand = hand_of("E G G Eb F#", "Am7 Cmaj7 C7")
   expect Set.of(moves_of(hand).filter(move => gain(board, move, :full) == 3)).size == 6
   expect best_move(board, hand, :full) == cards.move("E Cmaj7")
@@ -59,20 +53,20 @@ fn in_order_of_choice(board: Board) -> List<Pitch> {
 }
 
 test "the nearest note is chosen, up before down, and a repeated note comes last" {
-  board = board_of([("E", "")])
+  board = bobs_turn_after([("E", "")])
   expect best_move(board, hand_of("E F Eb D A"), :full) == cards.move("F")
   expect best_move(board, hand_of("E E E Bb Bb"), :full) == cards.move("Bb")
   expect in_order_of_choice(board) == cards.notes("F Eb F# D G Db Ab C A B Bb E")
 }
 
 test "on beat 1, it's the key note, or else the nearest above it" {
-  expect best_move(board_of([]), hand_of("B D E G A"), :full) == cards.move("D")
-  expect in_order_of_choice(Board { ..board_of([]), key: cards.note("A") })
+  expect best_move(bobs_turn_after([]), hand_of("B D E G A"), :full) == cards.move("D")
+  expect in_order_of_choice(Board { ..bobs_turn_after([]), key: cards.note("A") })
     == cards.notes("A Bb B C Db D Eb E F F# G Ab")
 }
 
 test "of chords on one root, maj7 comes first, and then 7, m7 and m7b5" {
-  board = board_of([("C C", "")])
+  board = bobs_turn_after([("C C", "")])
   order = ["Cmaj7", "C7", "Cm7", "Cm7b5"]
   for at, name in order {
     hand = hand_of("C", order[at..].reversed().join(" "))
