@@ -1,22 +1,6 @@
 import ./printed { code_in }
 
-const ann = Member { room: "blue", name: "ann" }
-const bob = Member { room: "blue", name: "bob" }
-
-test "a player who never reads is cut off, and the others go on" {
-  var state = Club {}, tx = Tx.for_test()
-  silent = state.join(edit tx, ann)
-  for _ in 0..2000 {
-    session = state.join(edit tx, bob)
-    expect state.take_outbox(session) == Outbox { text: "bob joins. In the room: ann, bob.\n" }
-    state.leave(edit tx, session, :quit)
-  }
-
-  outbox = state.take_outbox(silent)
-  expect outbox.is_last and outbox.text.ends_with("\nYou fell too far behind. Goodbye.\n")
-  expect outbox.text.size < max_outbox_size + 100
-}
-
+// All that a connection can do. A test that needs some of these often draws a narrower type.
 type Step =
   | join(Who)
   | rejoin(Who)
@@ -30,6 +14,14 @@ type Step =
   | play(Who, Int)
 
 type Who = Int where 0 <= it < 7
+type Regular = Who where it < 3  // one of room blue's first three people
+
+// The steps by which the regulars lose their connections and turns.
+type Absence = Step where it.who() < 3 and it is :leave(_, :cut_off) | :rejoin(_) | :skip(_)
+
+// The steps by which their games end, and they come and go in between. See `Club.turn_over`.
+type Turnover = Step
+  where it.who() < 3 and it is :join(_) | :rejoin(_) | :leave(_, _) | :start(_) | :play(_, _)
 
 fn member(who: Who) -> Member {
   Member { room: if who < 5 { "blue" } else { "red" }, name: "p{who % 5}" }
@@ -132,6 +124,20 @@ test "a room's sessions are those of its connected names, and it has one or wait
 
     expect state.outboxes.size() == state.sessions.size()
   }
+}
+
+test "a player who never reads is cut off, and the others go on" {
+  var state = Club {}, tx = Tx.for_test()
+  silent = state.join(edit tx, Member { room: "blue", name: "ann" })
+  for _ in 0..2000 {
+    session = state.join(edit tx, Member { room: "blue", name: "bob" })
+    expect state.take_outbox(session) == Outbox { text: "bob joins. In the room: ann, bob.\n" }
+    state.leave(edit tx, session, :quit)
+  }
+
+  outbox = state.take_outbox(silent)
+  expect outbox.is_last and outbox.text.ends_with("\nYou fell too far behind. Goodbye.\n")
+  expect outbox.text.size < max_outbox_size + 100
 }
 
 test "a player who falls too far behind in a game is away, and can come back" {
@@ -244,18 +250,7 @@ fn Pause.sleep(self, limit: Duration) {
   })
 }
 
-// A step, drawn so that room blue's first three people often lose their connections and turns.
-type Event = cut_off(Regular) | rejoin(Regular) | skip(Regular) | other(Step)
-type Regular = Int where 0 <= it < 3
-
-fn Event.step(self) -> Step {
-  match self {
-    :cut_off(who) => :leave(who, :cut_off)
-    :rejoin(who) => :rejoin(who)
-    :skip(who) => :skip(who)
-    :other(step) => step
-  }
-}
+type Quarter = first | second | third | fourth
 
 // Who is in room blue's game, if one is on.
 fn Club.players(self) -> List<Name>? {
@@ -263,17 +258,18 @@ fn Club.players(self) -> List<Name>? {
   if place.is_playing() { place.names } else { none }
 }
 
+// Three steps in four are absences.
 test "only a quit, or a skip after two minutes away, puts a player out of a game that goes on" (
-  events: List<(Pause, Event)>,
+  events: List<(Pause, Quarter, Absence, Step)>,
 ) {
   var state = Club {}, cut_at = Map<Name, MonotonicTime>()
   for step in [Step.join(0), :join(1), :join(2), :invite(0, 3, :easy), :start(0)] {
     state.take_step(step)
   }
 
-  for (pause, event) in events {
+  for (pause, quarter, absence, other) in events {
     pause.sleep(2m)
-    step = event.step()
+    step: Step = if quarter is :fourth { other } else { absence }
     actor = member(step.who())
     was_connected = state.sessions.has(actor)
     before = state.players()
@@ -291,18 +287,14 @@ test "only a quit, or a skip after two minutes away, puts a player out of a game
   }
 }
 
-// These are drawn so that games often end, and room blue's people come and go between them.
-type Turnover = join(Regular) | rejoin(Regular) | leave(Regular, Exit) | start(Regular) | finish
-
-fn Club.turn_over(edit self, change: Turnover, codes: Map<Who, Text>) fails Refusal {
-  match change {
-    :join(who) => @take_step(:join(who))
+// Takes the step, except that a rejoin has one of these codes, and play goes on to the game's end.
+fn Club.turn_over(edit self, step: Turnover, codes: Map<Who, Text>) fails Refusal {
+  match step {
     :rejoin(who) => @rejoin_with(who, codes.get(who) else return)
-    :leave(who, exit) => @take_step(:leave(who, exit))
-    :start(who) => @take_step(:start(who))
-    :finish => for _ in 0..24 {
+    :play(_, _) => for _ in 0..24 {
       if @players() is not none { @play_round() }
     }
+    else => @take_step(step)
   }
 }
 
@@ -319,7 +311,7 @@ test "a code opens its own seat alone, from its first deal until its player leav
 ) {
   var state = Club {}, held = Map<Who, Text>(), ever_told = Set<Text>()
   for step in [Step.join(5), :join(6), :start(5), :join(0), :join(1)] { state.take_step(step) }
-  for change in [Turnover.start(0)] + changes {
+  for change in [Step.start(0)] + changes {
     state.turn_over(change, held) catch _ {}
     held.retain((who, _) => state.rooms.get(member(who).room)?.names.has(member(who).name) == true)
     for who in 0..7 {
