@@ -72,7 +72,7 @@ pub fn Club.rejoin(edit self, edit tx: Tx, typed_room: Str, typed_name: Str, cod
   @end_wait(room_name)
   member = Member { room: room_name, name }
   if @sessions.get(member) is some(earlier) {
-    @dismiss(edit tx, earlier, "Your seat has moved to another connection. Goodbye.\n")
+    @close_connection(edit tx, earlier, "Your seat has moved to another connection. Goodbye.\n")
   }
 
   session = @begin_session(member)
@@ -105,8 +105,9 @@ pub fn Club.leave(edit self, edit tx: Tx, session: Session, exit: Exit) {
       and (old @rooms).get(session.member.room) is some(before)
       and before.is_playing()
       and (old @waiting).first() != session.member.room {
-    @rooms.get(session.member.room) is some(after)
-      and any now: MonotonicTime { room.is_only_marked(before, after, session.member.name, now) }
+    @rooms.get(session.member.room) is some(after) and any now: MonotonicTime {
+      room.differs_only_in_absence(before, after, session.member.name, now)
+    }
   }
 
   @outboxes.remove(session.number)
@@ -165,7 +166,7 @@ pub fn Club.act(edit self, edit tx: Tx, session: Session, action: Action) fails 
   now = Clock.monotonic()
   notices = match action {
     :invite(name, level) => place.invite(name, level)
-    :dismiss(name) => place.dismiss(name)
+    :dismiss(name) => place.dismiss_computer(name)
     :start => place.start(deck.shuffled(), place.names.map(_ => seat_code.random()), now)
     :skip => place.skip(member.name, now)
     :show => place.show(member.name)
@@ -188,7 +189,7 @@ pub fn Club.tell(edit self, edit tx: Tx, session: Session, text: Str) {
   edit outbox = @outboxes.at_to_edit(session.number)
   if outbox.is_last { return }
   if outbox.text.size + text.size > max_outbox_size {
-    return @dismiss(edit tx, session, "You fell too far behind. Goodbye.\n")
+    return @close_connection(edit tx, session, "You fell too far behind. Goodbye.\n")
   }
 
   outbox.text.add(text)
@@ -196,7 +197,7 @@ pub fn Club.tell(edit self, edit tx: Tx, session: Session, text: Str) {
 }
 
 // Has the session's connection close, after what's waiting and this goodbye.
-fn Club.dismiss(edit self, edit tx: Tx, session: Session, goodbye: Str) {
+fn Club.close_connection(edit self, edit tx: Tx, session: Session, goodbye: Str) {
   edit outbox = @outboxes.at_to_edit(session.number)
   if outbox.is_last { return }
   outbox.text.add(goodbye)

@@ -17,7 +17,7 @@ pub type Name = Text
   where 1 <= it.size <= 10 and it.bytes.all(byte => byte.is_letter() or byte.is_digit())
 
 // How well a computer plays. An easy one never steals, and captures only from a chord's root.
-pub table Level | mark: Str {
+pub table Level | label: Str {
   full          | "(computer)"
   easy          | "(easy computer)"
 }
@@ -252,7 +252,12 @@ pub fn Game.pass_turn(edit self) {
 }
 
 // The game is as it was, cards and all, except that this seat's player is now away, or is back.
-pub spec fn Game.is_only_marked(self, before: Game, seat: Int, away_since: MonotonicTime?) -> Bool {
+pub spec fn Game.differs_only_in_absence(
+  self,
+  before: Game,
+  seat: Int,
+  away_since: MonotonicTime?,
+) -> Bool {
   before.board.players.get(seat) is some(player)
     and @board.players == before.board.players.with_item_at(seat, Player { ..player, away_since })
     and @board.line == before.board.line
@@ -263,7 +268,7 @@ pub spec fn Game.is_only_marked(self, before: Game, seat: Int, away_since: Monot
 }
 
 pub fn Game.set_away_since(edit self, seat: Seat, away_since: MonotonicTime?) {
-  claim @is_only_marked(old self, seat, away_since)
+  claim @differs_only_in_absence(old self, seat, away_since)
 
   @board.players[seat].away_since = away_since
 }

@@ -14,7 +14,7 @@ pub type Seat = Size
 pub data Capture { span: Stretch, chord: Chord, owner: Seat, has_lead_in: Bool }
 
 // The stretch, and the lead-in if there is one.
-pub fn Capture.beats(self) -> Stretch {
+pub fn Capture.extent(self) -> Stretch {
   claim result.start == @first_beat() and result.end == @span.end
 
   Stretch { start: if @has_lead_in { @span.start - 1 } else { @span.start }, end: @span.end }
@@ -86,7 +86,7 @@ fn Line.is_smoother(self, place: Size, chord: Chord) -> Bool {
 
 // The place of the first capture that shares a beat with the stretch.
 fn Line.place_under(self, span: Stretch) -> Size? {
-  @captures.find_where(held => overlaps(held.beats(), span))
+  @captures.find_where(held => overlaps(held.extent(), span))
 }
 
 // The total motion over all the changes goes down, with this chord in the place of one capture's.
@@ -134,7 +134,7 @@ fn Line.can_capture(self, span: Stretch, chord: Chord, seat: Seat) -> Bool {
 
   if span.end - span.start < min_beats or not stretch.explains(@notes, span, chord) { return false }
   place = @place_under(span) else return true
-  if @captures.get(place + 1) is some(next) and overlaps(next.beats(), span) { return false }
+  if @captures.get(place + 1) is some(next) and overlaps(next.extent(), span) { return false }
   held = @captures[place]
   held.owner != seat and covers(span, held.span) and @is_smoother(place, chord)
 }

@@ -99,7 +99,7 @@ test "the chord that follows a stretch counts toward smoothness too" {
 
 // The beats that are lead-ins.
 fn Line.lead_ins(self) -> List<Int> {
-  @captures.filter(held => held.has_lead_in).map(held => held.beats().start)
+  @captures.filter(held => held.has_lead_in).map(held => held.extent().start)
 }
 
 test "a free note is a lead-in if it's one or two semitones from the stretch, up or down" {

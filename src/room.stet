@@ -119,7 +119,7 @@ spec fn waits_for_long_away(board: Board, now: MonotonicTime) -> Bool {
 }
 
 // Nothing has changed but whether this player is away, and since when.
-pub spec fn is_only_marked(
+pub spec fn differs_only_in_absence(
   before: Room,
   after: Room,
   name: Name,
@@ -129,7 +129,7 @@ pub spec fn is_only_marked(
     and before.latest is some(was)
     and after.latest is some(latest)
     and any seat, player in was.board.players {
-      player.name == name and latest.is_only_marked(was, seat, away_since)
+      player.name == name and latest.differs_only_in_absence(was, seat, away_since)
     }
 }
 
@@ -200,10 +200,10 @@ pub fn Room.invite(edit self, name: Name, level: Level) -> List<Notice> fails Re
 
   @add_name(name)
   @computers[name] = level
-  @tell_all("{name} {level.mark} joins. In the room: {@names.join(", ")}.\n")
+  @tell_all("{name} {level.label} joins. In the room: {@names.join(", ")}.\n")
 }
 
-pub fn Room.dismiss(edit self, typed_name: Str) -> List<Notice> fails Refusal {
+pub fn Room.dismiss_computer(edit self, typed_name: Str) -> List<Notice> fails Refusal {
   claim succeeds
     == (not (old self).is_playing()
       and any name, _ in old @computers { name.equals_no_case_ascii(typed_name) })
@@ -283,7 +283,7 @@ pub fn Room.leave(edit self, name: Name, now: MonotonicTime, cause: Str = "") ->
   @names.retain(other => other != name)
   if had_turn { @turn = Turn { began: now } }
   spec stayed = @names
-  @dismiss_away_if_over()
+  @drop_absent_if_over()
   prove @latest is some(after)
     and if after.board.is_over() {
       @names == stayed.filter(other => not after.board.is_away(other))
@@ -300,7 +300,7 @@ pub fn Room.cut_off(edit self, name: Name, now: MonotonicTime) -> List<Notice> {
   require @names.has(name), not @computers.has(name)
 
   claim if (old self).is_playing() {
-    is_only_marked(old self, self, name, now)
+    differs_only_in_absence(old self, self, name, now)
   } else {
     @names == (old @names).filter(other => other != name) and @latest == old @latest
   }
@@ -325,7 +325,7 @@ pub fn Room.rejoin(edit self, typed_name: Str, code: Str) -> (Name, List<Notice>
       and not @computers.has(name)
       and (old self).has_code(name, code)
       and if (old self).is_playing() {
-        is_only_marked(old self, self, name, none)
+        differs_only_in_absence(old self, self, name, none)
       } else {
         identical(self, old self)
       }
@@ -451,7 +451,7 @@ pub fn Room.play(edit self, name: Name, move: Move, now: MonotonicTime) -> List<
   laid = current.play(seat, move)
   notices = announce(current, screen.move_made(current.board, seat, move, laid))
   @turn = Turn { began: now }
-  @dismiss_away_if_over()
+  @drop_absent_if_over()
   prove @latest is some(after)
     and if after.board.is_over() {
       @names == (old @names).filter(other => not after.board.is_away(other))
@@ -654,7 +654,7 @@ fn Room.current(self) -> edit Game? {
 }
 
 // Call this only as a game ends, or during one. Later, a newcomer may have one of those names.
-fn Room.dismiss_away_if_over(edit self) {
+fn Room.drop_absent_if_over(edit self) {
   proved require @latest is some(latest)
     and every name, _ in @computers { not latest.board.is_away(name) }
 

@@ -239,7 +239,7 @@ test "a game that ends as a player quits lets go of whoever is away, who may sti
   expect told(room.show("bob"), "bob").contains("Score: ann 0 (left), bob 0\nbob wins!")
 }
 
-test "a skip puts out a player who is away, and costs a connected one only the turn" {
+test "a skip puts out a player who has been away for two minutes, but not a connected one" {
   var room = room_of(robot.everyone)
   _ = room.deal(rigged_deck())
   _ = room.cut_off("bob", now())
@@ -388,7 +388,7 @@ test "wherever a computer is marked, from its invitation to the tune, the mark g
   }
 
   // The finished tune keeps a level, even once another computer has the name.
-  _ = room.dismiss("m0")
+  _ = room.dismiss_computer("m0")
   _ = room.invite("m0", each(Level.all))
   notices += room.show("ann")
 

@@ -20,7 +20,7 @@ fn job_name(played: Line, capture: Capture, beat: Size) -> Text {
 // The legend's short name for the job of the note on this beat.
 fn label(played: Line, beat: Size) -> Text {
   held =
-    played.captures.first_where(each => each.beats().start <= beat < each.span.end) else return "-"
+    played.captures.first_where(each => each.extent().start <= beat < each.span.end) else return "-"
   name = job_name(played, held, beat)
   entry = sheet.legend.split(',').first_where(each => each.ends_with(" {name}"))
     else panic("no such job in the legend")
@@ -36,7 +36,7 @@ fn expect_analysis(text: Str, played: Line, capture: Capture) {
   heading = "on beats {span.start + 1}-{span.end} for {played.points(capture)} points: "
   labels = (rest else "").strip_prefix(heading)?.strip_suffix(".") else panic("it reads: {text}")
   entries = labels.split(',').map(entry => entry.words().list())
-  first = capture.beats().start
+  first = capture.extent().start
   expect entries.map(entry => cards.note(entry[0])) == played.notes[first..span.end]
   for at, entry in entries { expect entry[1] == job_name(played, capture, first + at) }
 }

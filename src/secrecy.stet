@@ -87,8 +87,8 @@ pub fn Twins.dismiss_reveals_nothing(edit self, name: Str) -> ProofOnly<Bool> fa
   proved require @look_alike()
   claim result
 
-  in_a = reply(() => @a.dismiss(name))
-  in_b = reply(() => @b.dismiss(name))
+  in_a = reply(() => @a.dismiss_computer(name))
+  in_b = reply(() => @b.dismiss_computer(name))
   proof_only(@look_alike() and sound_alike(in_a, in_b, @viewer))
 }
 

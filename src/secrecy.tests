@@ -24,7 +24,7 @@ fn Room.apply(
       :cut_off => @cut_off(name, time)
       :rejoin => @rejoin(name, codes[everyone.find(name) else panic("not a player")]).1
       :act(:invite(guest, level)) => @invite(guest, level)
-      :act(:dismiss(guest)) => @dismiss(guest)
+      :act(:dismiss(guest)) => @dismiss_computer(guest)
       :act(:start) => @start(pile, codes, time)
       :act(:show) => @show(name)
       :act(:skip) => @skip(name, time)

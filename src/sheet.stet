@@ -47,7 +47,7 @@ fn draw_row(board: Board, start: Size, end: Size) -> Text {
 
     pitch = board.line.notes[beat]
     held = board.line.captures.first_where(each => each.span.start <= beat < each.span.end) else {
-      is_lead_in = board.line.captures.any(each => each.has_lead_in and each.beats().start == beat)
+      is_lead_in = board.line.captures.any(each => each.has_lead_in and each.extent().start == beat)
       write_at(edit notes, at, spelling.note_name(board.key, pitch))
       write_at(edit jobs, at, if is_lead_in { "led" } else { "-" })
       continue
@@ -112,9 +112,9 @@ pub fn scores(board: Board) -> Text {
   var entries = List<Text>()
   for seat, player in board.players {
     is_away = player.is_away() and not board.is_over()
-    kind = if player.level is some(level) { " {level.mark}" } else { "" }
-    mark = if player.has_left { " (left)" } else if is_away { " (away)" } else { "" }
-    entries.push("{player.name} {board.line.score(seat)}{kind}{mark}")
+    kind = if player.level is some(level) { " {level.label}" } else { "" }
+    status = if player.has_left { " (left)" } else if is_away { " (away)" } else { "" }
+    entries.push("{player.name} {board.line.score(seat)}{kind}{status}")
   }
 
   "Score: {entries.join(", ")}\n"

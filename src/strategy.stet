@@ -49,7 +49,7 @@ spec fn is_chord_before(a: Chord, b: Chord, key: Pitch) -> Bool {
   }
 }
 
-pub spec fn beats(a: Move, b: Move, board: Board) -> Bool {
+pub spec fn is_better_than(a: Move, b: Move, board: Board) -> Bool {
   if worth(a, board) != worth(b, board) { return worth(a, board) > worth(b, board) }
   if a.note != b.note { return is_note_before(a.note, b.note, board) }
   a.chord is some(first) and b.chord is some(second) and is_chord_before(first, second, board.key)
@@ -58,7 +58,7 @@ pub spec fn beats(a: Move, b: Move, board: Board) -> Bool {
 pub spec fn is_best(move: Move, board: Board, hand: Hand, level: Level) -> Bool {
   is_held(move, hand) and is_playable(move, board, level) and every other: Move {
     if is_held(other, hand) and is_playable(other, board, level) {
-      other == move or beats(move, other, board)
+      other == move or is_better_than(move, other, board)
     }
   }
 }

@@ -66,12 +66,12 @@ proof fn worth_ignores_key(from: Board, to: Board, amount: Interval, move: Move,
 proof fn order_ignores_key(from: Board, to: Board, amount: Interval, a: Move, b: Move) {
   require is_board_shifted(from, to, amount)
 
-  claim beats(shifted(a, amount), shifted(b, amount), to) == beats(a, b, from)
+  claim is_better_than(shifted(a, amount), shifted(b, amount), to) == is_better_than(a, b, from)
 
   worth_ignores_key(from, to, amount, a, :full)
   worth_ignores_key(from, to, amount, b, :full)
 }
 
 proof fn order_is_one_way(board: Board, a: Move, b: Move) {
-  claim not (beats(a, b, board) and beats(b, a, board))
+  claim not (is_better_than(a, b, board) and is_better_than(b, a, board))
 }

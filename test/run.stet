@@ -138,8 +138,10 @@ fn take_turn(edit client: listener.Connection, name: Str, beat: Int) {
   _ = read_to(edit client, ["{name} plays"])
 }
 
+// What follows the title, on the last line that begins with it.
 fn last_field(screen: Str, title: Str) -> Str {
-  screen.lines().filter_map(line => line.strip_prefix(title)).last() else panic("no hand was shown")
+  screen.lines().filter_map(line => line.strip_prefix(title)).last()
+    else panic("no line begins with: {title}")
 }
 
 // Reads up to and including a line that begins in one of these ways.
