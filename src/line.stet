@@ -2,10 +2,9 @@
 part transposition
 
 import ./music { Chord, Interval, Pitch }
-import ./stretch { Stretch }
+import ./stretch { Job, Stretch }
 
 pub const min_beats = 3  // in a capture's stretch
-const lead_in_points = 2
 
 // A player's place in the order of turns.
 pub type Seat = Size
@@ -247,6 +246,11 @@ pub proof fn lead_in_is_outside(before: Line, span: Stretch, chord: Chord, seat:
   prove if chord.has(before.notes[longer.start]) { before.is_open_to(longer, chord, seat) }
 }
 
+// The job of the note on a beat of the capture's extent.
+pub fn Line.job(self, capture: Capture, beat: Size) -> Job {
+  if beat < capture.span.start { :lead_in } else { stretch.job(@notes, beat, capture.chord) }
+}
+
 // A lead-in adds two points to those of the stretch.
 pub spec fn Line.worth(self, capture: Capture) -> Int {
   stretch.worth(@notes, capture.span, capture.chord) + if capture.has_lead_in { 2 } else { 0 }
@@ -256,7 +260,7 @@ pub fn Line.points(self, capture: Capture) -> Int {
   claim result == @worth(capture)
 
   points = stretch.points(@notes, capture.span, capture.chord)
-  if capture.has_lead_in { points + lead_in_points } else { points }
+  if capture.has_lead_in { points + Job.lead_in.points } else { points }
 }
 
 // The worth of each capture that the seat holds now. One that was stolen counts for nothing.

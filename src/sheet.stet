@@ -24,6 +24,11 @@ table abbreviation(job: Job) -> Str {
   :passing  => "pas"
   :neighbor => "nbr"
   :approach => "app"
+  :lead_in  => "led"
+}
+
+fn full_name(job: Job) -> Str {
+  if job is :lead_in { "lead-in" } else { job.name }
 }
 
 pub fn draw(board: Board) -> Text {
@@ -46,15 +51,17 @@ fn draw_row(board: Board, start: Size, end: Size) -> Text {
     }
 
     pitch = board.line.notes[beat]
-    held = board.line.captures.first_where(each => each.span.start <= beat < each.span.end) else {
-      is_lead_in = board.line.captures.any(each => each.has_lead_in and each.extent().start == beat)
+    held = board.line.captures.first_where(each => each.extent().has(beat)) else {
       write_at(edit notes, at, spelling.note_name(board.key, pitch))
-      write_at(edit jobs, at, if is_lead_in { "led" } else { "-" })
+      write_at(edit jobs, at, "-")
       continue
     }
 
     write_at(edit notes, at, spelling.note_name_under(board.key, held.chord, pitch))
-    write_at(edit jobs, at, abbreviation(stretch.job(board.line.notes, beat, held.chord)))
+    write_at(edit jobs, at, abbreviation(board.line.job(held, beat)))
+
+    // The chord is drawn over the stretch alone.
+    if not held.span.has(beat) { continue }
     if beat == held.span.start {
       write_at(edit chords, at, spelling.chord_name(board.key, held.chord))
       write_at(edit owners, at, board.players[held.owner].name)
@@ -81,13 +88,9 @@ fn write_at(edit row: Text, at: Int, text: Str) { row = row.pad_end(at) + text }
 pub fn analysis(board: Board, capture: Capture) -> Text {
   Capture { span, chord, .. } = capture
   var labels = List<Text>()
-  if capture.has_lead_in {
-    labels.push("{spelling.note_name(board.key, board.line.notes[span.start - 1])} lead-in")
-  }
-
-  for beat in span.start..span.end {
+  for beat in capture.extent().start..span.end {
     name = spelling.note_name_under(board.key, chord, board.line.notes[beat])
-    labels.push("{name} {stretch.job(board.line.notes, beat, chord).name}")
+    labels.push("{name} {full_name(board.line.job(capture, beat))}")
   }
 
   "{spelling.chord_name(board.key, chord)} on beats {span.start + 1}-{span.end}"

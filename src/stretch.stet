@@ -4,6 +4,8 @@ import ./music { Chord, Pitch }
 // The beats from `start` up to `end`, without `end`. They're counted from 0.
 pub data Stretch { start: Size, end: Size }
 
+pub fn Stretch.has(self, beat: Size) -> Bool { @start <= beat < @end }
+
 pub table Job | points: Int {
   root        | 1
   third       | 1
@@ -12,6 +14,7 @@ pub table Job | points: Int {
   passing     | 2  // stepped into and out of, in one direction
   neighbor    | 2  // a step away from a chord note, and back to it
   approach    | 2  // any other way into a note that steps to a chord note
+  lead_in     | 2  // the note that steps into a stretch, from the beat before it
 }
 
 const root_bonus = 1  // for a stretch that begins on its chord's root
@@ -44,7 +47,7 @@ pub fn explains(notes: [Pitch], stretch: Stretch, chord: Chord) -> Bool {
   true
 }
 
-// What each job's name means, as README.md gives it.
+// What each job's name means for a note in a stretch, as README.md gives it.
 pub spec fn describes(name: Job, notes: [Pitch], beat: Int, chord: Chord) -> Bool {
   note = notes.get(beat) else return false
   is_outside = not chord.has(note)
@@ -57,6 +60,7 @@ pub spec fn describes(name: Job, notes: [Pitch], beat: Int, chord: Chord) -> Boo
     :neighbor => is_outside and is_stepped_to_and_back(notes, beat)
     :approach =>
       is_outside and not is_passed_through(notes, beat) and not is_stepped_to_and_back(notes, beat)
+    :lead_in => false  // It's never inside a stretch.
   }
 }
 
