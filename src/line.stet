@@ -204,7 +204,6 @@ pub fn Line.foresee(self, chord: Chord, owner: Seat) -> Laid? {
 // Lays a chord on its target. If it has none, nothing changes.
 pub fn Line.lay(edit self, chord: Chord, owner: Seat) -> Laid? {
   claim @notes == old @notes
-  claim result?.capture.span == (old self).target(chord, owner)
   claim result == (old self).foresee(chord, owner)
   claim if result is some(laid) {
     is_outcome(laid, old self, self, chord, owner)
@@ -223,15 +222,18 @@ pub fn Line.lay(edit self, chord: Chord, owner: Seat) -> Laid? {
       and music.total_motion(@chords()) < music.total_motion((old self).chords())
   }
 
-  span = try @target(chord, owner)
-  capture = @capture_of(span, chord, owner)
-  if @place_under(span) is some(place) {
-    return Laid { capture, stolen: replace(edit @captures[place], capture) }
+  laid = try @foresee(chord, owner)
+  place = @captures.find_where(held => held.span.end > laid.capture.span.start) else @captures.size
+
+  // In a steal, the first capture that doesn't end before the stretch is the stolen one.
+  prove if laid.stolen is not none { @place_under(laid.capture.span) == place }
+  if laid.stolen is none {
+    @captures.insert(place, laid.capture)
+  } else {
+    @captures[place] = laid.capture
   }
 
-  place = @captures.find_where(held => held.span.start >= span.end) else @captures.size
-  @captures.insert(place, capture)
-  Laid { capture, stolen: none }
+  laid
 }
 
 // A note of the chord is never passed off as its lead-in, for an outside note's points.
