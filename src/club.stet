@@ -5,22 +5,18 @@ import tasks
 import ./command { Action }
 import ./deck
 import ./game { Name }
+import ./outboxes { Outbox, Outboxes }
 import ./refusal { Refusal }
 import ./room { Notice, Room }
 import ./seat_code
 
-const max_outbox_size = 64 << 10  // A player who falls further behind than this is disconnected.
-const max_wait = 30m              // how long a game is kept with nobody connected
+const max_wait = 30m  // how long a game is kept with nobody connected
 const max_waiting_rooms = 1000
-const output_added = tasks.Notify.new()
 
 pub data Member { room: Name, name: Name }
 
 // One connection's stay in a room. No two have the same number, even if they're for one member.
 pub type Session { member: Member, number: Int }
-
-// If `is_last` is set, the connection ends after this text.
-pub data Outbox { text: Text = "", is_last: Bool = false }
 
 // Why a session ends.
 pub type Exit = quit | cut_off
@@ -34,7 +30,7 @@ pub type Club {
   waiting: KeyQueue<Name> = KeyQueue(),  // the rooms with nobody connected, longest wait first
   wait_began: Table<Name, MonotonicTime> = Table(),  // for each of those
   sessions: Table<Member, Session> = Table(),  // the one that speaks for each connected member
-  outboxes: Table<Int, Outbox> = Table(),  // by the session's number
+  outboxes: Outboxes = Outboxes(),
   sessions_begun: Int = 0,
 }
   // No command ever finds a room waiting for a computer, so none is skipped or holds up a game.
@@ -53,7 +49,7 @@ fn Club.visit_tables(edit self, edit visitor: Visitor) {
 pub fn new() -> SharedState<Club> { shared_state.new(Club {}, Club.visit_tables) }
 
 // This is woken whenever the session's outbox grows.
-pub fn Session.doorbell(self) -> tasks.Notify { output_added.derive(@number) }
+pub fn Session.doorbell(self) -> tasks.Notify { outboxes.doorbell(@number) }
 
 pub fn Club.join(edit self, edit tx: Tx, member: Member) -> Session fails Refusal {
   @remove_if_overdue(member.room)
@@ -72,7 +68,11 @@ pub fn Club.rejoin(edit self, edit tx: Tx, typed_room: Str, typed_name: Str, cod
   @end_wait(room_name)
   member = Member { room: room_name, name }
   if @sessions.get(member) is some(earlier) {
-    @close_connection(edit tx, earlier, "Your seat has moved to another connection. Goodbye.\n")
+    @outboxes.close_connection(
+      edit tx,
+      earlier.number,
+      "Your seat has moved to another connection. Goodbye.\n",
+    )
   }
 
   session = @begin_session(member)
@@ -84,7 +84,7 @@ fn Club.begin_session(edit self, member: Member) -> Session {
   session = Session { member, number: @sessions_begun }
   @sessions_begun += 1
   @sessions.put(member, session)
-  @outboxes.put(session.number, Outbox {})
+  @outboxes.add(session.number)
   session
 }
 
@@ -179,30 +179,14 @@ pub fn Club.act(edit self, edit tx: Tx, session: Session, action: Action) fails 
   @deliver(edit tx, member.room, notices + moves)
 }
 
-pub fn Club.has_output(self, session: Session) -> Bool { @outboxes.at(session.number).text != "" }
+pub fn Club.has_output(self, session: Session) -> Bool { @outboxes.has_output(session.number) }
 
 pub fn Club.take_outbox(edit self, session: Session) -> Outbox {
-  replace(edit @outboxes.at_to_edit(session.number), Outbox {})
+  @outboxes.take_output(session.number)
 }
 
 pub fn Club.tell(edit self, edit tx: Tx, session: Session, text: Str) {
-  edit outbox = @outboxes.at_to_edit(session.number)
-  if outbox.is_last { return }
-  if outbox.text.size + text.size > max_outbox_size {
-    return @close_connection(edit tx, session, "You fell too far behind. Goodbye.\n")
-  }
-
-  outbox.text.add(text)
-  tx.wake_all(session.doorbell())
-}
-
-// Has the session's connection close, after what's waiting and this goodbye.
-fn Club.close_connection(edit self, edit tx: Tx, session: Session, goodbye: Str) {
-  edit outbox = @outboxes.at_to_edit(session.number)
-  if outbox.is_last { return }
-  outbox.text.add(goodbye)
-  outbox.is_last = true
-  tx.wake_all(session.doorbell())
+  @outboxes.tell(edit tx, session.number, text)
 }
 
 fn Club.deliver(edit self, edit tx: Tx, room_name: Name, notices: [Notice]) {

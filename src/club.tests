@@ -96,7 +96,7 @@ test "no order of comings and goings panics, or leaves anything behind" (
   }
 
   for who in 0..7 { state.take_step(:leave(who, exit)) }
-  expect state.sessions.is_empty() and state.outboxes.is_empty()
+  expect state.sessions.is_empty() and outboxes.count(state.outboxes) == 0
   state.expect_rooms_to_go()
 }
 
@@ -122,7 +122,7 @@ test "a room's sessions are those of its connected names, and it has one or wait
       expect state.sessions.has(member(who)) == (connected?.has(member(who).name) == true)
     }
 
-    expect state.outboxes.size() == state.sessions.size()
+    expect outboxes.count(state.outboxes) == state.sessions.size()
   }
 }
 
@@ -137,7 +137,7 @@ test "a player who never reads is cut off, and the others go on" {
 
   outbox = state.take_outbox(silent)
   expect outbox.is_last and outbox.text.ends_with("\nYou fell too far behind. Goodbye.\n")
-  expect outbox.text.size < max_outbox_size + 100
+  expect outbox.text.size < outboxes.max_outbox_size + 100
 }
 
 test "a player who falls too far behind in a game is away, and can come back" {

@@ -3,8 +3,9 @@ import net
 import shared_state
 import tasks
 import server/listener
-import ./club { Exit, Member, Outbox, Session, Shared }
+import ./club { Exit, Member, Session, Shared }
 import ./command
+import ./outboxes { Outbox }
 import ./refusal { Refusal }
 import ./screen
 import ./sheet
