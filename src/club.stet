@@ -1,6 +1,6 @@
 // The state that all connections share: the rooms, and what each player has yet to be sent. A
 // change runs on a draft, so if it fails or panics, the club stays as it was.
-import shared_state { KeyQueue, SharedState, Table, Tx, Visitor }
+import shared_state { SharedState, Table, Tx, Visitor }
 import tasks
 import ./command { Action }
 import ./deck
@@ -9,9 +9,7 @@ import ./outboxes { Outbox, Outboxes }
 import ./refusal { Refusal }
 import ./room { Notice, Room }
 import ./seat_code
-
-const max_wait = 30m  // how long a game is kept with nobody connected
-const max_waiting_rooms = 1000
+import ./waiting_rooms { WaitingRooms }
 
 pub data Member { room: Name, name: Name }
 
@@ -24,11 +22,10 @@ pub type Exit = quit | cut_off
 pub shared port Shared = SharedState<Club>
 
 // A room either has a person connected, or is waiting for one who is away. The listener's limit on
-// connections bounds the first kind, and `max_waiting_rooms` the second.
+// connections bounds the first kind, and `WaitingRooms.is_full` the second.
 pub type Club {
   rooms: Table<Name, Room> = Table(),
-  waiting: KeyQueue<Name> = KeyQueue(),  // the rooms with nobody connected, longest wait first
-  wait_began: Table<Name, MonotonicTime> = Table(),  // for each of those
+  waiting: WaitingRooms = WaitingRooms(),
   sessions: Table<Member, Session> = Table(),  // the one that speaks for each connected member
   outboxes: Outboxes = Outboxes(),
   sessions_begun: Int = 0,
@@ -41,7 +38,6 @@ pub type Club {
 fn Club.visit_tables(edit self, edit visitor: Visitor) {
   @rooms.visit(edit visitor)
   @waiting.visit(edit visitor)
-  @wait_began.visit(edit visitor)
   @sessions.visit(edit visitor)
   @outboxes.visit(edit visitor)
 }
@@ -65,7 +61,7 @@ pub fn Club.rejoin(edit self, edit tx: Tx, typed_room: Str, typed_name: Str, cod
   @remove_if_overdue(room_name)
   edit place = @rooms.get_to_edit(room_name) else fail Refusal.no_seat
   (name, notices) = place.rejoin(typed_name, code)
-  @end_wait(room_name)
+  @waiting.end_wait(room_name)
   member = Member { room: room_name, name }
   if @sessions.get(member) is some(earlier) {
     @outboxes.close_connection(
@@ -104,7 +100,7 @@ pub fn Club.leave(edit self, edit tx: Tx, session: Session, exit: Exit) {
       and (old self).is_current(session)
       and (old @rooms).get(session.member.room) is some(before)
       and before.is_playing()
-      and (old @waiting).first() != session.member.room {
+      and (old @waiting).longest() != session.member.room {
     @rooms.get(session.member.room) is some(after) and any now: MonotonicTime {
       room.differs_only_in_absence(before, after, session.member.name, now)
     }
@@ -130,30 +126,19 @@ pub fn Club.leave(edit self, edit tx: Tx, session: Session, exit: Exit) {
 }
 
 fn Club.begin_wait(edit self, room_name: Name, now: MonotonicTime) {
-  if @waiting.size() >= max_waiting_rooms and @waiting.first() is some(longest) {
-    @remove_room(longest)
-  }
-
-  @waiting.push_back(room_name)
-  @wait_began.put(room_name, now)
-}
-
-fn Club.end_wait(edit self, room_name: Name) {
-  @waiting.remove(room_name)
-  @wait_began.remove(room_name)
+  if @waiting.is_full() and @waiting.longest() is some(longest) { @remove_room(longest) }
+  @waiting.begin_wait(room_name, now)
 }
 
 fn Club.remove_room(edit self, room_name: Name) {
-  @end_wait(room_name)
+  @waiting.end_wait(room_name)
   @rooms.remove(room_name)
 }
 
 // Call this before letting anyone into a room. It stands in for a timer, since nothing else can
 // reach a room with nobody connected, and overdue rooms are the first to go when space is needed.
 fn Club.remove_if_overdue(edit self, room_name: Name) {
-  if @wait_began.get(room_name) is some(began) and Clock.monotonic() - began >= max_wait {
-    @remove_room(room_name)
-  }
+  if @waiting.is_overdue(room_name, Clock.monotonic()) { @remove_room(room_name) }
 }
 
 pub fn Club.act(edit self, edit tx: Tx, session: Session, action: Action) fails Refusal {

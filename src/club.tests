@@ -105,7 +105,7 @@ fn Club.expect_rooms_to_go(edit self) {
   expect not @rooms.any((_, place) => not place.is_playing() or not place.has_people())
   _ = tasks.sleep(30m)
   for name in @rooms.keys() { @remove_if_overdue(name) }
-  expect @rooms.is_empty() and @waiting.is_empty() and @wait_began.is_empty()
+  expect @rooms.is_empty() and waiting_rooms.names(@waiting).is_empty()
 }
 
 test "a room's sessions are those of its connected names, and it has one or waits" (
@@ -115,10 +115,10 @@ test "a room's sessions are those of its connected names, and it has one or wait
   opening: List<Step> = [:join(0), :join(1), :join(2), :start(0), :rejoin(0), :leave(1, :cut_off)]
   for step in opening + steps {
     state.take_step(step) catch _ {}
+    waiting = waiting_rooms.names(state.waiting)
     for who in 0..7 {
       connected = state.rooms.get(member(who).room)?.connected()
-      expect state.waiting.has(member(who).room) == (connected?.is_empty() == true)
-      expect state.wait_began.has(member(who).room) == state.waiting.has(member(who).room)
+      expect waiting.has(member(who).room) == (connected?.is_empty() == true)
       expect state.sessions.has(member(who)) == (connected?.has(member(who).name) == true)
     }
 
