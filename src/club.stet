@@ -1,5 +1,6 @@
-// The state that all connections share: the rooms, and what each player has yet to be sent. A
-// change runs on a draft, so if it fails or panics, the club stays as it was.
+// The state that all connections share. It takes each session's commands to its room, and the
+// room's notices to the outboxes. A change runs on a draft, so if it fails or panics, the club
+// stays as it was.
 import shared_state { SharedState, Table, Tx, Visitor }
 import tasks
 import ./command { Action }
@@ -84,6 +85,14 @@ fn Club.begin_session(edit self, member: Member) -> Session {
   session
 }
 
+// Returns whether the session still spoke for its member.
+fn Club.end_session(edit self, session: Session) -> Bool {
+  @outboxes.remove(session.number)
+  if not @is_current(session) { return false }
+  @sessions.remove(session.member)
+  true
+}
+
 // A session whose seat has moved lasts until its connection closes, but can't touch the room.
 fn Club.is_current(self, session: Session) -> Bool { @sessions.get(session.member) == session }
 
@@ -106,23 +115,37 @@ pub fn Club.leave(edit self, edit tx: Tx, session: Session, exit: Exit) {
     }
   }
 
-  @outboxes.remove(session.number)
-  if not @is_current(session) { return }
+  if not @end_session(session) { return }
 
   member = session.member
-  @sessions.remove(member)
   edit place = @rooms.at_to_edit(member.room)
   now = Clock.monotonic()
+  notices = see_off(edit place, member.name, exit, now)
+  match fate_of(place) {
+    :stays_open => @deliver(edit tx, member.room, notices)
+    :waits => @begin_wait(member.room, now)
+    :goes => @rooms.remove(member.room)
+  }
+}
+
+// Tells the room that its player has gone, and plays for any computers that this gives the turn.
+fn see_off(edit place: Room, name: Name, exit: Exit, now: MonotonicTime) -> List<Notice> {
+  // allow(slow-guard): The room checks that the player is in it, among four names at most.
   notices = match exit {
-    :quit => place.leave(member.name, now)
-    :cut_off => place.cut_off(member.name, now)
+    :quit => place.leave(name, now)
+    :cut_off => place.cut_off(name, now)
   }
 
-  // Computers don't play on by themselves. If they end the game, whoever is away leaves the room.
-  moves: List<Notice> = if place.has_people() { place.play_computers(now) } else { [] }
-  if not place.has_people() { return @rooms.remove(member.room) }
-  if place.connected().is_empty() { return @begin_wait(member.room, now) }
-  @deliver(edit tx, member.room, notices + moves)
+  // Computers don't play on by themselves.
+  if place.has_people() { notices + place.play_computers(now) } else { notices }
+}
+
+type Fate = stays_open | waits | goes
+
+// Ask this after the computers have moved. If they end the game, whoever is away leaves the room.
+fn fate_of(place: Room) -> Fate {
+  if not place.has_people() { return :goes }
+  if place.connected().is_empty() { :waits } else { :stays_open }
 }
 
 fn Club.begin_wait(edit self, room_name: Name, now: MonotonicTime) {
@@ -149,6 +172,8 @@ pub fn Club.act(edit self, edit tx: Tx, session: Session, action: Action) fails 
   member = session.member
   edit place = @rooms.at_to_edit(member.room)
   now = Clock.monotonic()
+
+  // allow(slow-guard): The room checks that the player is in it, among four names at most.
   notices = match action {
     :invite(name, level) => place.invite(name, level)
     :dismiss(name) => place.dismiss_computer(name)
