@@ -32,12 +32,6 @@ pub data Player {
 
 pub fn Player.is_away(self) -> Bool { @away_since is not none }
 
-pub fn Player.is_connected(self) -> Bool {
-  claim result == not (@level is not none or @has_left or @away_since is not none)
-
-  @level is none and not @has_left and not @is_away()
-}
-
 // All that every player may see.
 pub data Board { key: Pitch, line: Line, players: List<Player>, turn: Seat }
 

@@ -145,9 +145,18 @@ pub fn Room.is_playing(self) -> Bool { @latest is some(latest) and not latest.bo
 // Whether anyone but computers is in the room, even if they're away.
 pub fn Room.has_people(self) -> Bool { @names.any(name => not @computers.has(name)) }
 
-// The people in the room who aren't away.
+// The people in the room who aren't away. All of the room's news goes to these.
 pub fn Room.connected(self) -> List<Name> {
   claim every name in result { @names.has(name) and not @computers.has(name) }
+  claim are_distinct(result)
+  claim if @latest is some(latest) and not latest.board.is_over() {
+    every player in latest.board.players {
+      result.has(player.name)
+        == not (player.level is not none or player.has_left or player.away_since is not none)
+    }
+  } else {
+    result == @names.filter(name => not @computers.has(name))
+  }
 
   people = @names.filter(name => not @computers.has(name))
   current = @current() else return people
@@ -262,7 +271,7 @@ pub fn Room.leave(edit self, name: Name, now: MonotonicTime, cause: Str = "") ->
   }
 
   claim if (old self).is_playing() {
-    @latest is some(after) and is_announced(result, after, "{cause}{name} leaves.\n")
+    @is_announced(result, "{cause}{name} leaves.\n")
   } else {
     result.size == @connected().size and every at, notice in result {
       notice.to == @connected()[at] and notice.text == "{cause}{name} leaves.\n"
@@ -279,7 +288,6 @@ pub fn Room.leave(edit self, name: Name, now: MonotonicTime, cause: Str = "") ->
   seat = seat_of(current.board, name)
   had_turn = seat == current.board.turn
   current.leave(seat)
-  notices = announce(current, news)
   @names.retain(other => other != name)
   if had_turn { @turn = Turn { began: now } }
   spec stayed = @names
@@ -292,7 +300,7 @@ pub fn Room.leave(edit self, name: Name, now: MonotonicTime, cause: Str = "") ->
     }
 
   prove @names == stayed.filter(other => not was_away_at_end(old self, self, other))
-  notices
+  @announce(news)
 }
 
 // The player's connection has ended without a `quit`.
@@ -443,13 +451,13 @@ pub fn Room.play(edit self, name: Name, move: Move, now: MonotonicTime) -> List<
     before.preview(before.board.turn, move) returns (next, laid)
       and identical(after.board.line, next)
       and screen.move_made(after.board, before.board.turn, move, laid) returns _
-      and is_announced(result, after, screen.move_made(after.board, before.board.turn, move, laid))
+      and @is_announced(result, screen.move_made(after.board, before.board.turn, move, laid))
   }
 
   edit current = @current() else fail Refusal.no_game
   seat = seat_of(current.board, name)
   laid = current.play(seat, move)
-  notices = announce(current, screen.move_made(current.board, seat, move, laid))
+  news = screen.move_made(current.board, seat, move, laid)
   @turn = Turn { began: now }
   @drop_absent_if_over()
   prove @latest is some(after)
@@ -459,7 +467,7 @@ pub fn Room.play(edit self, name: Name, move: Move, now: MonotonicTime) -> List<
       @names == old @names
     }
 
-  notices
+  @announce(news)
 }
 
 pub spec fn Room.waits_for_computer(self) -> Bool {
@@ -562,7 +570,7 @@ pub fn Room.skip(edit self, name: Name, now: MonotonicTime) -> List<Notice> fail
   }
 
   claim if succeeds and old @latest is some(before) {
-    @latest is some(after) and is_announced(result, after, news_of_skip(name, before.board, now))
+    @is_announced(result, news_of_skip(name, before.board, now))
   }
 
   has_had_time = @turn is some(turn) and now - turn.began >= thinking_time
@@ -576,9 +584,8 @@ pub fn Room.skip(edit self, name: Name, now: MonotonicTime) -> List<Notice> fail
   }
 
   current.pass_turn()
-  notices = announce(current, news)
   @turn = Turn { began: now }
-  notices
+  @announce(news)
 }
 
 // A player may try a move at any time, on the line as it stands.
@@ -686,29 +693,28 @@ fn Room.view(self, latest: Game, name: Name) -> Text {
 }
 
 // Everyone who is connected gets the news, and a prompt that's made from their own hand.
-fn announce(current: Game, news: Str) -> List<Notice> {
-  spec present = current.board.players.filter(player => player.is_connected())
-  claim result.size == present.size
-  claim every at, notice in result {
-    seat = seat_of(current.board, present[at].name)
-    notice.to == present[at].name
-      and notice.text == news + prompt(current.board, seat, current.hand(seat))
+spec fn Room.is_announced(self, notices: [Notice], news: Str) -> Bool {
+  @latest is some(latest) and notices.size == @connected().size and every at, notice in notices {
+    notice.to == @connected()[at]
+      and latest.board.players.find_where(player => player.name == notice.to) is some(seat)
+      and latest.held_by(seat) is some(hand)
+      and notice.text == news + prompt(latest.board, seat, hand)
   }
-
-  current.board.players.filter(player => player.is_connected()).map(player => {
-    seat = seat_of(current.board, player.name)
-    Notice { to: player.name, text: news + prompt(current.board, seat, current.hand(seat)) }
-  })
 }
 
-// What `announce` claims, for its callers to pass on.
-spec fn is_announced(notices: [Notice], current: Game, news: Str) -> Bool {
-  present = current.board.players.filter(player => player.is_connected())
-  notices.size == present.size and every at, notice in notices {
-    seat = seat_of(current.board, present[at].name)
-    notice.to == present[at].name
-      and notice.text == news + prompt(current.board, seat, current.hand(seat))
+// Tells of a change to the game, which may have just ended it.
+fn Room.announce(self, news: Str) -> List<Notice> {
+  proved require @latest is some(latest) and every name in @names {
+    any player in latest.board.players { player.name == name }
   }
+
+  claim @is_announced(result, news)
+
+  latest = @latest else panic("there's a game to tell of")
+  @connected().map(to => {
+    seat = seat_of(latest.board, to)
+    Notice { to, text: news + prompt(latest.board, seat, latest.hand(seat)) }
+  })
 }
 
 // The next player sees the position, and everyone sees the tune once the game is over.

@@ -43,7 +43,7 @@ spec fn sound_alike(in_a: Reply, in_b: Reply, viewer: Name) -> Bool {
 }
 
 spec fn Room.has_announced(self, said: Reply, news: Str) -> Bool {
-  said is :told(notices) and @latest is some(latest) and is_announced(notices, latest, news)
+  said is :told(notices) and @is_announced(notices, news)
 }
 
 proof fn announcements_sound_alike(twins: Twins, in_a: Reply, in_b: Reply, news: Str) {
