@@ -17,12 +17,15 @@ pub data Notice { to: Name, text: Text }
 
 data Turn { began: MonotonicTime, has_had_hint: Bool = false }
 
-// A finished game is kept until the next begins, so that its tune can be shown again. `names`
-// includes the computers, and during a game, the players who are away.
 pub type Room {
   title: Name,
+  // Everyone in the room, including the computers, and during a game, the players who are away.
+  // They're in the order of the next game's turns, so each deal moves the first to the back.
   pub readonly names: List<Name> = [],
+  // These stay from game to game. A deal copies each level into its Player, since the sheet is
+  // drawn from the board alone, and the last tune marks a computer even after it's dismissed.
   pub readonly computers: Map<Name, Level> = Map(),
+  // A finished game is kept until the next begins, so that its tune can be shown again.
   latest: Game? = none,
   codes: Map<Name, SeatCode> = Map(),  // for each person who has been dealt in since they joined
   turn: Turn? = none,
@@ -103,6 +106,19 @@ spec fn has_dropped_out(name: Name, before: [Player], after: [Player]) -> Bool {
       and after[seat].has_left == (player.has_left or player.name == name)
       and after[seat].away_since == if player.name == name { none } else { player.away_since }
   }
+}
+
+// This player alone has dropped out, and the turn and its timer have moved only if it was theirs.
+spec fn is_put_out(before: Room, after: Room, name: Name, now: MonotonicTime) -> Bool {
+  before.latest is some(was)
+    and after.latest is some(latest)
+    and has_dropped_out(name, was.board.players, latest.board.players)
+    and if has_turn(was.board, name) {
+      latest.board.is_next_after(was.board.turn, latest.board.turn)
+        and after.turn == Turn { began: now }
+    } else {
+      latest.board.turn == was.board.turn and after.turn == before.turn
+    }
 }
 
 // The player was away as the room's game ended.
@@ -232,8 +248,7 @@ pub fn Room.dismiss_computer(edit self, typed_name: Str) -> List<Notice> fails R
   if @is_playing() { fail Refusal.game_in_progress }
   name = @computers.keys().first_where(each => each.equals_no_case_ascii(typed_name))
     else fail Refusal.no_computer
-  @computers.swap_remove(name)
-  @names.retain(other => other != name)
+  @remove_name(name)
   @tell_all("{name} leaves.\n")
 }
 
@@ -244,8 +259,7 @@ fn Room.add_name(edit self, name: Name) fails Refusal {
   @names.push(name)
 }
 
-// The others read `cause` ahead of the news.
-pub fn Room.leave(edit self, name: Name, now: MonotonicTime, cause: Str = "") -> List<Notice> {
+pub fn Room.leave(edit self, name: Name, now: MonotonicTime) -> List<Notice> {
   require @names.has(name), not @computers.has(name)
 
   claim @names == (old @names)
@@ -256,40 +270,44 @@ pub fn Room.leave(edit self, name: Name, now: MonotonicTime, cause: Str = "") ->
 
   // Between games, leaving changes neither the last tune nor who won it.
   claim if not (old self).is_playing() { identical(@latest, old @latest) and @turn == old @turn }
-
-  // During one, the leaver alone drops out, and the turn and its timer move only if it was theirs.
-  claim if (old self).is_playing() {
-    old @latest is some(before)
-      and @latest is some(after)
-      and has_dropped_out(name, before.board.players, after.board.players)
-      and if has_turn(before.board, name) {
-        after.board.is_next_after(before.board.turn, after.board.turn)
-          and @turn == Turn { began: now }
-      } else {
-        after.board.turn == before.board.turn and @turn == old @turn
-      }
-  }
+  claim if (old self).is_playing() { is_put_out(old self, self, name, now) }
 
   claim if (old self).is_playing() {
-    @is_announced(result, "{cause}{name} leaves.\n")
+    @is_announced(result, "{name} leaves.\n")
   } else {
     result.size == @connected().size and every at, notice in result {
-      notice.to == @connected()[at] and notice.text == "{cause}{name} leaves.\n"
+      notice.to == @connected()[at] and notice.text == "{name} leaves.\n"
     }
   }
 
-  news = "{cause}{name} leaves.\n"
-  @codes.swap_remove(name)
-  edit current = @current() else {
-    @names.retain(other => other != name)
-    return @tell_all(news)
+  news = "{name} leaves.\n"
+  if @is_playing() {
+    @put_out(name, now)
+    @announce(news)
+  } else {
+    @remove_name(name)
+    @tell_all(news)
   }
+}
 
+// Takes a person out of the game that's on, and out of the room.
+fn Room.put_out(edit self, name: Name, now: MonotonicTime) {
+  proved require @is_playing(), @names.has(name), not @computers.has(name)
+
+  claim is_put_out(old self, self, name, now)
+  claim @names == (old @names)
+    .filter(other => other != name)
+    .filter(other => not was_away_at_end(old self, self, other))
+  claim has_same_setup(old self, self) and has_same_hands(old self, self, none)
+  claim @latest?.board.line == old @latest?.board.line
+
+  edit current = @current() else panic("a game is on")
   seat = seat_of(current.board, name)
   had_turn = seat == current.board.turn
   current.leave(seat)
-  @names.retain(other => other != name)
   if had_turn { @turn = Turn { began: now } }
+  @names.retain(other => other != name)
+  @codes.swap_remove(name)
   spec stayed = @names
   @drop_absent_if_over()
   prove @latest is some(after)
@@ -300,7 +318,15 @@ pub fn Room.leave(edit self, name: Name, now: MonotonicTime, cause: Str = "") ->
     }
 
   prove @names == stayed.filter(other => not was_away_at_end(old self, self, other))
-  @announce(news)
+}
+
+// Between games, this takes a person or a computer out of the room.
+fn Room.remove_name(edit self, name: Name) {
+  proved require not @is_playing()
+
+  @names.retain(other => other != name)
+  @codes.swap_remove(name)
+  @computers.swap_remove(name)
 }
 
 // The player's connection has ended without a `quit`.
@@ -555,12 +581,9 @@ pub fn Room.skip(edit self, name: Name, now: MonotonicTime) -> List<Notice> fail
   // A player who has been away for two minutes drops out. Any other loses only the turn.
   claim if succeeds {
     old @latest is some(before)
-      and @latest is some(after)
       and if waits_for_long_away(before.board, now) {
         slow = before.board.players[before.board.turn].name
-        has_dropped_out(slow, before.board.players, after.board.players)
-          and after.board.is_next_after(before.board.turn, after.board.turn)
-          and @turn == Turn { began: now }
+        is_put_out(old self, self, slow, now)
           and @names == (old @names)
             .filter(other => other != slow)
             .filter(other => not was_away_at_end(old self, self, other))
@@ -580,7 +603,8 @@ pub fn Room.skip(edit self, name: Name, now: MonotonicTime) -> List<Notice> fail
   if not has_had_time { fail Refusal.too_soon }
   news = "{name} skips {slow.name}'s turn.\n"
   if slow.away_since is some(since) and now - since >= time_to_return {
-    return @leave(slow.name, now, cause: news)
+    @put_out(slow.name, now)
+    return @announce("{news}{slow.name} leaves.\n")
   }
 
   current.pass_turn()
