@@ -57,9 +57,10 @@ proof fn same_names_stay(before: Twins, after: Twins, names: [Name]) {
     == names.filter(other => not was_away_at_end(before.b, after.b, other))
 }
 
-proof fn previews_agree(a: Game, b: Game, seat: Seat, move: Move) {
+proof fn previews_agree(a: Game, b: Game, move: Move) {
   require identical(a.board, b.board)
-  claim if a.preview(seat, move) returns in_a and b.preview(seat, move) returns in_b {
+  claim if a.preview(a.board.turn, move) returns in_a
+      and b.preview(b.board.turn, move) returns in_b {
     identical(in_a, in_b)
   }
 }
@@ -98,8 +99,8 @@ pub fn Twins.leave_reveals_nothing(edit self, name: Name, now: MonotonicTime) ->
   claim result
 
   spec before = self
-  in_a = Reply.told(@a.leave(name, now))
-  in_b = Reply.told(@b.leave(name, now))
+  in_a = reply(() => @a.leave(name, now))
+  in_b = reply(() => @b.leave(name, now))
   prove @a.latest?.board.players == @b.latest?.board.players
   prove @a.latest?.board.turn == @b.latest?.board.turn
   prove identical(@a.latest?.board, @b.latest?.board)
@@ -122,8 +123,8 @@ pub fn Twins.cut_off_reveals_nothing(edit self, name: Name, now: MonotonicTime) 
   proved require @look_alike()
   claim result
 
-  in_a = Reply.told(@a.cut_off(name, now))
-  in_b = Reply.told(@b.cut_off(name, now))
+  in_a = reply(() => @a.cut_off(name, now))
+  in_b = reply(() => @b.cut_off(name, now))
   proof_only(@look_alike() and sound_alike(in_a, in_b, @viewer))
 }
 
@@ -134,11 +135,12 @@ pub fn Twins.rejoin_reveals_nothing(edit self, name: Str, codes: (Str, Str)) -> 
   proved require @look_alike()
   claim result
 
-  (_, in_a) = @a.rejoin(name, codes.0) catch _ { return proof_only(true) }
-  (_, in_b) = @b.rejoin(name, codes.1) catch _ { return proof_only(true) }
+  in_a = reply(() => @a.rejoin(name, codes.0).1)
+  in_b = reply(() => @b.rejoin(name, codes.1).1)
+  if in_a is :refused(_) or in_b is :refused(_) { return proof_only(true) }
   prove @look_alike()
   prove @a.connected() == @b.connected()
-  proof_only(@look_alike() and sound_alike(:told(in_a), :told(in_b), @viewer))
+  proof_only(@look_alike() and sound_alike(in_a, in_b, @viewer))
 }
 
 pub fn Twins.show_reveals_nothing(self, name: Name) -> ProofOnly<Bool> fails nothing {
@@ -156,8 +158,8 @@ pub fn Twins.skip_reveals_nothing(edit self, name: Name, now: MonotonicTime) -> 
   claim result
 
   spec before = self
-  in_a = Reply.told(@a.skip(name, now)) catch reason { Reply.refused(reason) }
-  in_b = Reply.told(@b.skip(name, now)) catch reason { Reply.refused(reason) }
+  in_a = reply(() => @a.skip(name, now))
+  in_b = reply(() => @b.skip(name, now))
   prove (in_a is :told(_)) == (in_b is :told(_))
   prove @a.latest?.board.players == @b.latest?.board.players
   prove @a.latest?.board.turn == @b.latest?.board.turn
@@ -188,8 +190,8 @@ pub fn Twins.start_reveals_nothing(
   proved require @look_alike(), piles.0.key == piles.1.key
   claim result
 
-  in_a = Reply.told(@a.start(piles.0, codes.0, now)) catch reason { Reply.refused(reason) }
-  in_b = Reply.told(@b.start(piles.1, codes.1, now)) catch reason { Reply.refused(reason) }
+  in_a = reply(() => @a.start(piles.0, codes.0, now))
+  in_b = reply(() => @b.start(piles.1, codes.1, now))
   if in_a is :refused(_) or in_b is :refused(_) {
     return proof_only(@look_alike() and in_a == in_b)
   }
@@ -211,19 +213,26 @@ pub fn Twins.own_try_reveals_nothing(self, move: Move) -> ProofOnly<Bool> fails 
   proof_only(sound_alike(in_a, in_b, @viewer))
 }
 
-// The viewer learns only the cards that they draw, which come off the top of the deck.
-pub fn Twins.own_move_reveals_nothing(edit self, move: Move, now: MonotonicTime) -> ProofOnly<Bool>
+// Makes one player's move in both rooms, for the two proofs below.
+fn Twins.play_in_both(edit self, name: Name, move: Move, now: MonotonicTime) -> (Reply, Reply)
     fails nothing {
   proved require @look_alike()
-  claim result
 
-  spec before = self
-  in_a = reply(() => @a.play(@viewer, move, now))
-  in_b = reply(() => @b.play(@viewer, move, now))
-  if in_a is :refused(_) or in_b is :refused(_) {
-    return proof_only(@look_alike() and in_a == in_b)
+  claim @viewer == old @viewer
+  claim if result is (:told(_), :told(_)) {
+    @agree_in_public()
+      and (name == @viewer or @have_same_own_secrets())
+      and if @have_same_own_secrets() { sound_alike(result.0, result.1, @viewer) }
+  } else if name == @viewer {
+    @look_alike() and result.0 == result.1
   }
 
+  spec before = self
+  in_a = reply(() => @a.play(name, move, now))
+  in_b = reply(() => @b.play(name, move, now))
+  if in_a is :refused(_) or in_b is :refused(_) { return (in_a, in_b) }
+
+  // Each room made the move as a try foresees it, and the two tries agree.
   prove before.a.latest is some(was_a) and was_a.preview(was_a.board.turn, move) returns _
   prove before.b.latest is some(was_b) and was_b.preview(was_b.board.turn, move) returns _
   prove before.a.latest is some(was_a)
@@ -232,7 +241,7 @@ pub fn Twins.own_move_reveals_nothing(edit self, move: Move, now: MonotonicTime)
       and was_b.preview(was_b.board.turn, move) returns other
       and identical(one, other) by {
     if before.a.latest is some(was_a) and before.b.latest is some(was_b) {
-      previews_agree(was_a, was_b, was_a.board.turn, move)
+      previews_agree(was_a, was_b, move)
     }
   }
 
@@ -240,6 +249,24 @@ pub fn Twins.own_move_reveals_nothing(edit self, move: Move, now: MonotonicTime)
   prove @a.latest?.board.turn == @b.latest?.board.turn
   prove identical(@a.latest?.board, @b.latest?.board)
   prove @a.names == @b.names by { same_names_stay(before, self, before.a.names) }
+  prove @agree_in_public()
+  prove name == @viewer or @have_same_own_secrets()
+  prove @a.connected() == @b.connected()
+  prove if @have_same_own_secrets() { sound_alike(in_a, in_b, @viewer) }
+  (in_a, in_b)
+}
+
+// The viewer learns only the cards that they draw, which come off the top of the deck.
+pub fn Twins.own_move_reveals_nothing(edit self, move: Move, now: MonotonicTime) -> ProofOnly<Bool>
+    fails nothing {
+  proved require @look_alike()
+  claim result
+
+  (in_a, in_b) = @play_in_both(@viewer, move, now)
+  if in_a is :refused(_) or in_b is :refused(_) {
+    return proof_only(@look_alike() and in_a == in_b)
+  }
+
   proof_only(
     @agree_in_public() and if @have_same_own_secrets() { sound_alike(in_a, in_b, @viewer) }
   )
@@ -256,28 +283,8 @@ pub fn Twins.rival_move_reveals_nothing(
   proved require @look_alike(), name != @viewer
   claim result
 
-  spec before = self
-  in_a = Reply.told(@a.play(name, move, now) catch _ { return proof_only(true) })
-  in_b = Reply.told(@b.play(name, move, now) catch _ { return proof_only(true) })
-
-  // Each room made the move as a try foresees it, and the two tries agree.
-  prove before.a.latest is some(was_a) and was_a.preview(was_a.board.turn, move) returns _
-  prove before.b.latest is some(was_b) and was_b.preview(was_b.board.turn, move) returns _
-  prove before.a.latest is some(was_a)
-      and before.b.latest is some(was_b)
-      and was_a.preview(was_a.board.turn, move) returns one
-      and was_b.preview(was_b.board.turn, move) returns other
-      and identical(one, other) by {
-    if before.a.latest is some(was_a) and before.b.latest is some(was_b) {
-      previews_agree(was_a, was_b, was_a.board.turn, move)
-    }
-  }
-
-  prove identical(@a.latest?.board, @b.latest?.board)
-  prove @a.names == @b.names by { same_names_stay(before, self, before.a.names) }
-  prove @have_same_own_secrets()
-  prove @look_alike()
-  prove sound_alike(in_a, in_b, @viewer)
+  (in_a, in_b) = @play_in_both(name, move, now)
+  if in_a is :refused(_) or in_b is :refused(_) { return proof_only(true) }
   proof_only(@look_alike() and sound_alike(in_a, in_b, @viewer))
 }
 
