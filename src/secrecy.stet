@@ -29,6 +29,7 @@ spec fn Twins.have_same_own_secrets(self) -> Bool {
 // A refusal could give a card away too, so it's compared like any other reply.
 type Reply = told(List<Notice>) | refused(Refusal)
 
+// Every rule here is called through this, even one that can't be refused.
 fn reply(rule: fn() -> List<Notice> fails Refusal) -> Reply {
   :told(rule() catch reason { return :refused(reason) })
 }
@@ -62,6 +63,14 @@ proof fn previews_agree(a: Game, b: Game, move: Move) {
   claim if a.preview(a.board.turn, move) returns in_a
       and b.preview(b.board.turn, move) returns in_b {
     identical(in_a, in_b)
+  }
+}
+
+proof fn tries_agree(twins: Twins, move: Move) {
+  require twins.look_alike(), twins.a.names.has(twins.viewer)
+  claim if twins.a.preview(twins.viewer, move) returns in_a
+      and twins.b.preview(twins.viewer, move) returns in_b {
+    in_a == in_b
   }
 }
 
@@ -138,6 +147,11 @@ pub fn Twins.rejoin_reveals_nothing(edit self, name: Str, codes: (Str, Str)) -> 
   in_a = reply(() => @a.rejoin(name, codes.0).1)
   in_b = reply(() => @b.rejoin(name, codes.1).1)
   if in_a is :refused(_) or in_b is :refused(_) { return proof_only(true) }
+
+  prove @a.names == @b.names
+  prove @a.latest?.board.players == @b.latest?.board.players
+  prove identical(@a.latest?.board, @b.latest?.board)
+  prove @have_same_own_secrets()
   prove @look_alike()
   prove @a.connected() == @b.connected()
   proof_only(@look_alike() and sound_alike(in_a, in_b, @viewer))
@@ -293,11 +307,38 @@ pub fn Twins.hint_reveals_nothing(edit self, name: Name) -> ProofOnly<Bool> fail
   proved require @look_alike()
   claim result
 
+  spec before = self
   in_a = reply(() => @a.hint(name))
   in_b = reply(() => @b.hint(name))
   prove @look_alike()
   prove @a.connected() == @b.connected()
   prove if name != @viewer { sound_alike(in_a, in_b, @viewer) }
+
+  // The viewer's own hint is the one best move of their hand, and then a try of that move.
+  prove every move: Move {
+    if name == @viewer
+        and in_a is :told(_)
+        and before.a.latest is some(game_a)
+        and before.b.latest is some(game_b)
+        and is_best_in(game_a, move, :full) {
+      every other: Move { other == move or not is_best_in(game_b, other, :full) }
+    }
+  }
+
+  prove every move: Move {
+    if name == @viewer
+        and before.a.preview(name, move) returns one
+        and before.b.preview(name, move) returns other {
+      one == other
+    }
+  } by {
+    tries_agree(before, move)
+  }
+
+  prove if name == @viewer and in_a is :told(notices) and in_b is :told(others) {
+    notices[0] == others[0] and notices[1] == others[1]
+  }
+
   prove if name == @viewer { sound_alike(in_a, in_b, @viewer) }
   proof_only(@look_alike() and sound_alike(in_a, in_b, @viewer))
 }
