@@ -87,6 +87,10 @@ fn Club.begin_session(edit self, member: Member) -> Session {
 
 // Returns whether the session still spoke for its member.
 fn Club.end_session(edit self, session: Session) -> Bool {
+  claim result == (old self).is_current(session)
+  claim identical(@rooms, old @rooms) and identical(@waiting, old @waiting)
+  claim result or identical(@sessions, old @sessions)
+
   @outboxes.remove(session.number)
   if not @is_current(session) { return false }
   @sessions.remove(session.member)
@@ -130,6 +134,11 @@ pub fn Club.leave(edit self, edit tx: Tx, session: Session, exit: Exit) {
 
 // Tells the room that its player has gone, and plays for any computers that this gives the turn.
 fn see_off(edit place: Room, name: Name, exit: Exit, now: MonotonicTime) -> List<Notice> {
+  claim if place.has_people() { not place.waits_for_computer() }
+  claim if exit is :cut_off and (old place).is_playing() and not (old place).waits_for_computer() {
+    place.has_people() and room.differs_only_in_absence(old place, place, name, now)
+  }
+
   // allow(slow-guard): The room checks that the player is in it, among four names at most.
   notices = match exit {
     :quit => place.leave(name, now)
@@ -144,11 +153,17 @@ type Fate = stays_open | waits | goes
 
 // Ask this after the computers have moved. If they end the game, whoever is away leaves the room.
 fn fate_of(place: Room) -> Fate {
+  claim (result is :goes) == not place.has_people()
+
   if not place.has_people() { return :goes }
   if place.connected().is_empty() { :waits } else { :stays_open }
 }
 
 fn Club.begin_wait(edit self, room_name: Name, now: MonotonicTime) {
+  claim if (old @waiting).longest() != room_name {
+    identical(@rooms.get(room_name), (old @rooms).get(room_name))
+  }
+
   if @waiting.is_full() and @waiting.longest() is some(longest) { @remove_room(longest) }
   @waiting.begin_wait(room_name, now)
 }
@@ -200,6 +215,8 @@ pub fn Club.tell(edit self, edit tx: Tx, session: Session, text: Str) {
 }
 
 fn Club.deliver(edit self, edit tx: Tx, room_name: Name, notices: [Notice]) {
+  claim identical(@rooms, old @rooms)
+
   for notice in notices {
     @tell(edit tx, @sessions.at(Member { room: room_name, name: notice.to }), notice.text)
   }
