@@ -13,6 +13,7 @@ pub fn Room.play_computers(edit self, now: MonotonicTime) -> List<Notice> {
   while @computer_move() is some((name, move)) {
     decreases game.tune_beats - (@latest?.board.line.notes.size else 0)
 
+    // allow(slow-guard): `play` checks that the computer is in the room, among four names at most.
     notices += @play(name, move, now) catch _ {
       prove false  // A computer's move is never refused.
       panic("the best move is an allowed one")
