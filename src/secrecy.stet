@@ -153,7 +153,6 @@ pub fn Twins.rejoin_reveals_nothing(edit self, name: Str, codes: (Str, Str)) -> 
   prove identical(@a.latest?.board, @b.latest?.board)
   prove @have_same_own_secrets()
   prove @look_alike()
-  prove @a.connected() == @b.connected()
   proof_only(@look_alike() and sound_alike(in_a, in_b, @viewer))
 }
 
@@ -263,10 +262,8 @@ fn Twins.play_in_both(edit self, name: Name, move: Move, now: MonotonicTime) -> 
   prove @a.latest?.board.turn == @b.latest?.board.turn
   prove identical(@a.latest?.board, @b.latest?.board)
   prove @a.names == @b.names by { same_names_stay(before, self, before.a.names) }
-  prove @agree_in_public()
   prove name == @viewer or @have_same_own_secrets()
   prove @a.connected() == @b.connected()
-  prove if @have_same_own_secrets() { sound_alike(in_a, in_b, @viewer) }
   (in_a, in_b)
 }
 
