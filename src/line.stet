@@ -147,7 +147,7 @@ pub fn Line.target(self, chord: Chord, seat: Seat) -> Stretch? {
   }
 
   for end in reverse 0..@notes.size + 1 {
-    for start in 0..end {
+    for start in 0..end - min_beats + 1 {
       if @can_capture(Stretch { start, end }, chord, seat) { return Stretch { start, end } }
     }
   }
