@@ -1,86 +1,84 @@
 # Walk the Bass
 
-A capture card game for up to four music students, who can also play against computers. Everyone
-adds notes to one bass line, and claims stretches of it by laying chords that explain them. The
-server labels every note's job, scores the captures and prints the finished tune.
+Walk the Bass is a card game for two to four players, in which music students practice hearing how
+a walking bass line fits its chords. Everyone adds notes to one line, and claims stretches of it by
+laying chords that explain them. This program is the game's server. It labels every note's job,
+scores the captures and prints the finished tune, and it has computer players for anyone who wants
+to practice alone.
 
-## Running it
+## Your first move
+
+Build the server and start it, from this folder:
 
     stet build
     tmp/main --listen 127.0.0.1:9000
 
-Each player connects with a plain line client, such as `nc 127.0.0.1 9000`. They all type
-`join ROOM NAME` with the same room, as in `join blue ann`, and one of them types `start`.
+In another terminal, connect with a plain line client:
+
+    nc 127.0.0.1 9000
+
+Then type each line that's marked with `>` here, without the mark:
+
+    Welcome to Walk the Bass. Type join ROOM NAME to sit down, or rules, or help.
+    > join blue ann
+    ann joins. In the room: ann.
+    > invite max
+    max (computer) joins. In the room: ann, max.
+    > start
+    A new tune in Db major, 48 beats long. Turns go: ann, max.
+    If you're cut off, reconnect and type: rejoin blue ann 0JEVRMVR
+
+    Score: ann 0, max 0 (computer)
+    Your notes: C Db Eb Gb B
+    Your chords: Eb7 (Eb G Bb Db), D7 (D F# A C), Db7 (Db F Ab Cb)
+    Your turn, on beat 1 of 48.
+    > hint
+    Hint: play Db
+    That would only add a note.
+    > play Db
+    ann plays Db on beat 1.
+    Waiting for max.
+    max plays Eb on beat 2.
+
+    beat    1
+    chord
+    note  | Db  Eb
+    job     -   -
+    by
+    Score: ann 0, max 0 (computer)
+    Your notes: C Eb F Gb B
+    Your chords: Eb7 (Eb G Bb Db), D7 (D F# A C), Db7 (Db F Ab Cb)
+    Your turn, on beat 3 of 48.
+
+The key, the code, your cards, the hint and max's note differ with the deal. So in place of
+`play Db`, type what your own hint says, or play any of your notes.
+
+The five rows near the end are the *sheet*. Both notes are still free, so their job is `-`. Once a
+chord captures a stretch, the sheet shows that chord, each note's job under it and whose it is.
+
+To play with other people, have each of them connect and `join` the same room under their own name.
+Then any of you types `start`.
+
+## The commands
 
 | Command | What it does |
 |-|-|
+| `join blue ann` | Seats you as ann in the room blue, which opens if it's new |
+| `invite max`, `invite max easy` | Adds a computer player, between games |
+| `dismiss max` | Sends a computer away, between games |
+| `start` | Deals a game to everyone in the room |
 | `play F#` | Adds a note from your hand to the line |
 | `play F# D7` | Adds a note, and then lays a chord |
-| `try F# D7` | Tells you in private what that move would capture |
+| `try F# D7` | Tells you in private what your cards would capture now, even out of turn |
 | `hint` | Tells you in private your best move, on your turn |
 | `show` | Shows the line, the score, your cards and your seat's code |
 | `skip` | Passes over a rival who has had the turn for two minutes |
-| `invite max`, `invite max easy` | Adds a computer player, between games |
-| `dismiss max` | Sends a computer away, between games |
-| `rejoin blue bob K7QM2XPD` | Gives you your seat back, on a new connection |
-| `rules`, `help`, `quit` | What they say |
+| `rejoin blue ann 0JEVRMVR` | Gives you your seat back, on a new connection |
+| `rules`, `help` | Prints the rules, or the list of commands |
+| `quit` | Takes you out of the game and the room, and closes your connection |
 
-A game in progress looks like this:
-
-    bob steals ann's G7 with a smoother Bm7b5 on beats 4-6 for 4 points: B root, D third, F fifth.
-
-    beat    1                 5
-    chord   Dm7________ Bm7b5________
-    note  | D   C   A   B   | D   F   C   G   |
-    job     R   7   5   R     3   5   -   -
-    by      ann         bob
-    Changes: Dm7 -1- Bm7b5
-    Score: ann 4, bob 4
-
-## Practicing alone
-
-Join a room, and type `invite max` and then `start`. A computer takes one of the four seats, plays
-by your rules, moves at once, and stays until it's dismissed. If you're cut off, the room waits 30
-minutes for you.
-
-A computer plays the *best move*, and `hint` shows you yours. A hint costs nothing, but the others
-are told that you took one. The best move is the one that gains most: its capture's points, plus the
-stolen one's in a steal, lead-ins included. Ties go, in this order, to:
-
-1. The note nearest the line's last note, up before down, with a repeated note last. On beat 1, it's
-   the key note, or else the fewest semitones above it.
-2. The chord whose root is fewest semitones above the key note.
-3. maj7, then 7, m7 and m7b5.
-
-An easy computer plays the best of the moves that steal nothing and whose stretch, if any, begins on
-the chord's root. It may have a lead-in. It's marked "(easy computer)" as it joins and in the score,
-where a full-strength one is marked "(computer)".
-
-## If you're cut off
-
-At each deal you're told a `rejoin` line with your secret code. If your connection ends during a
-game by anything but `quit`, you're *away*. You keep your cards, captures and place in the turns,
-and can still win. Reconnect and type that line to go on. It also works while your old connection
-still looks open, even between games, and closes that one.
-
-You get your code at your first deal, and keep it from game to game. It ends when you leave the
-room: by `quit`, by being put out, by being away as a game ends, or by being cut off between games.
-
-There are four limits:
-
-- Your turn waits for you, but after its usual two minutes a rival may `skip` it. If by then
-  you've been away for two minutes or more, without a break, you're out of the game. Otherwise you
-  lose just the turn.
-- When no person is connected, a room waits for 30 minutes, if its game is still on and a person in
-  it is away. Then it goes, with its game and its computers. Any other room with nobody connected
-  goes at once.
-- At most 1,000 rooms wait. To make space, the one that has waited longest goes.
-- A full server keeps no place for a rejoin. Your new connection is turned away like any other, even
-  while your old one still holds your seat.
-
-Nothing survives a restart. Guesses at a code are unlimited, and the server never slows or shuts out
-someone who keeps guessing. Nor does the game limit the connections from one address, though once
-the server is three-quarters full, its listener gives no Internet address more than half the places.
+A command with a word too many is refused, so `quit stalling` doesn't put you out. Only `show`,
+`hint`, `rules` and `help` ignore any words after them.
 
 ## The rules
 
@@ -107,6 +105,53 @@ the server is three-quarters full, its listener gives no Internet address more t
   (any other), and so does a lead-in. A stretch that begins on its root scores 1 more, with or
   without a lead-in. A note that's in no capture is *free*, and scores nothing. You lose a capture's
   points if it's stolen. The best score at the end wins, and a tie is a shared win.
+
+## Computers and hints
+
+A computer takes one of the four seats and a name, and stays until it's dismissed. It plays by your
+rules, and moves as soon as the turn reaches it.
+
+A computer plays the *best move*, and `hint` shows you yours. A hint costs nothing and doesn't
+restart your two minutes, but the others are told of your first one in each turn. The best move is
+the one that gains most: its capture's points, plus the stolen one's in a steal, lead-ins included.
+Ties go, in this order, to:
+
+1. The note nearest the line's last note, up before down, with a repeated note last. On beat 1, it's
+   the key note, or else the fewest semitones above it.
+2. The chord whose root is fewest semitones above the key note.
+3. maj7, then 7, m7 and m7b5.
+
+An easy computer plays the best of the moves that steal nothing and whose stretch, if any, begins on
+the chord's root. It may have a lead-in. It's marked "(easy computer)" as it joins and in the score,
+where a full-strength one is marked "(computer)".
+
+## If you're cut off
+
+At each deal, and by `show` during a game, you're told a `rejoin` line with your secret code. If
+your connection ends during a game by anything but `quit`, you're *away*. You keep your cards,
+captures and place in the turns, and can still win. Reconnect and type that line to go on, and the
+others are told that you're back. It also works while your old connection still looks open, even
+between games, and closes that one. Any `rejoin` that doesn't match a person's seat gets the same
+refusal.
+
+You get your code at your first deal, and keep it from game to game. It ends when you leave the
+room: by `quit`, by being put out, by being away as a game ends, or by being cut off between games.
+
+There are four limits:
+
+- Your turn waits for you, but after its usual two minutes a rival may `skip` it. Going away and
+  coming back don't restart those. If by then you've been away for two minutes or more, without a
+  break, you're out of the game. Otherwise you lose just the turn.
+- When no person is connected, a room waits for 30 minutes, if its game is still on and a person in
+  it is away. Then it goes, with its game and its computers. Any other room with nobody connected
+  goes at once.
+- At most 1,000 rooms wait. To make space, the one that has waited longest goes.
+- A full server keeps no place for a rejoin. Your new connection is turned away like any other, even
+  while your old one still holds your seat.
+
+Nothing survives a restart. Guesses at a code are unlimited, and the server never slows or shuts out
+someone who keeps guessing. Nor does the game limit the connections from one address, though once
+the server is three-quarters full, its listener gives no Internet address more than half the places.
 
 ## What's proved, and what's only tested
 
