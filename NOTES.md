@@ -54,8 +54,8 @@
 - Time away counts whoever's turn it is, and even while the room waits. So whoever rejoins first may
   be able to skip a rival out at once. The others read of the skip, and then that the player leaves.
 - A code is eight letters and digits, and may be typed in either case.
-- `rejoin` gives its player what `show` gives, and missed news isn't replayed. A wrong room gets the
-  same refusal as a wrong name or code, however they're spelled.
+- `rejoin` gives its player what `show` gives, and missed news isn't replayed. A wrong room, a
+  computer's name and any misspelled word get the same refusal as a wrong code.
 - A room's wait begins as its last connection ends, even by `quit`. Its computers still move when
   the turn reaches them, and if that ends the game, the room goes at once. Only a successful
   `rejoin` ends the wait, and a later wait starts afresh.

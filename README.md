@@ -1,10 +1,10 @@
 # Walk the Bass
 
-Walk the Bass is a card game for two to four players, in which music students practice hearing how
-a walking bass line fits its chords. Everyone adds notes to one line, and claims stretches of it by
-laying chords that explain them. This program is the game's server. It labels every note's job,
-scores the captures and prints the finished tune, and it has computer players for anyone who wants
-to practice alone.
+Walk the Bass is a card game for two to four players, in which music students learn how a walking
+bass line fits its chords. Everyone adds notes to one line, and claims stretches of it by laying
+chords that explain them. This program is the game's server. It labels every note's job, scores the
+captures and prints the finished tune, and it has computer players for anyone who wants to practice
+alone.
 
 ## Your first move
 
@@ -106,6 +106,14 @@ A command with a word too many is refused, so `quit stalling` doesn't put you ou
   without a lead-in. A note that's in no capture is *free*, and scores nothing. You lose a capture's
   points if it's stolen. The best score at the end wins, and a tie is a shared win.
 
+Here is the sheet once ann has captured D F A with Dm7, and Eb as its lead-in, for 6 points:
+
+    beat    1
+    chord       Dm7________
+    note  | Eb  D   F   A   |
+    job     led R   3   5
+    by          ann
+
 ## Computers and hints
 
 A computer takes one of the four seats and a name, and stays until it's dismissed. It plays by your
@@ -131,17 +139,16 @@ At each deal, and by `show` during a game, you're told a `rejoin` line with your
 your connection ends during a game by anything but `quit`, you're *away*. You keep your cards,
 captures and place in the turns, and can still win. Reconnect and type that line to go on, and the
 others are told that you're back. It also works while your old connection still looks open, even
-between games, and closes that one. Any `rejoin` that doesn't match a person's seat gets the same
-refusal.
+between games, and closes that one. A wrong name or code always gets the same refusal.
 
 You get your code at your first deal, and keep it from game to game. It ends when you leave the
 room: by `quit`, by being put out, by being away as a game ends, or by being cut off between games.
 
 There are four limits:
 
-- Your turn waits for you, but after its usual two minutes a rival may `skip` it. Going away and
-  coming back don't restart those. If by then you've been away for two minutes or more, without a
-  break, you're out of the game. Otherwise you lose just the turn.
+- Your turn waits for you, but its two minutes keep running, and then a rival may `skip` it. If by
+  then you've been away for two minutes or more, without a break, you're out of the game. Otherwise
+  you lose just the turn.
 - When no person is connected, a room waits for 30 minutes, if its game is still on and a person in
   it is away. Then it goes, with its game and its computers. Any other room with nobody connected
   goes at once.
@@ -155,117 +162,90 @@ the server is three-quarters full, its listener gives no Internet address more t
 
 ## What's proved, and what's only tested
 
-What follows is proved for every bass line, hand and move, except where it says "tested" or
-"checked". Three gaps apply throughout:
+The rules of play, the scores, the best move and the secrecy of cards and codes are proved, for
+every bass line, hand and move. The text, the connections and the waiting rooms are mostly only
+tested. Three gaps apply to all of the proofs:
 
-- The proofs are about what a room does with a player's command. Reading what was typed, taking it
-  to the right room under the right name, and sending each reply to the right connection are only
-  tested, apart from the two rules under "Typing".
+- They're about what a room does with a command. Reading what was typed, taking it to the right
+  room under the right name, and sending each reply to the right connection are only tested, apart
+  from the two rules under "Typing".
 - The words that players read, including the sheet and the finished tune, are only tested.
 - It isn't proved that a command never stops with an internal error.
 
-**Typing**
+### Proved
 
-- No line is taken as a command with a word left over, unless it's `help`, `rules`, `show` or
-  `hint`. So `quit`, `skip` and `start` count only by themselves.
-- An invitation is for an easy computer exactly when it has the word `easy`.
+- **Captures.** A chord takes the latest stretch that the rules allow it, and gets a lead-in exactly
+  when they say. No beat belongs to two captures.
+- **Steals.** You lose a stretch only to a rival whose chord explains all of it and lowers the total
+  motion. A move changes no other capture.
+- **Scores.** The jobs in a stretch, the points and the totals are as the rules give them. The
+  winners are those with the best total, of the players who stayed.
+- **Other keys.** In another key, a chord captures and steals the same beats, with the same lead-in,
+  jobs and points. The best move is the same, shifted.
+- **Moves.** A move is accepted exactly when the rules allow it, and a refused one changes nothing.
+  `try` accepts the same moves, at any turn. No card is dealt twice, and a move's cards are replaced
+  from the top of the deck.
+- **Turns.** The turn goes to the next player who hasn't left. A skip is accepted exactly when a
+  rival's turn has lasted two minutes or more.
+- **Leaving.** Leaving takes just that player out of the game, and so does skipping one who has been
+  away for two minutes or more. Any other skip takes nobody out. Once a game is over, leaving
+  doesn't change who won it.
+- **Being away.** During a game, being cut off or coming back changes only whether you're away, and
+  since when. If you're away as it ends, you leave the room.
+- **Codes.** A room accepts your `rejoin` exactly when the code is yours. That lasts from your first
+  deal until you leave. A connection that has lost its seat can't change any room.
+- **Computers.** A computer makes the best move at its level, which is never refused, and no game
+  waits for it. It has no code, and is never away. It can be invited exactly when a person could
+  join, and `dismiss` takes out nobody else.
+- **Hints.** A hint gives the best move, only on your own turn, and changes no card, score, turn or
+  timer.
+- **Secrets.** Nothing that a room tells you, not even a refusal, gives away a rival's code or
+  unplayed cards, or the undrawn ones, except that `rejoin` shows whether a guess at a code was
+  right. A computer chooses by no cards but its own and those that have been played. The proof
+  leaves out what you could guess from timing, or from the moves that others choose.
+- **Typing.** No line is taken as a command with a word left over, except for the four that ignore
+  such words. An invitation is for an easy computer exactly when it has the word `easy`.
 
-**Captures**
+### Only tested
 
-- A captured stretch begins on a chord note, and each outside note moves by step to a chord note.
-  Each kind of chord has its usual four notes.
-- A capture gets a lead-in exactly when the beat before its stretch is free, or is freed by the
-  steal, and moves by step to the stretch's first note. A lead-in is never one of the chord's notes.
-- Each beat belongs to at most one capture, in its stretch or as its lead-in.
-- A move's chord takes the latest stretch that the rules allow it, for the player who laid it. That
-  adds one capture, removes just the one that's reported as stolen, and changes no other.
-- A player loses a stretch only to a rival whose chord explains all of it and lowers the total
-  motion. Measuring the motion between two chords is only tested, though for every pair.
-- Shifting the line and the chord into another key doesn't change whether the chord captures, which
-  beats it takes, whether it has a lead-in, whom it steals from, the notes' jobs or the capture's
-  points. That a whole game goes the same way in another key is only tested.
+- The motion between two chords is measured rightly. That's tested for every pair.
+- The points that the finished tune lists for a player add up to their score.
+- A whole game goes the same way in another key.
+- `try` reports what the move would do.
+- The deck has the right cards, is well shuffled and never runs out, and a new code is random.
+- The right rooms wait, and they go after 30 minutes or to keep within the 1,000.
+- `rejoin` takes the seat from the old connection.
+- Each of a computer's turns gets a move. Players hear of those in order, and see nothing of its
+  hand.
 
-**Scores**
+That whoever moves, skips, leaves or asks to see cards is in the room isn't proved, but is checked
+on every call.
 
-- Each job in a stretch, and each capture's points, lead-in included, are as given above.
-- A player's total is the points of the captures that they hold. The winners are exactly those with
-  the best total, of the players who stayed.
-- That the points listed for a player in the finished tune add up to their score is only tested, by
-  reading back the text of whole games in every key.
+### Running the checks
 
-**Turns and rooms**
-
-- A move is accepted exactly when the game is on, it's that player's turn, they hold its cards, and
-  its chord, if it has one, has a stretch to take. If it's refused, the room stays as it was. `try`
-  accepts the same moves, at any turn. That it reports what the move would do is only tested.
-- A move replaces the cards that it played from the top of the deck, and leaves the other hands
-  alone. That the deck never runs out is only tested.
-- After a move or a skip, or when the player whose turn it is leaves, the turn goes to the next
-  player who hasn't left.
-- Each turn has its own timer. A skip is accepted exactly when a rival's turn has lasted two minutes
-  or more.
-- Leaving takes just that player out of the game, and leaves the line alone. So does skipping a
-  player who has been away for two minutes or more, counted from their latest cut. Any other skip
-  takes nobody out. Once a game is over, leaving doesn't change who won it.
-- During a game, those in the room are exactly the players who haven't left. That whoever moves,
-  skips, leaves or asks to see cards is in the room is checked on every call.
-
-**Being away**
-
-- During a game, being cut off or coming back changes only whether that player is away, and since
-  when. The cards, captures, line, turn, timer and codes stay as they were, even if the cut ends the
-  room's last connection. Between games, coming back changes nothing in the room.
-- Which rooms count as waiting, and when they go, are only tested. That includes the 30 minutes and
-  the 1,000 rooms.
-- A deal gives a code to each person who has none. A code never changes while its person stays in
-  the room, and ends as they leave it. Joining gives none.
-- A room accepts `rejoin` exactly when the name is that of a person in it who has a code, and the
-  code is theirs. Otherwise it always gives the same refusal, and stays as it was. The others are
-  told only that the player is back.
-- When a game ends, those who are away leave the room, and nobody else does but a player who quit or
-  was put out.
-- Once a connection has lost its seat, neither its commands nor its closing changes any room. That
-  `rejoin` takes the seat from the old connection is only tested.
-
-**Computers and hints**
-
-- The move that a hint gives or a computer makes is the best move, as given above, and an easy
-  computer's is the best of the easy ones. It's never refused.
-- A computer's move keeps the same rules as anyone's, and a game never waits for a computer. It's
-  only tested that each of its turns gets a move, and that players are told of those moves in order
-  and see nothing of its hand.
-- A computer has no code, is never away, and its seat can't be rejoined.
-- `invite` is accepted exactly when `join` would be. `dismiss` is accepted exactly when no game is
-  on and the name is a computer's, and takes out only that computer.
-- A hint is given exactly on its player's own turn, and changes no card, score, turn or timer. The
-  others are told only that there was one, and only of a turn's first.
-- Shifting the key, the line and the hand shifts the best move by as much, at either level.
-
-**Secret cards and codes**
-
-- Nothing that a room tells you, not even a refusal, gives away a rival's code, a rival's unplayed
-  cards or the undrawn ones, except that `rejoin` shows whether a guess at a code was right. The
-  proof leaves out what you could guess from timing, or from the moves that others choose.
-- That's proved separately for joining, leaving, being cut off, `rejoin`, `invite`, `dismiss`,
-  `start`, `show`, `skip`, `hint`, `try` and `play`. A new command needs its own proof in
-  src/secrecy.stet.
-- A computer's choice of move depends on no cards but its own and those that have been played.
-- A deal gives each seat the next five notes and three chords of its deck, so none is dealt twice.
-- It's only tested that the deck has the right cards and is well shuffled, and that a new code is
-  random.
-
-One test replays whole games between people with every unseen card and code changed. Another,
-test/run.stet, plays fifty four-player games at once against the built server, and every player in
-them pastes a huge line and rejoins. Then fifty lone students each follow the hints against three
-computers, and 1,001 more are cut off and try to come back.
+`stet prove` proves the claims, and `stet prove --list-claims` lists them in full.
+`stet test --scripts` runs the tests. One of those replays whole games between people with every
+unseen card and code changed. Another, test/run.stet, runs the built server with fifty four-player
+games at once, then fifty students who each play three computers, and then 1,001 who are cut off and
+try to come back.
 
 ## The code
 
 | In src/ | Job |
 |-|-|
 | music, stretch, line | Notes and chords; explaining and scoring; captures, steals and lead-ins |
+| deck, game | The cards; one game's deal, turns and end |
 | strategy | The best move, for hints and computers |
+| room, seat_code | A room's state, and who is connected; the codes |
+| room/seats, absence, turns, computers, hints | What a room does with each command |
+| room/news, terms | Who is told what; the spec functions that the room's claims use |
 | transposition, strategy_keys, secrecy | The proofs about keys, and about hidden cards and codes |
-| deck, seat_code, game, room | The cards; the codes; turns; who is told what |
 | spelling, sheet, screen, command, refusal | Text in and out |
-| club, talk, main | Shared state and waiting rooms; one connection; the listener |
+| club, outboxes, waiting_rooms | Shared rooms and sessions; unsent text; rooms that wait |
+| talk, main | One connection; the listener |
+
+Secrecy is proved separately for each command, so a new one needs its own proof in src/secrecy.stet.
+
+A module's tests are beside it, in its .tests file. What a client sees is tested on the real main,
+by subject in src/scenes/, and in src/main.tests for the connection itself. The helpers that tests
+share are in cards.tests, robot.tests, printed.tests and scenes/client.tests.
